@@ -1,0 +1,122 @@
+// Everyone's shells. Other modules can only move them by the methods here, so the rules in this
+// file hold whatever those modules do.
+import ./grid { Cell, population }
+
+pub const starting_shells = 100
+pub const total_shells = population * starting_shells
+
+pub type Shells = u32
+pub type Percent = Int where 1 <= it <= 100
+
+// A bet whose coin has been tossed.
+pub data Bet { winner: Cell, loser: Cell, stake: Shells }
+
+// No shell is ever made or lost.
+pub type Purses { pub readonly shells: List<Shells> } where shells.size == population
+  claim @shells.sum() == total_shells
+
+pub fn Purses.new() -> Purses {
+  claim every shells in result.shells { shells == starting_shells }
+
+  Purses { shells: List.filled(population, starting_shells) }
+}
+
+// Every caller has to prove that both sides could have paid, so nobody can stake more than the
+// poorer partner owns.
+pub fn Purses.settle(edit self, bet: Bet) {
+  proved require bet.winner != bet.loser
+  proved require bet.stake <= min(@shells[bet.winner], @shells[bet.loser])
+  claim @shells[bet.winner] == old @shells[bet.winner] + bet.stake
+  claim @shells[bet.loser] == old @shells[bet.loser] - bet.stake
+  claim every cell in 0..population {
+    cell == bet.winner or cell == bet.loser or @shells[cell] == (old @shells)[cell]
+  }
+
+  @shells[bet.loser] -= bet.stake
+  @shells[bet.winner] += bet.stake
+}
+
+// What someone pays into a pot. It's rounded down, so nobody pays more than the custom asks.
+pub fn dues_of(shells: Shells, rate: Percent) -> Shells {
+  claim result * 100 <= shells * rate < (result + 1) * 100
+  claim result <= shells
+
+  Shells(Int(shells) * rate / 100)
+}
+
+// The dues that a district's members among the first `count` cells would pay.
+spec fn dues_before(count: Int, shells: [Shells], homes: [u8], district: u8, rate: Percent) -> Int {
+  require 0 <= count <= shells.size == homes.size
+  claim result >= 0
+  decreases count
+
+  if count == 0 { return 0 }
+  dues = if homes[count - 1] == district { dues_of(shells[count - 1], rate) } else { 0 }
+  dues_before(count - 1, shells, homes, district, rate) + dues
+}
+
+// Everyone whose home is `district` pays their dues into a pot, which is then shared out among
+// them. The shells that don't divide evenly go one each to members who are evenly spaced through
+// the district, and `draw` decides which members those are.
+pub fn Purses.share_pot(edit self, homes: [u8], district: u8, rate: Percent, draw: u32) {
+  require homes.size == population
+  spec before = old @shells
+  spec fair_share = dues_before(population, before, homes, district, rate)
+    / max(homes.count(home => home == district), 1)
+  claim every cell in 0..population {
+    if homes[cell] == district {
+      fair_share <= @shells[cell] - (before[cell] - dues_of(before[cell], rate)) <= fair_share + 1
+    } else {
+      @shells[cell] == before[cell]
+    }
+  }
+
+  (pot, members) = @count_pot(homes, district, rate)
+  if members == 0 { return }
+  (share, left_over) = (pot / members, pot % members)
+
+  // Each member adds `left_over` to this, and gets an odd shell whenever it reaches `members`.
+  var carry = Int(draw) % members
+  spec var served = 0
+  spec var odd_shells = 0
+  for cell in 0..population {
+    invariant served == homes[..cell].count(home => home == district) and 0 <= carry < members
+    invariant odd_shells * members + carry == served * left_over + draw % members
+    invariant @shells.sum() + dues_before(cell, before, homes, district, rate)
+      == total_shells + served * share + odd_shells
+    invariant every other in 0..population {
+      if other < cell and homes[other] == district {
+        share <= @shells[other] - (before[other] - dues_of(before[other], rate)) <= share + 1
+      } else {
+        @shells[other] == before[other]
+      }
+    }
+
+    if homes[cell] != district { continue }
+    carry += left_over
+    odd_shell = if carry >= members { 1 } else { 0 }
+    carry -= odd_shell * members
+    @shells[cell] = Shells(Int(@shells[cell] - dues_of(@shells[cell], rate)) + share + odd_shell)
+    spec served += 1
+    spec odd_shells += odd_shell
+  }
+}
+
+// The shells that a district's pot would hold, and the number of its members.
+fn Purses.count_pot(self, homes: [u8], district: u8, rate: Percent) -> (Int, Int) {
+  proved require homes.size == population
+  claim result.0 == dues_before(population, @shells, homes, district, rate)
+  claim result.1 == homes.count(home => home == district)
+
+  var pot = 0, members = 0
+  for cell in 0..population {
+    invariant pot == dues_before(cell, @shells, homes, district, rate)
+    invariant members == homes[..cell].count(home => home == district)
+
+    if homes[cell] != district { continue }
+    pot += dues_of(@shells[cell], rate)
+    members += 1
+  }
+
+  (pot, members)
+}
