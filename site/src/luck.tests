@@ -1,0 +1,47 @@
+import ./grid
+
+// How often something is true of a cell in ten rounds, out of a million tries. For a fair coin
+// that's 500,000, with a standard deviation of 500.
+fn times_in_a_million(happens: fn(Luck, Luck, Cell) -> Bool) -> Int {
+  var rng = random.new(1), times = 0
+  for _ in 0..10 {
+    (luck, next) = (Luck.draw(edit rng), Luck.draw(edit rng))
+    for cell in 0..grid.population {
+      if happens(luck, next, cell) { times += 1 }
+    }
+  }
+
+  times
+}
+
+test "a coin shows heads half the time" {
+  expect 498_000 < times_in_a_million((luck, _, cell) => luck.is_heads(cell)) < 502_000
+}
+
+test "a coin doesn't follow its neighbors' coins" {
+  apart = each(1, 2, grid.width)
+  agreements = times_in_a_million(
+    (luck, _, cell) => luck.is_heads(cell) == luck.is_heads((cell + apart) % grid.population)
+  )
+  expect 498_000 < agreements < 502_000
+}
+
+test "a coin doesn't follow its last toss" {
+  agreements = times_in_a_million((luck, next, cell) => luck.is_heads(cell) == next.is_heads(cell))
+  expect 498_000 < agreements < 502_000
+}
+
+test "a coin doesn't follow the dice that choose the partner" {
+  for bit in 0..10 {
+    agreements = times_in_a_million(
+      (luck, _, cell) => luck.is_heads(cell) == ((luck.dice(cell) >> bit) & 1 == 1)
+    )
+    expect 498_000 < agreements < 502_000
+  }
+}
+
+test "both ways up are drawn equally often" {
+  var rng = random.new(1)
+  draws = List.filled_by(10_000, _ => Luck.draw(edit rng))
+  expect 4_800 < draws.count(luck => luck.is_flipped) < 5_200
+}
