@@ -1,4 +1,5 @@
 // The land is a grid with one neighbor in each cell. Cells are numbered in rows from the top left.
+import shading { Vec2, saturate, vec2 }
 
 pub const width = 400
 pub const height = 250
@@ -13,3 +14,47 @@ pub fn cell_at(column: Column, row: Row) -> Cell { row * width + column }
 pub fn column_of(cell: Cell) -> Column { cell % width }
 
 pub fn row_of(cell: Cell) -> Row { cell / width }
+
+pub type Heading = east | south | west | north
+
+// These go clockwise, so that the next one is a turn to the right.
+pub const headings: [Heading; 4] = [:east, :south, :west, :north]
+
+// A point where cells meet. Walls run from corner to corner.
+pub data Corner { x: Int, y: Int } where 0 <= x <= width and 0 <= y <= height
+
+// The area that a round brush covers as it's dragged in a straight line. Places are measured in
+// cells from the land's top left corner, and may be outside the land.
+pub data Stroke { from: Vec2, to: Vec2, radius: F32 }
+
+pub fn Stroke.dab(at: Vec2, radius: F32) -> Stroke { Stroke { from: at, to: at, radius } }
+
+pub fn Stroke.covers(self, place: Vec2) -> Bool { distance_to_line(place, @from, @to) <= @radius }
+
+// Every cell that the stroke might touch, and some that it doesn't.
+pub fn Stroke.nearby_cells(self) -> List<Cell> {
+  low = @from.min(@to) - (@radius + 1)
+  high = @from.max(@to) + (@radius + 1)
+  var cells = List<Cell>()
+  for row in low.y.to_int_clamped(0, height)..high.y.to_int_clamped(0, height) {
+    for column in low.x.to_int_clamped(0, width)..high.x.to_int_clamped(0, width) {
+      cells.push(cell_at(column, row))
+    }
+  }
+
+  cells
+}
+
+pub fn distance_to_line(place: Vec2, from: Vec2, to: Vec2) -> F32 {
+  along = saturate((place - from).dot(to - from) / max((to - from).length_squared(), 1e-6))
+  (place - from.mix(to, along)).length()
+}
+
+pub fn center_of(cell: Cell) -> Vec2 { vec2(F32(column_of(cell)), F32(row_of(cell))) + 0.5 }
+
+pub fn nearest_corner(place: Vec2) -> Corner {
+  Corner {
+    x: (place.x + 0.5).to_int_clamped(0, width),
+    y: (place.y + 0.5).to_int_clamped(0, height),
+  }
+}

@@ -1,0 +1,74 @@
+fn corner(x: Int, y: Int) -> Corner { Corner { x, y } }
+
+// How many cells someone could walk to, counting the one that they start from.
+fn cells_in_reach(walls: Walls, start: Cell) -> Int {
+  var is_seen = List.filled(population, false), waiting: List<Cell> = [start]
+  is_seen[start] = true
+  while waiting.pop() is some(cell) {
+    for heading in grid.headings {
+      next = walls.step(cell, heading) else continue
+      if not replace(edit is_seen[next], true) { waiting.push(next) }
+    }
+  }
+
+  is_seen.count(seen => seen)
+}
+
+// A yard of 10 by 6 cells.
+fn yard() -> Walls {
+  var walls = Walls()
+  corners = [corner(20, 30), corner(30, 30), corner(30, 36), corner(20, 36)]
+  for k in 0..4 { walls.build(corners[k], corners[(k + 1) % 4]) }
+  walls
+}
+
+const in_yard = grid.cell_at(25, 33)
+
+test "the land doesn't wrap around at its edges" {
+  walls = Walls()
+  expect grid.headings.map(heading => walls.step(0, heading)) == [1, width, none, none]
+  expect walls.step(width - 1, :east) is none and walls.step(width, :west) is none
+  expect walls.step(population - 1, :south) is none
+}
+
+test "four walls make a yard that nobody can leave or enter" {
+  expect cells_in_reach(yard(), in_yard) == 60
+  expect cells_in_reach(yard(), 0) == population - 60
+}
+
+test "a wall at any slant has no gaps" {
+  (top, bottom) = (each(1, 200, 399), each(1, 77, 200, 399))
+  var walls = Walls()
+  walls.build(corner(top, 0), corner(bottom, height))
+  expect cells_in_reach(walls, 0) + cells_in_reach(walls, width - 1) == population
+  expect (cells_in_reach(walls, 0) - (top + bottom) * height / 2).abs() <= height / 2
+}
+
+test "a wall along the rim of the land builds nothing" {
+  var walls = Walls()
+  corners = [corner(0, 0), corner(width, 0), corner(width, height), corner(0, height)]
+  for k in 0..4 { walls.build(corners[k], corners[(k + 1) % 4]) }
+  expect walls == Walls()
+}
+
+test "a gate lets people through until it's shut" {
+  var walls = yard()
+  walls.replace(Stroke.dab(vec2(25, 30), 1), :gate)
+  expect walls.south.count(barrier => barrier == :gate) == 2
+  expect cells_in_reach(walls, in_yard) == population
+
+  walls.are_gates_open = false
+  expect cells_in_reach(walls, in_yard) == 60
+}
+
+test "a gate can only be made in a wall" {
+  var walls = Walls()
+  walls.replace(Stroke.dab(vec2(25, 30), 9), :gate)
+  expect walls == Walls()
+}
+
+test "a wall can be pulled down" {
+  var walls = yard()
+  walls.replace(Stroke { from: vec2(-50, 33), to: vec2(500, 33), radius: 3 }, :open)
+  expect walls == Walls()
+}
