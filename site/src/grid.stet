@@ -20,6 +20,23 @@ pub type Heading = east | south | west | north
 // These go clockwise, so that the next one is a turn to the right.
 pub const headings: [Heading; 4] = [:east, :south, :west, :north]
 
+pub spec fn Heading.is_level(self) -> Bool { self == :east or self == :west }
+
+// How far one cell is from another in the direction of this heading, which may be negative.
+pub spec fn progress(from: Cell, to: Cell, heading: Heading) -> Int {
+  match heading {
+    :east => column_of(to) - column_of(from)
+    :west => column_of(from) - column_of(to)
+    :south => row_of(to) - row_of(from)
+    :north => row_of(from) - row_of(to)
+  }
+}
+
+// The length of the shortest walk between two cells.
+pub spec fn doors_between(a: Cell, b: Cell) -> Int {
+  (column_of(a) - column_of(b)).abs() + (row_of(a) - row_of(b)).abs()
+}
+
 // A point where cells meet. Walls run from corner to corner.
 pub data Corner { x: Int, y: Int } where 0 <= x <= width and 0 <= y <= height
 

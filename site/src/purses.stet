@@ -1,5 +1,6 @@
 // Everyone's shells. Other modules can only move them by the methods here, so the rules in this
 // file hold whatever those modules do.
+import ./districts { District }
 import ./grid { Cell, population }
 
 pub const starting_shells = 100
@@ -45,7 +46,13 @@ pub fn dues_of(shells: Shells, rate: Percent) -> Shells {
 }
 
 // The dues that a district's members among the first `count` cells would pay.
-spec fn dues_before(count: Int, shells: [Shells], homes: [u8], district: u8, rate: Percent) -> Int {
+spec fn dues_before(
+  count: Int,
+  shells: [Shells],
+  homes: [District],
+  district: District,
+  rate: Percent,
+) -> Int {
   require 0 <= count <= shells.size == homes.size
   claim result >= 0
   decreases count
@@ -58,7 +65,13 @@ spec fn dues_before(count: Int, shells: [Shells], homes: [u8], district: u8, rat
 // Everyone whose home is `district` pays their dues into a pot, which is then shared out among
 // them. The shells that don't divide evenly go one each to members who are evenly spaced through
 // the district, and `draw` decides which members those are.
-pub fn Purses.share_pot(edit self, homes: [u8], district: u8, rate: Percent, draw: u32) {
+pub fn Purses.share_pot(
+  edit self,
+  homes: [District],
+  district: District,
+  rate: Percent,
+  draw: u32,
+) {
   require homes.size == population
   spec before = old @shells
   spec fair_share = dues_before(population, before, homes, district, rate)
@@ -103,7 +116,7 @@ pub fn Purses.share_pot(edit self, homes: [u8], district: u8, rate: Percent, dra
 }
 
 // The shells that a district's pot would hold, and the number of its members.
-fn Purses.count_pot(self, homes: [u8], district: u8, rate: Percent) -> (Int, Int) {
+fn Purses.count_pot(self, homes: [District], district: District, rate: Percent) -> (Int, Int) {
   proved require homes.size == population
   claim result.0 == dues_before(population, @shells, homes, district, rate)
   claim result.1 == homes.count(home => home == district)

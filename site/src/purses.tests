@@ -1,9 +1,9 @@
-// The first three cells are district 1, and hold 175, 30 and 100 shells.
-fn hamlet() -> (Purses, List<u8>) {
-  var purses = Purses(), homes = List.filled(population, u8(0))
+// The first three cells are in Coral, and hold 175, 30 and 100 shells.
+fn hamlet() -> (Purses, List<District>) {
+  var purses = Purses(), homes = List.filled(population, District.pearl)
   purses.settle(Bet { winner: 0, loser: 1, stake: 70 })
   purses.settle(Bet { winner: 0, loser: 3, stake: 5 })
-  for cell in 0..3 { homes[cell] = 1 }
+  for cell in 0..3 { homes[cell] = :coral }
   (purses, homes)
 }
 
@@ -16,7 +16,7 @@ test "a pot that divides evenly gives everyone the same share" {
   var (purses, homes) = hamlet()
 
   // The dues are 17, 3 and 10.
-  purses.share_pot(homes, 1, 10, 0)
+  purses.share_pot(homes, :coral, 10, 0)
   expect purses.shells[..5] == [168, 37, 100, 95, 100]
 }
 
@@ -24,7 +24,7 @@ test "the odd shells of an uneven pot go to each member equally often" {
   (purses, homes) = hamlet()
   outcomes = List.filled_by(3, draw => {
     var shared = copy purses
-    shared.share_pot(homes, 1, 100, u32(draw))
+    shared.share_pot(homes, :coral, 100, u32(draw))
     (shared.shells[0], shared.shells[1], shared.shells[2])
   })
 
@@ -33,6 +33,6 @@ test "the odd shells of an uneven pot go to each member equally often" {
 
 test "a district where nobody lives has no pot" {
   var (purses, homes) = hamlet()
-  purses.share_pot(homes, 2, 50, 7)
+  purses.share_pot(homes, :jade, 50, 7)
   expect purses == hamlet().0
 }

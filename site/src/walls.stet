@@ -32,6 +32,14 @@ pub spec fn Walls.is_shut(self, barrier: Barrier) -> Bool {
 
 // The cell next door, unless something is in the way or the land ends there.
 pub fn Walls.step(self, from: Cell, heading: Heading) -> Cell? {
+  claim if result is some(to) {
+    grid.progress(from, to, heading) == 1 and grid.doors_between(from, to) == 1
+  }
+
+  claim every inside: List<Bool> {
+    if @encloses(inside) and result is some(to) { inside[to] == inside[from] }
+  }
+
   match heading {
     :east if grid.column_of(from) < width - 1 and @lets_through(@east[from]) => from + 1
     :west if grid.column_of(from) > 0 and @lets_through(@east[from - 1]) => from - 1
@@ -39,11 +47,6 @@ pub fn Walls.step(self, from: Cell, heading: Heading) -> Cell? {
     :north if from >= width and @lets_through(@south[from - width]) => from - width
     else => none
   }
-}
-
-pub proof fn Walls.no_step_leaves(self, inside: [Bool], from: Cell, heading: Heading) {
-  require @encloses(inside)
-  claim if @step(from, heading) is some(to) { inside[to] == inside[from] }
 }
 
 fn Walls.lets_through(self, barrier: Barrier) -> Bool {

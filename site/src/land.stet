@@ -1,0 +1,46 @@
+// All that the class can change: the districts, their customs and the walls. It holds no shells, so
+// no change to it can make or lose one.
+import ./customs { Custom }
+import ./districts { District, district_count }
+import ./grid { Cell, Stroke, population }
+import ./walls { Walls }
+
+// How many doors someone will try, in looking for a neighbor who has shells.
+pub type Reach = Int where 1 <= it <= 40
+
+pub type Land {
+  pub readonly homes: List<District>,
+  customs: [Custom; district_count],
+  pub walls: Walls,
+  pub reach: Reach = 20,
+} where homes.size == population
+
+// One district covers everything, and there are no walls.
+pub fn Land.new() -> Land {
+  Land {
+    homes: List.filled(population, :pearl),
+    customs: [
+      Custom.of(:proportional),
+      Custom.of(:all_in),
+      Custom.of(:pot),
+      Custom.of(:jubilee),
+      Custom.of(:fixed),
+      Custom { kind: :proportional, amount: 50 },
+    ],
+    walls: Walls(),
+  }
+}
+
+pub fn Land.custom_of(self, district: District) -> Custom { @customs[Int(district)] }
+
+pub fn Land.custom_at(self, cell: Cell) -> Custom { @custom_of(@homes[cell]) }
+
+pub fn Land.set_custom(edit self, district: District, custom: Custom) {
+  @customs[Int(district)] = custom
+}
+
+pub fn Land.paint(edit self, stroke: Stroke, district: District) {
+  for cell in stroke.nearby_cells() {
+    if stroke.covers(grid.center_of(cell)) { @homes[cell] = district }
+  }
+}
