@@ -1,0 +1,85 @@
+// The game, a round at a time. Everyone with shells calls on a neighbor, and then the pots that are
+// due are shared out.
+import random
+import ./bets
+import ./districts { District }
+import ./grid { population }
+import ./land { Land }
+import ./luck { Luck }
+import ./purses { Bet, Purses, Shells }
+
+pub type Game { pub readonly purses: Purses, pub readonly rounds: Size = 0, rng: random.Rng }
+
+pub fn Game.new(seed: Int) -> Game { Game { purses: Purses(), rng: random.new(seed) } }
+
+// `watch` is told of each bet as it's settled.
+pub fn Game.play_round(edit self, land: Land, watch: fn(Bet)) {
+  @rounds += 1
+  place_bets(edit @purses, land, Luck.draw(edit @rng), watch)
+  for district in District.all {
+    rate = land.custom_of(district).dues_after(@rounds) else continue
+    @purses.share_pot(land.homes, district, rate, u32.wrap(@rng.next()))
+  }
+}
+
+fn place_bets(edit purses: Purses, land: Land, luck: Luck, watch: fn(Bet)) {
+  // Betting never carries a shell into or out of a place that's walled in.
+  claim every inside: List<Bool> {
+    if land.walls.encloses(inside) {
+      held(purses.shells, inside) == held(old purses.shells, inside)
+    }
+  }
+
+  for caller in 0..population {
+    invariant every inside: List<Bool> {
+      if land.walls.encloses(inside) {
+        held(purses.shells, inside) == held(old purses.shells, inside)
+      }
+    }
+
+    bet = bets.arrange(caller, purses, land, luck) else continue
+    spec before = purses.shells
+    purses.settle(bet)
+    prove every inside: List<Bool> {
+      if land.walls.encloses(inside) { held(purses.shells, inside) == held(before, inside) }
+    } by {
+      if land.walls.encloses(inside) {
+        bet_changes_held(before, purses.shells, bet, inside, population)
+      }
+    }
+
+    watch(bet)
+  }
+}
+
+// The shells that are held in the cells that are marked `inside`.
+spec fn held(shells: [Shells], inside: [Bool]) -> Int {
+  require shells.size == inside.size == population
+
+  held_before(population, shells, inside)
+}
+
+spec fn held_before(count: Int, shells: [Shells], inside: [Bool]) -> Int {
+  require 0 <= count <= shells.size == inside.size
+  decreases count
+
+  if count == 0 { return 0 }
+  held_before(count - 1, shells, inside) + (if inside[count - 1] { shells[count - 1] } else { 0 })
+}
+
+proof fn bet_changes_held(before: [Shells], after: [Shells], bet: Bet, inside: [Bool], count: Int) {
+  require 0 <= count <= population and before.size == after.size == inside.size == population
+  require after[bet.winner] == before[bet.winner] + bet.stake
+  require after[bet.loser] == before[bet.loser] - bet.stake
+  require every cell in 0..population {
+    cell == bet.winner or cell == bet.loser or after[cell] == before[cell]
+  }
+
+  spec won = if bet.winner < count and inside[bet.winner] { bet.stake } else { 0 }
+  spec lost = if bet.loser < count and inside[bet.loser] { bet.stake } else { 0 }
+  claim held_before(count, after, inside) == held_before(count, before, inside) + won - lost
+
+  decreases count
+
+  if count > 0 { bet_changes_held(before, after, bet, inside, count - 1) }
+}
