@@ -8,11 +8,11 @@ import ./walls { Walls }
 // How many doors someone will try, in looking for a neighbor who has shells.
 pub type Reach = Int where 1 <= it <= 40
 
-pub type Land {
-  pub readonly homes: List<District>,
+pub data Land {
+  homes: List<District>,
   customs: [Custom; district_count],
-  pub walls: Walls,
-  pub reach: Reach = 20,
+  walls: Walls,
+  reach: Reach = 20,
 } where homes.size == population
 
 // One district covers everything, and there are no walls.

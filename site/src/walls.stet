@@ -5,11 +5,8 @@ import ./grid { Cell, Corner, Heading, Stroke, height, population, width }
 pub type Barrier = open | wall | gate
 
 // For each cell, what stands on its east side and on its south side.
-pub type Walls {
-  pub readonly east: List<Barrier>,
-  pub readonly south: List<Barrier>,
-  pub are_gates_open: Bool = true,
-} where east.size == population and south.size == population
+pub data Walls { east: List<Barrier>, south: List<Barrier>, are_gates_open: Bool = true }
+  where east.size == population and south.size == population
 
 pub fn Walls.new() -> Walls {
   Walls { east: List.filled(population, :open), south: List.filled(population, :open) }

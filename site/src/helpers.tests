@@ -1,0 +1,52 @@
+// Steps that the page's tests share. Places on the land are in cells, and are turned into pixels
+// here without any help from the page's own camera.
+import test_tabs { BrowserTab, TestColor, css, open_blank_tab, wait }
+
+// The GPU is drawn in software, so frames are few, and are only drawn when a test looks.
+pub fn open_world() -> BrowserTab {
+  tab = open_blank_tab()
+  tab.add_gpu()
+  tab.resize(1200, 700)
+  tab.set_frame_rate(4)
+  tab.visit("/")
+  tab.set_gpu_drawing(false)
+  tab
+}
+
+pub fn draw(tab: BrowserTab) {
+  tab.set_gpu_drawing(true)
+  wait(250ms)
+  tab.set_gpu_drawing(false)
+}
+
+// The point of the canvas that shows a place, while the whole land is in view.
+pub fn point_of(tab: BrowserTab, x: F64, y: F64) -> (F64, F64) {
+  box = tab.bounding_box(css("canvas"))
+  scale = min(box.width / 400.0, box.height / 250.0)
+  (box.width / 2.0 + (x - 200.0) * scale, box.height / 2.0 + (y - 125.0) * scale)
+}
+
+pub fn color_of(tab: BrowserTab, x: F64, y: F64) -> TestColor {
+  (across, down) = point_of(tab, x, y)
+  tab.color_at(css("canvas"), across, down)
+}
+
+// The colors of forty places in a square that's thirty cells wide.
+pub fn colors_around(tab: BrowserTab, x: F64, y: F64) -> List<TestColor> {
+  (across, down) = point_of(tab, x - 15.0, y - 15.0)
+  side = point_of(tab, x + 15.0, y).0 - across
+  List.filled_by(
+    40,
+    k => tab.color_at(
+      css("canvas"),
+      across + side * F64(k) / 40.0,
+      down + side * F64(k * 11 % 40) / 40.0,
+    ),
+  )
+}
+
+pub fn is_meadow(color: TestColor) -> Bool { color.g > color.r + 10 and color.g > color.b + 25 }
+
+pub fn is_sea(color: TestColor) -> Bool { color.b > color.r + 35 and color.b > color.g }
+
+pub fn is_gold(color: TestColor) -> Bool { color.r > 130 and color.r > color.g > color.b + 30 }
