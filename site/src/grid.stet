@@ -75,3 +75,9 @@ pub fn nearest_corner(place: Vec2) -> Corner {
     y: (place.y + 0.5).to_int_clamped(0, height),
   }
 }
+
+pub fn Corner.place(self) -> Vec2 { vec2(F32(@x), F32(@y)) }
+
+pub fn cell_under(place: Vec2) -> Cell? {
+  cell_at(try Column.of(try place.x.floor().to_int()), try Row.of(try place.y.floor().to_int()))
+}

@@ -44,3 +44,17 @@ pub fn Land.paint(edit self, stroke: Stroke, district: District) {
     if stroke.covers(grid.center_of(cell)) { @homes[cell] = district }
   }
 }
+
+// Paints everyone who can be reached from `start` without passing a wall or a gate, or crossing
+// into another district.
+pub fn Land.fill(edit self, start: Cell, district: District) {
+  before = @homes[start]
+  if before == district { return }
+  fences = Walls { ..@walls, are_gates_open: false }
+  var waiting: List<Cell> = [start]
+  while waiting.pop() is some(cell) {
+    if @homes[cell] != before { continue }
+    @homes[cell] = district
+    for heading in grid.headings { waiting.push(fences.step(cell, heading) else continue) }
+  }
+}
