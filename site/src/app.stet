@@ -29,7 +29,7 @@ task find_gpu {
 task play {
   run while @has_gpu == true and @screen is some(canvas)
 
-  var scene = Scene(), camera = Camera(), last_frame = await Window.next_frame()
+  var scene = Scene(world.land), camera = Camera(), last_frame = await Window.next_frame()
   loop {
     now = await Window.next_frame()
 

@@ -1,18 +1,34 @@
 import test_tabs { css, open_tab, wait }
-import ./helpers { colors_around, draw, is_gold, is_meadow, is_sea, open_world }
+import ./helpers {
+  color_of, colors_across, colors_around, draw, is_gold, is_meadow, is_sea, is_stone, open_world,
+}
 
 with test_tabs
 
-test "a green plain turns into golden peaks in a sea" {
+test "a green plain turns into golden peaks in a sea, except where a pot is shared" {
   set_time_limit(3m)
   tab = open_world()
   draw(tab)
-  expect colors_around(tab, 200.0, 125.0).all(is_meadow)
+  expect colors_around(tab, 312.0, 78.0).all(is_meadow)
 
-  wait(25s)
+  // Coral goes all in, and Jade shares a pot.
+  wait(3s)
   draw(tab)
-  later = colors_around(tab, 200.0, 125.0) + colors_around(tab, 100.0, 125.0)
-  expect later.count(is_sea) > 10 and later.any(is_gold)
+  coral = colors_around(tab, 312.0, 78.0) + colors_around(tab, 335.0, 78.0)
+  expect coral.count(is_sea) > 20 and coral.any(is_gold)
+  expect colors_around(tab, 82.0, 72.0).all(is_meadow)
+}
+
+test "a town has a wall, with a band of its color inside" {
+  set_time_limit(3m)
+  tab = open_world()
+  draw(tab)
+
+  // This is Amber's east wall.
+  expect colors_across(tab, 168.0, 180.0).any(is_stone)
+  expect not colors_across(tab, 150.0, 180.0).any(is_stone)
+  band = color_of(tab, 165.5, 180.0)
+  expect band.r > band.g > band.b
 }
 
 test "a browser without WebGPU is told so" {

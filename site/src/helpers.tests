@@ -2,14 +2,14 @@
 // here without any help from the page's own camera.
 import test_tabs { BrowserTab, TestColor, css, open_blank_tab, wait }
 
-// The GPU is drawn in software, so frames are few, and are only drawn when a test looks.
+// The GPU is drawn in software, so frames are few and coarse, and are only drawn when a test looks.
 pub fn open_world() -> BrowserTab {
   tab = open_blank_tab()
   tab.add_gpu()
-  tab.resize(1200, 700)
+  tab.resize(1200, 700, pixel_ratio: 0.5)
   tab.set_frame_rate(4)
-  tab.visit("/")
   tab.set_gpu_drawing(false)
+  tab.visit("/")
   tab
 }
 
@@ -50,3 +50,10 @@ pub fn is_meadow(color: TestColor) -> Bool { color.g > color.r + 10 and color.g 
 pub fn is_sea(color: TestColor) -> Bool { color.b > color.r + 35 and color.b > color.g }
 
 pub fn is_gold(color: TestColor) -> Bool { color.r > 130 and color.r > color.g > color.b + 30 }
+
+// The colors across a line that runs north and south, from two cells west of it to two cells east.
+pub fn colors_across(tab: BrowserTab, x: F64, y: F64) -> List<TestColor> {
+  List.filled_by(9, k => color_of(tab, x - 2.0 + F64(k) / 2.0, y))
+}
+
+pub fn is_stone(color: TestColor) -> Bool { color.b > 150 and 0 <= color.r - color.b < 40 and color.r >= color.g }

@@ -36,21 +36,21 @@ fn five_towns() -> Land {
   land
 }
 
-const towers_in_a_town = 18
+const corners_of_a_town = 18
 
 // A town is roughly round, and has a wall with three gates.
 fn add_town(edit land: Land, district: District, center: Vec2, radius: F32) {
-  towers = List.filled_by(towers_in_a_town, k => {
-    outward = direction(F32(k) / F32(towers_in_a_town) * tau)
+  corners = List.filled_by(corners_of_a_town, k => {
+    outward = direction(F32(k) / F32(corners_of_a_town) * tau)
     grid.nearest_corner(
       center + outward * vec2(1.15, 1) * (radius * (0.7 + noise(center + outward * 1.2) * 0.4))
     )
   })
 
-  for k, tower in towers { land.walls.build(tower, towers[(k + 1) % towers.size]) }
+  for k, corner in corners { land.walls.build(corner, corners[(k + 1) % corners.size]) }
   land.fill(grid.cell_under(center) else panic("the town is off the land"), district)
-  for k in 1..towers.size by 6 {
-    land.walls.replace(Stroke.dab(towers[k].place().mix(towers[k + 1].place(), 0.5), 4), :gate)
+  for k in 1..corners.size by 6 {
+    land.walls.replace(Stroke.dab(corners[k].place().mix(corners[k + 1].place(), 0.5), 6), :gate)
   }
 }
 

@@ -2,8 +2,9 @@
 // so the land is a flat plain of height 1 while everyone is equal.
 import gpu
 import graphics as g
+import math { tau }
 import shading {
-  Camera2d, Quad, Rgba, Vec2, exp, gray, noise, saturate, smoothstep, transparent, vec2,
+  Camera2d, Rgba, Vec2, direction, exp, gray, noise, saturate, smoothstep, transparent, vec2,
 }
 import ./camera { land_size }
 import ./grid
@@ -60,15 +61,44 @@ pub fn Relief.draw_heights(
   texture = frame.render_to_texture(width, height, transparent, format: :r16_float, (edit pass) => {
     pass.camera = area
     pass.fill(pixel => gray(smoothly(ground, pixel.position_2d()).r))
-    pass.draw_quads(
-      @heaps.cells,
+    @draw_heaps(
+      edit pass,
       :sum,
-      heap => Quad.square(heap.at, heap.peak_radius()),
-      (pixel, heap) => gray(heap.peak_height(pixel.position_2d())).opaque(),
+      heap => heap.peak_radius(),
+      (offset, heap) => gray(heap.peak_height(offset)).opaque(),
     )
   })
 
   HeightMap { texture, area }
+}
+
+// A point of the circle around a heap. `offset` is from its center, in radii.
+data Spot { offset: Vec2, heap: Heap }
+
+// Colors a circle around each heap whose radius isn't 0. Each circle is cut from one triangle of a
+// single long list, which some GPUs draw many times faster than a hundred thousand quads.
+pub inline fn Relief.draw_heaps(
+  self,
+  edit pass: g.RenderPass,
+  blend: g.Blend,
+  radius_of: pure fn(Heap) -> F32,
+  color_at: pure fn(Vec2, Heap) -> Rgba?,
+) {
+  camera = pass.camera
+  pass.draw(
+    :triangles,
+    grid.population * 3,
+    1,
+    blend,
+    (corner, _) => {
+      heap = try @heaps.cells.items().get(corner / 3)
+      radius = radius_of(heap)
+      if radius <= 0 { return none }
+      offset = direction(F32(corner % 3) * (tau / 3)) * 2
+      (camera.project(heap.at + offset * radius), Spot { offset, heap })
+    },
+    (_, spot, _) => if spot.offset.length() < 1 { color_at(spot.offset, spot.heap) } else { none },
+  )
 }
 
 // A weighted average of the modest fortunes around a cell.
@@ -104,9 +134,8 @@ fn Heap.peak_radius(self) -> F32 {
 }
 
 // A peak is a hollow-sided cone. Ridges run down from its tip, and fade out toward its foot.
-fn Heap.peak_height(self, place: Vec2) -> F32 {
+fn Heap.peak_height(self, offset: Vec2) -> F32 {
   radius = max(@peak_radius(), 0.1)
-  offset = (place - @at) / radius
   bearing = offset.normalize_or_zero() * 1.1 + offset * 1.3 + @at * 0.37
   gullies = (noise(bearing) - 0.5).abs() + (noise(bearing * 1.9 + offset * 4) - 0.5).abs() * 0.45
   distance = offset.length()

@@ -1,10 +1,13 @@
 // The picture. All that it keeps on the GPU can be made again from the game.
 import browser
 import graphics as g
-import shading { Rgb, Vec2, gray, smoothstep, srgb, transparent, vec2 }
+import shading { Camera2d, Vec2, gray, smoothstep, srgb, transparent }
+import ./borders { Borders }
 import ./camera { Camera, land_size }
+import ./land { Land }
+import ./masonry { Masonry }
 import ./purses { Shells }
-import ./relief { Relief }
+import ./relief { HeightMap, Relief }
 import ./terrain
 
 const backdrop = srgb(0x0b0f1a)
@@ -12,9 +15,16 @@ const backdrop = srgb(0x0b0f1a)
 // The terrain's heights are drawn no wider than this, however many pixels the screen has.
 const widest_height_map = 1600
 
-pub type Scene { relief: Relief, time: F64 = 0.0 }
+pub type Scene { relief: Relief, borders: Borders, masonry: Masonry, time: F64 = 0.0 }
 
-pub fn Scene.new() -> Scene { Scene { relief: Relief() } }
+pub fn Scene.new(land: Land) -> Scene {
+  Scene { relief: Relief(), borders: Borders(land.homes), masonry: Masonry(land.walls) }
+}
+
+// Call this whenever the land has changed.
+pub fn Scene.survey(edit self, land: Land) {
+  (@borders, @masonry) = (Borders(land.homes), Masonry(land.walls))
+}
 
 pub fn Scene.advance(edit self, shells: [Shells], seconds: F64) {
   @time += seconds
@@ -27,24 +37,39 @@ pub fn Scene.draw(self, canvas: HTMLCanvasElement, camera: Camera) {
   width = min(frame.width, widest_height_map)
   height = max(frame.height * width / frame.width, 1)
   heights = @relief.draw_heights(edit frame, area, width, height)
-  sunshine = frame.render_to_texture(
-    width.ceil_div(2),
-    height.ceil_div(2),
-    transparent,
-    (edit pass) => {
-      pass.camera = area
-      pass.fill(pixel => gray(terrain.sunshine(heights, pixel.position_2d(), time)))
-    },
-  )
-
+  sunshine = draw_sunshine(edit frame, heights, area, time)
   pixel_size = area.size.x / F32(width)
   frame.render_to_screen(backdrop, (edit pass) => {
     pass.camera = area
-    pass.fill(pixel => {
-      place = pixel.position_2d()
-      color = terrain.color_at(heights, place, pixel.sample(sunshine, pixel.uv).r, pixel_size, time)
-      backdrop.mix(color, smoothstep(pixel_size, 0, distance_outside(place)))
-    })
+    @draw_ground(edit pass, heights, sunshine, pixel_size)
+    @masonry.draw(edit pass, pixel_size)
+  })
+}
+
+// Shadows are soft, so they're worked out for only a quarter as many pixels as the heights.
+fn draw_sunshine(edit frame: g.Frame, heights: HeightMap, area: Camera2d, time: F32) -> g.Texture {
+  (width, height) = (heights.texture.width.ceil_div(2), heights.texture.height.ceil_div(2))
+  frame.render_to_texture(width, height, transparent, (edit pass) => {
+    pass.camera = area
+    pass.fill(pixel => gray(terrain.sunshine(heights, pixel.position_2d(), time)))
+  })
+}
+
+fn Scene.draw_ground(
+  self,
+  edit pass: g.RenderPass,
+  heights: HeightMap,
+  sunshine: g.Texture,
+  pixel_size: F32,
+) {
+  (time, inks) = (F32(@time), @borders.texture)
+  pass.fill(pixel => {
+    place = pixel.position_2d()
+    ground = terrain.color_at(heights, place, pixel.sample(sunshine, pixel.uv).r, pixel_size, time)
+    backdrop.mix(
+      borders.tint(ground, inks, place),
+      smoothstep(pixel_size, 0, distance_outside(place)),
+    )
   })
 }
 

@@ -10,7 +10,8 @@ const deep_sea = srgb(0x0e3157)
 const open_sea = srgb(0x11507a)
 const shallows = srgb(0x35a7ab)
 const sand = srgb(0xd9cd9a)
-const meadow = srgb(0x5f9c50)
+const meadow = srgb(0x4f9654)
+const pasture = srgb(0x93a84e)
 const forest = srgb(0x3b7444)
 const rock = srgb(0x9a6a3c)
 const gold = srgb(0xffb52e)
@@ -44,8 +45,10 @@ pub fn color_at(heights: HeightMap, place: Vec2, sun: F32, pixel_size: F32, time
   height = heights.at(place)
   slope = slope_at(heights, place, max(pixel_size, 0.08))
   shore = slope.length() * pixel_size * 0.7 + 0.002
-  sea_color(height, place, sun, time)
-    .mix(land_color(height, slope, sun, time), smoothstep(-shore, shore, height - sea_level))
+  sea_color(height, place, sun, time).mix(
+    land_color(soil_color(height, place), height, slope, sun, time),
+    smoothstep(-shore, shore, height - sea_level),
+  )
 }
 
 fn slope_at(heights: HeightMap, place: Vec2, step: F32) -> Vec2 {
@@ -55,13 +58,18 @@ fn slope_at(heights: HeightMap, place: Vec2, step: F32) -> Vec2 {
   ) / (step * 2)
 }
 
-fn land_color(height: F32, slope: Vec2, sun: F32, time: F32) -> Rgb {
-  soil = sand
-    .mix(meadow, smoothstep(0.56, 0.8, height))
-    .mix(forest, smoothstep(1, 1.6, height))
+// The patches of paler grass mean nothing. They only keep an equal land from looking like a cloth.
+fn soil_color(height: F32, place: Vec2) -> Rgb {
+  grass = meadow.mix(pasture, noise(place * 0.035) * 0.6 + noise(place * 0.13) * 0.3)
+  sand
+    .mix(grass, smoothstep(0.5, 0.72, height))
+    .mix(forest, smoothstep(1.05, 1.6, height))
     .mix(rock, smoothstep(1.5, 2.3, height))
     .mix(gold, smoothstep(2.2, 3.6, height))
     .mix(white_gold, smoothstep(4.5, 10, height))
+}
+
+fn land_color(soil: Rgb, height: F32, slope: Vec2, sun: F32, time: F32) -> Rgb {
   normal = Vec3.of(slope * -1, 1).normalize_or_zero()
   to_sun = Vec3.of(sun_bearing(time), sun_slope).normalize_or_zero()
   gleam = saturate(normal.dot((to_sun + vec3(0, 0, 1)).normalize_or_zero())).powi(12)

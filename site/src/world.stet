@@ -1,11 +1,11 @@
 // The state of the game and of the land, which the rest of the page reads.
 import worker
 import ./engine { Engine, Snapshot }
-import ./land { Land }
+import ./lessons { Lesson }
 import ./pace { Metronome, Pace }
 import ./purses { Purses }
 
-pub var land = Land()
+pub var land = Lesson.five_customs.land()
 pub var latest = Snapshot { rounds: 0, shells: Purses().shells }
 pub var pace = Pace.steady
 pub var has_failed = false
