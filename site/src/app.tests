@@ -24,14 +24,14 @@ test "a town has a wall, with a band of its color inside" {
   tab = open_world()
   draw(tab)
 
-  // This is Amber's east wall.
+  // This is Amber's east wall. The band is read beyond the wall's dark footing.
   expect colors_across(tab, 168.0, 180.0).any(is_stone)
   expect not colors_across(tab, 150.0, 180.0).any(is_stone)
-  band = color_of(tab, 165.5, 180.0)
+  band = color_of(tab, 164.5, 180.0)
   expect band.r > band.g > band.b
 }
 
 test "a browser without WebGPU is told so" {
   tab = open_tab("/")
-  expect tab.has_text(css("main"), "This page needs WebGPU.")
+  expect tab.has_text(css("main"), "This page needs WebGPU to draw the land.")
 }

@@ -15,8 +15,14 @@ pub data Standing {
   curve: List<F64>,
 }
 
+pub data Census { round: Size, standings: List<Standing> }
+
+pub fn Census.of(shells: [Shells], homes: [District], round: Size) -> Census {
+  Census { round, standings: standings(shells, homes) }
+}
+
 // It leaves out the districts where nobody lives.
-pub fn take_census(shells: [Shells], homes: [District]) -> List<Standing> {
+fn standings(shells: [Shells], homes: [District]) -> List<Standing> {
   var fortunes = List.filled(districts.district_count, List<Shells>())
   for cell, home in homes { fortunes[Int(home)].push(shells[cell]) }
   District.all.filter_map(district => standing_of(district, fortunes[Int(district)].sorted()))

@@ -1,9 +1,9 @@
 fn standing(shells: [Shells]) -> Standing {
-  take_census(shells, List.filled(shells.size, District.jade))[0]
+  standings(shells, List.filled(shells.size, District.jade))[0]
 }
 
 test "each district is counted apart, and an empty one isn't listed" {
-  census = take_census([30, 7, 0, 10, 0], [:iris, :pearl, :iris, :iris, :iris])
+  census = standings([30, 7, 0, 10, 0], [:iris, :pearl, :iris, :iris, :iris])
   expect census.map(
     found => (found.district, found.people, found.shells, found.broke, found.richest)
   ) == [(:pearl, 1, 7, 0, 7), (:iris, 4, 40, 2, 30)]

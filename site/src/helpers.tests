@@ -56,4 +56,10 @@ pub fn colors_across(tab: BrowserTab, x: F64, y: F64) -> List<TestColor> {
   List.filled_by(9, k => color_of(tab, x - 2.0 + F64(k) / 2.0, y))
 }
 
-pub fn is_stone(color: TestColor) -> Bool { color.b > 150 and 0 <= color.r - color.b < 40 and color.r >= color.g }
+pub fn is_stone(color: TestColor) -> Bool {
+  color.b > 150 and 0 <= color.r - color.b < 40 and color.r >= color.g
+}
+
+pub fn round_shown(tab: BrowserTab) -> Int {
+  tab.texts(css(".tally strong"))[0].replace(",", "").to_int() else panic("the round isn't a number")
+}

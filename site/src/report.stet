@@ -1,0 +1,93 @@
+// The panel beside the land, which says how evenly each district's shells are spread.
+import fields
+import extra/data_table
+import ./census { Standing }
+import ./charts { HistoryChart, LorenzChart }
+import ./districts { District }
+import ./wording
+import ./world
+
+data Line {
+  district: Text,
+  custom: Text,
+  people: Int,
+  gini: F64,
+  broke: F64,
+  top: F64,
+  richest: Int,
+}
+
+Line is fields.Fields
+
+fn line_of(standing: Standing, custom: Text) -> Line {
+  Line {
+    district: standing.district.name,
+    custom,
+    people: standing.people,
+    gini: standing.gini,
+    broke: F64(standing.broke) / F64(standing.people),
+    top: standing.share_of_richest_percent(),
+    richest: standing.richest,
+  }
+}
+
+pub view Report() {
+  <aside>
+    <section>
+      <h2>"How evenly are the shells spread?"</h2>
+      <LorenzChart standings={world.census.standings}/>
+    </section>
+    <Standings/>
+    <section>
+      <h2>
+        "Gini index" <small class="muted">" 0 is equal, and 1 is one person with everything"</small>
+      </h2>
+      <HistoryChart history={world.history}/>
+    </section>
+  </aside>
+}
+
+view Standings() {
+  live columns = [
+    data_table.column("district", "District", width: 118),
+    data_table.column("gini", "Gini", width: 48, numeric: true),
+    data_table.column("broke", "Broke", width: 58, numeric: true),
+    data_table.column("top", "Top 1%", width: 64, numeric: true),
+    data_table.column("richest", "Richest", width: 70, numeric: true),
+  ]
+  live lines = world.census.standings.map(
+    standing => line_of(standing, wording.name_of(world.land.custom_of(standing.district)))
+  )
+  live table = data_table.table(@lines, line => line.district, @columns, is_paged: false)
+
+  <data_table.Table
+    table={@table}
+    label="Districts"
+    empty="Counting…"
+    cards={false}
+    class="standings"
+  >
+    view cell(line, field) {
+      match field {
+        "district" => <Name line={line}/>
+        "gini" => "{line.gini.to_fixed(2)}"
+        "broke" => "{wording.percent(line.broke)}"
+        "top" => "{wording.percent(line.top)}"
+        else => "{line.richest.with_commas()}"
+      }
+    }
+  </data_table.Table>
+}
+
+view Name(line: Line) {
+  district = District.from_name(line.district) else return
+
+  <span
+    class="name district-{district.name}"
+    title={line.people.with_noun("neighbor", "neighbors")}
+  >
+    <strong>{district.label}</strong>
+    " "
+    <small>{line.custom}</small>
+  </span>
+}

@@ -1,0 +1,53 @@
+// The canvas, which draws the land on each frame.
+import browser
+import gpu
+import graphics
+import shading { vec2 }
+import ./camera { Camera }
+import ./scene { Scene }
+import ./world
+
+var screen: HTMLCanvasElement? = none
+var has_gpu: Bool? = none
+
+// A browser may take its GPU away, as after a long sleep, and then have none for a while.
+task find_gpu {
+  loop {
+    @has_gpu = await gpu.start()
+    if @has_gpu == true {
+      await gpu.lost()
+      @has_gpu = none
+    }
+
+    await sleep(2s)
+  }
+}
+
+task draw {
+  run while @has_gpu == true and @screen is some(canvas)
+
+  var scene = Scene(world.land), camera = Camera(), last_frame = await Window.next_frame()
+  loop {
+    now = await Window.next_frame()
+    graphics.resize_to_display(canvas)
+    camera.resize(vec2(F32(canvas.client_width), F32(canvas.client_height)))
+    scene.advance(world.shells, (now - last_frame) / 1000.0)
+    scene.draw(canvas, camera)
+    last_frame = now
+  }
+}
+
+pub view Stage() {
+  <div class="stage">
+    <canvas
+      role="img"
+      aria-label="The land. It's a green plain where people are equal, sea where they're broke, and golden peaks where they're rich."
+      on.mount={@screen = element}
+    ></canvas>
+    if world.has_failed {
+      <p class="notice">"The game couldn't be loaded. Please reload the page."</p>
+    } else if @has_gpu == false {
+      <p class="notice">"This page needs WebGPU to draw the land."</p>
+    }
+  </div>
+}

@@ -1,0 +1,24 @@
+// The words and figures that the page shows.
+import ./customs { Custom }
+
+// A custom in a few words.
+pub fn name_of(custom: Custom) -> Text {
+  match custom.kind {
+    :proportional => "Stakes of {custom.amount}%"
+    :fixed => "Stakes of {custom.amount.with_noun("shell", "shells")}"
+    :all_in => "All in"
+    :pot => "Pot of {custom.amount}%"
+    :jubilee => "Jubilee"
+  }
+}
+
+// A share is only called 0% or 100% if it's exactly that.
+pub fn percent(share: F64) -> Text {
+  if 0.0 < share < 0.001 { return "<0.1%" }
+  if 0.999 < share < 1.0 { return ">99.9%" }
+  is_extreme = 0.0 < share < 0.01 or 0.99 < share < 1.0
+  "{(share * 100.0).to_fixed(if is_extreme { 1 } else { 0 })}%"
+}
+
+expect [0.0, 0.0004, 0.004, 0.256, 0.996, 0.9996, 1.0].map(percent)
+  == ["0%", "<0.1%", "0.4%", "26%", "99.6%", ">99.9%", "100%"]
