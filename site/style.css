@@ -18,6 +18,9 @@ html, body { margin: 0; height: 100%; background: var(--night); }
 h1 { margin: 0; font: 600 21px/1.2 Georgia, "Times New Roman", serif; color: #ffd77a; white-space: nowrap; }
 .tally { display: flex; gap: 18px; margin: 0 0 0 auto; color: var(--muted-foreground); font-variant-numeric: tabular-nums; white-space: nowrap; }
 .tally strong { color: var(--foreground); }
+header select { width: auto; }
+.playback { --gap: 6px; }
+.question { margin: 0; padding: 8px 16px; text-align: center; font: italic 15.5px/1.3 Georgia, "Times New Roman", serif; color: #d8dcea; }
 main { display: flex; flex-direction: column; min-height: 0; }
 
 /* The land */

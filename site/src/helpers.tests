@@ -1,6 +1,6 @@
 // Steps that the page's tests share. Places on the land are in cells, and are turned into pixels
 // here without any help from the page's own camera.
-import test_tabs { BrowserTab, TestColor, css, open_blank_tab, wait }
+import test_tabs { BrowserTab, TestColor, becomes_true, css, open_blank_tab, wait }
 
 // The GPU is drawn in software, so frames are few and coarse, and are only drawn when a test looks.
 pub fn open_world() -> BrowserTab {
@@ -62,4 +62,25 @@ pub fn is_stone(color: TestColor) -> Bool {
 
 pub fn round_shown(tab: BrowserTab) -> Int {
   tab.texts(css(".tally strong"))[0].replace(",", "").to_int() else panic("the round isn't a number")
+}
+
+// A page with no GPU, which is quicker for tests that only read it. It's paused at round 0.
+pub fn open_paused() -> BrowserTab {
+  tab = open_blank_tab()
+  tab.set_frame_rate(4)
+  tab.visit("/")
+  tab.click("Pause")
+  tab.click("Start equal")
+  tab
+}
+
+pub fn play_rounds(tab: BrowserTab, count: Int) {
+  goal = round_shown(tab) + count
+  for _ in 0..count { tab.click("Play one round") }
+  expect becomes_true(20s, () => round_shown(tab) == goal)
+}
+
+// A column of the table of districts, counting from 1.
+pub fn column(tab: BrowserTab, number: Int) -> List<Text> {
+  tab.texts(css(".standings tbody td:nth-child({number})"))
 }

@@ -1,11 +1,7 @@
-import test_tabs { BrowserTab, becomes_true, css, open_tab }
-import ./helpers { round_shown }
+import test_tabs { becomes_true, css, open_tab }
+import ./helpers { column, round_shown }
 
 with test_tabs
-
-fn column(tab: BrowserTab, number: Int) -> List<Text> {
-  tab.texts(css(".standings tbody td:nth-child({number})"))
-}
 
 test "the report starts equal, and then follows each district's own fortunes" {
   set_time_limit(2m)

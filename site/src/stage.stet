@@ -26,9 +26,11 @@ task find_gpu {
 task draw {
   run while @has_gpu == true and @screen is some(canvas)
 
-  var scene = Scene(world.land), camera = Camera(), last_frame = await Window.next_frame()
+  var scene = Scene(world.land), surveyed = world.revision, camera = Camera()
+  var last_frame = await Window.next_frame()
   loop {
     now = await Window.next_frame()
+    if replace(edit surveyed, world.revision) != world.revision { scene.survey(world.land) }
     graphics.resize_to_display(canvas)
     camera.resize(vec2(F32(canvas.client_width), F32(canvas.client_height)))
     scene.advance(world.shells, (now - last_frame) / 1000.0)

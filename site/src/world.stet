@@ -12,18 +12,48 @@ const ms_between_censuses = 250.0
 // That's two minutes' worth.
 const most_censuses = 480
 
-pub var land = Lesson.five_customs.land()
+pub var lesson = Lesson.five_customs
+pub var land = @lesson.land()
+
+// This goes up at each change to the land, so that whatever is made from it can be made again.
+pub var revision = 0
 pub var shells = Purses().shells
 pub var census = Census { round: 0, standings: [] }
 pub var history = List<Record>()
 pub var pace = Pace.steady
+pub var is_paused = false
 pub var has_failed = false
+
+// The rounds that have been asked for one at a time, and haven't been played yet.
+var steps_due = 0
+var games_started = 0
+
+pub fn set_pace(chosen: Pace) { (@pace, @is_paused) = (chosen, false) }
+
+pub fn toggle_pause() { @is_paused = not @is_paused }
+
+pub fn step() {
+  @is_paused = true
+  @steps_due += 1
+}
+
+// Everyone gets their first hundred shells again, and the land stays as it is.
+pub fn start_over() { @games_started += 1 }
+
+pub fn open(chosen: Lesson) {
+  (@lesson, @land) = (chosen, chosen.land())
+  @revision += 1
+  start_over()
+}
 
 // What's remembered of an earlier census: the Gini index of each district that anyone lived in.
 pub data Record { round: Size, ginis: List<F64?> }
 
 // The rounds are played in a worker, so that the picture stays smooth at any pace.
 task play {
+  restart on @games_started
+
+  (@shells, @history, @steps_due) = (Purses().shells, [], 0)
   file(Census.of(@shells, @land.homes, 0))
   (seed, first_land) = (Random.below(1 << 48), @land)
   var engine = await worker.keep(() => Engine(seed, first_land)) else {
@@ -34,7 +64,8 @@ task play {
   var metronome = Metronome(), last_frame = await Window.next_frame(), next_census = 0.0
   loop {
     now = await Window.next_frame()
-    rounds = metronome.tick(@pace, (now - last_frame) / 1000.0)
+    seconds = if @is_paused { 0.0 } else { (now - last_frame) / 1000.0 }
+    rounds = metronome.tick(@pace, seconds) + replace(edit @steps_due, 0)
     last_frame = now
     if rounds > 0 { @shells = await engine.run((edit it) => it.play(rounds)) }
     if now >= next_census {

@@ -1,0 +1,68 @@
+// The bar along the top, which chooses the lesson and runs the clock.
+import icons { Icon }
+import ./lessons { Lesson }
+import ./pace { Pace }
+import ./world
+
+pub view Header() {
+  <header>
+    <h1>"A Field of Fair Bets"</h1>
+    <select aria-label="Lesson" value={world.lesson} on.change={world.open(value)}>
+      for lesson in Lesson.all {
+        <option value={lesson.name}>{lesson.title}</option>
+      }
+    </select>
+    <Playback/>
+    <Tally/>
+  </header>
+}
+
+view Playback() {
+  live action_label = if world.is_paused { "Play" } else { "Pause" }
+
+  <div class="row playback">
+    <button
+      class="icon primary"
+      aria-label={@action_label}
+      data-tip={@action_label}
+      data-tip-keys="P"
+      on.click={world.toggle_pause()}
+    >
+      <Icon name={if world.is_paused { icons.play } else { icons.pause }}/>
+    </button>
+    <button
+      class="icon ghost"
+      aria-label="Play one round"
+      data-tip="Play one round"
+      data-tip-keys="N"
+      on.click={world.step()}
+    >
+      <Icon name={icons.step_forward}/>
+    </button>
+    <div class="segmented" role="group" aria-label="Pace">
+      for pace in Pace.all {
+        <button aria-pressed={world.pace == pace} on.click={world.set_pace(pace)}>
+          {pace.label}
+        </button>
+      }
+    </div>
+    <button
+      class="ghost"
+      data-tip="Give everyone 100 shells again, and keep the land as it is"
+      on.click={world.start_over()}
+    >
+      <Icon name={icons.rotate_ccw}/>
+      "Start equal"
+    </button>
+  </div>
+}
+
+// The shells are counted afresh in each census, so the class can watch the total hold still.
+view Tally() {
+  live shells = world.census.standings.sum(standing => standing.shells)
+
+  <p class="tally">
+    <span>"Round " <strong>{world.census.round.with_commas()}</strong></span>
+    <span><strong>{@shells.with_commas()}</strong> " shells"</span>
+  </p>
+}

@@ -1,0 +1,45 @@
+import test_tabs { becomes_true, css, wait }
+import ./helpers { column, open_paused, play_rounds, round_shown }
+
+with test_tabs
+
+test "a paused game only moves a round at a time, and can be started equal again" {
+  set_time_limit(2m)
+  tab = open_paused()
+  wait(2s)
+  expect round_shown(tab) == 0
+  play_rounds(tab, 2)
+  tab.press("n")
+  expect becomes_true(10s, () => round_shown(tab) == 3)
+  wait(2s)
+  expect round_shown(tab) == 3 and not column(tab, 2).has("0.00")
+
+  tab.click("Start equal")
+  expect round_shown(tab) == 0 and column(tab, 2).all(gini => gini == "0.00")
+}
+
+test "choosing a pace sets the game going at that pace" {
+  set_time_limit(2m)
+  tab = open_paused()
+  tab.click("Slow")
+  expect becomes_true(10s, () => round_shown(tab) > 0)
+  before = round_shown(tab)
+  wait(4s)
+  expect round_shown(tab) - before == 4
+  expect tab.is_visible("Pause")
+}
+
+test "a lesson brings its own land and its own question" {
+  set_time_limit(2m)
+  tab = open_paused()
+  play_rounds(tab, 1)
+  tab.type("Lesson", "How large a pot?")
+  expect round_shown(tab) == 0
+  expect column(tab, 1)
+    == ["Pearl Stakes of 20%", "Coral Pot of 1%", "Jade Pot of 3%", "Iris Pot of 10%"]
+  expect tab.has_text(css(".question"), "How much sharing is enough?")
+
+  play_rounds(tab, 8)
+  ginis = column(tab, 2)
+  expect ginis[0] > ginis[2] > ginis[3]
+}
