@@ -28,6 +28,25 @@ main { display: flex; flex-direction: column; min-height: 0; }
 canvas { position: absolute; inset: 0; width: 100%; height: 100%; touch-action: none; }
 .notice { position: absolute; inset: 45% 16px auto; text-align: center; }
 
+.stage > :not(canvas) { pointer-events: none; }
+canvas { cursor: crosshair; }
+.ring { position: absolute; aspect-ratio: 1; translate: -50% -50%; border: 2px solid white; border-radius: 50%; box-shadow: 0 0 0 1px #0008, inset 0 0 0 1px #0008; }
+.ring.colored { border-color: var(--ink); }
+
+/* The tools */
+.toolbar { display: grid; gap: 7px; padding: 9px 16px; background: var(--panel); border-top: 1px solid var(--line); }
+.toolbar .row { --gap: 6px 12px; }
+.toolbar label { display: flex; align-items: center; gap: 7px; margin: 0; white-space: nowrap; }
+.toolbar input[type=range] { width: 76px; }
+.reach { min-width: 4.4em; font-variant-numeric: tabular-nums; }
+.swatches { display: grid; grid-template-columns: repeat(auto-fit, minmax(112px, 1fr)); gap: 6px; }
+.swatches button { display: grid; gap: 0; padding: 4px 9px; text-align: start; justify-items: start; border: 1px solid var(--line); border-left: 5px solid var(--ink); border-radius: 6px; }
+.swatches button[aria-pressed=true] { border-color: var(--ink); background: color-mix(in srgb, var(--ink) 16%, transparent); }
+.custom select { width: auto; }
+.toolbar .custom input[type=range] { width: 130px; }
+.custom p { flex: 1 1 260px; margin: 0; }
+.custom strong { color: var(--ink); }
+
 /* The census */
 aside { display: flex; flex-direction: column; gap: 12px; padding: 12px 14px; overflow-y: auto; background: var(--panel); border-left: 1px solid var(--line); }
 aside > * { flex: none; }
@@ -51,4 +70,5 @@ h2 small { font-weight: 400; font-size: 11.5px; }
   .tally { margin: 0; }
   .stage { flex: none; aspect-ratio: 8 / 5; }
   aside { border-left: 0; }
+  .toolbar .segmented span { position: absolute; clip-path: inset(50%); }
 }

@@ -2,24 +2,34 @@
 import site
 import widgets/shortcuts { Command }
 import widgets/tooltips
+import ./districts { District }
+import ./drawing
 import ./header { Header }
 import ./report { Report }
 import ./stage { Stage }
+import ./toolbar { Toolbar }
+import ./tools { Tool }
 import ./world
 
 const config = site.Config { wasm: ["site/src/engine"] }
 
-type Order = pause | step
+type Order = pause | step | undo | pick_up(Tool) | choose(District)
 
 const commands: List<Command<Order>> = [
-  Command { id: :pause, label: "Pause or play", keys: "p" },
-  Command { id: :step, label: "Play one round", keys: "n" },
+  Command { id: Order.pause, label: "Pause or play", keys: "p" },
+  Command { id: Order.step, label: "Play one round", keys: "n" },
+  Command { id: Order.undo, label: "Undo the last stroke", keys: "mod+z" },
 ]
+  + Tool.all.map(tool => Command { id: Order.pick_up(tool), label: tool.label, keys: tool.shortcut })
+  + District.all.map(district => Command { id: Order.choose(district), label: district.label, keys: "{Int(district) + 1}" })
 
 fn obey(order: Order) {
   match order {
     :pause => world.toggle_pause()
     :step => world.step()
+    :undo => drawing.undo_stroke()
+    :pick_up(tool) => drawing.pick_up(tool)
+    :choose(district) => drawing.choose(district)
   }
 }
 
@@ -31,6 +41,7 @@ view Page() {
     <main>
       <p class="question">{world.lesson.question}</p>
       <Stage/>
+      <Toolbar/>
     </main>
     <Report/>
     <tooltips.Tooltips/>

@@ -24,3 +24,7 @@ pub fn Camera.area(self) -> Camera2d {
 }
 
 pub fn Camera.resize(edit self, canvas_size: Vec2) { @canvas_size = canvas_size.max(vec2(1, 1)) }
+
+pub fn Camera.place_under(self, point: Vec2) -> Vec2 {
+  @center + (point - @canvas_size / 2) / @pixels_per_cell()
+}

@@ -9,6 +9,8 @@ pub unique type Engine { game: Game, land: Land }
 
 export fn Engine.new(seed: Int, take land: Land) -> Engine { Engine { game: Game(seed), land } }
 
+export fn Engine.set_land(edit self, take land: Land) { @land = land }
+
 // Returns everyone's shells, as they are after these rounds.
 export fn Engine.play(edit self, rounds: Size) -> List<Shells> {
   for _ in 0..rounds {

@@ -1,5 +1,6 @@
 // The bar along the top, which chooses the lesson and runs the clock.
 import icons { Icon }
+import ./drawing
 import ./lessons { Lesson }
 import ./pace { Pace }
 import ./world
@@ -7,7 +8,7 @@ import ./world
 pub view Header() {
   <header>
     <h1>"A Field of Fair Bets"</h1>
-    <select aria-label="Lesson" value={world.lesson} on.change={world.open(value)}>
+    <select aria-label="Lesson" value={world.lesson} on.change={open(value)}>
       for lesson in Lesson.all {
         <option value={lesson.name}>{lesson.title}</option>
       }
@@ -15,6 +16,11 @@ pub view Header() {
     <Playback/>
     <Tally/>
   </header>
+}
+
+fn open(lesson: Lesson) {
+  drawing.forget_strokes()
+  world.open(lesson)
 }
 
 view Playback() {

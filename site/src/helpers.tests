@@ -84,3 +84,18 @@ pub fn play_rounds(tab: BrowserTab, count: Int) {
 pub fn column(tab: BrowserTab, number: Int) -> List<Text> {
   tab.texts(css(".standings tbody td:nth-child({number})"))
 }
+
+pub fn point_at(tab: BrowserTab, x: F64, y: F64) {
+  (across, down) = point_of(tab, x, y)
+  tab.point_at(css("canvas"), across, down)
+}
+
+// Presses at the first place, drags through the others, and lets go.
+pub fn drag_through(tab: BrowserTab, places: [(F64, F64)]) {
+  for k, (x, y) in places {
+    point_at(tab, x, y)
+    if k == 0 { tab.pointer_down() }
+  }
+
+  tab.pointer_up()
+}

@@ -3,7 +3,8 @@ import browser
 import gpu
 import graphics
 import shading { vec2 }
-import ./camera { Camera }
+import ./drawing
+import ./pointing
 import ./scene { Scene }
 import ./world
 
@@ -26,15 +27,15 @@ task find_gpu {
 task draw {
   run while @has_gpu == true and @screen is some(canvas)
 
-  var scene = Scene(world.land), surveyed = world.revision, camera = Camera()
+  var scene = Scene(world.land), surveyed = world.revision
   var last_frame = await Window.next_frame()
   loop {
     now = await Window.next_frame()
     if replace(edit surveyed, world.revision) != world.revision { scene.survey(world.land) }
     graphics.resize_to_display(canvas)
-    camera.resize(vec2(F32(canvas.client_width), F32(canvas.client_height)))
+    pointing.resize(vec2(F32(canvas.client_width), F32(canvas.client_height)))
     scene.advance(world.shells, (now - last_frame) / 1000.0)
-    scene.draw(canvas, camera)
+    scene.draw(canvas, pointing.camera)
     last_frame = now
   }
 }
@@ -45,11 +46,31 @@ pub view Stage() {
       role="img"
       aria-label="The land. It's a green plain where people are equal, sea where they're broke, and golden peaks where they're rich."
       on.mount={@screen = element}
+      on.pointerdown={pointing.press(event)}
+      on.pointermove={pointing.move(event)}
+      on.pointerup={pointing.lift(event)}
+      on.pointercancel={pointing.cancel(event)}
+      on.pointerleave={pointing.leave()}
     ></canvas>
+    <BrushRing/>
     if world.has_failed {
       <p class="notice">"The game couldn't be loaded. Please reload the page."</p>
     } else if @has_gpu == false {
       <p class="notice">"This page needs WebGPU to draw the land."</p>
     }
   </div>
+}
+
+view BrushRing() {
+  point = pointing.pointer else return
+  radius = drawing.hand.radius()
+  if radius > 0 {
+    <div
+      class="ring district-{drawing.hand.district.name}"
+      class.colored={drawing.hand.tool == :paint}
+      style.left="{point.x}px"
+      style.top="{point.y}px"
+      style.width="{radius * 2}px"
+    ></div>
+  }
 }

@@ -1,5 +1,5 @@
 // The words and figures that the page shows.
-import ./customs { Custom }
+import ./customs { Custom, rounds_in_season, usual_percent }
 
 // A custom in a few words.
 pub fn name_of(custom: Custom) -> Text {
@@ -9,6 +9,17 @@ pub fn name_of(custom: Custom) -> Text {
     :all_in => "All in"
     :pot => "Pot of {custom.amount}%"
     :jubilee => "Jubilee"
+  }
+}
+
+// A custom in full, to follow "In Jade, ".
+pub fn rule_of(custom: Custom) -> Text {
+  match custom.kind {
+    :proportional => "partners stake {custom.amount}% of what the poorer one has."
+    :fixed => "partners stake {custom.amount.with_noun("shell", "shells")}, or all that the poorer one has left."
+    :all_in => "partners stake all that the poorer one has."
+    :pot => "they stake {usual_percent}%, and after each round all pay {custom.amount}% into a shared pot."
+    :jubilee => "they stake {usual_percent}%, and share everything out every {(custom.amount * rounds_in_season).with_commas()} rounds."
   }
 }
 

@@ -3,6 +3,7 @@ import worker
 import ./census { Census }
 import ./districts { District }
 import ./engine { Engine }
+import ./land { Land }
 import ./lessons { Lesson }
 import ./pace { Metronome, Pace }
 import ./purses { Purses }
@@ -49,6 +50,11 @@ pub fn open(chosen: Lesson) {
 // What's remembered of an earlier census: the Gini index of each district that anyone lived in.
 pub data Record { round: Size, ginis: List<F64?> }
 
+pub fn change(make_change: fn(edit Land)) {
+  make_change(edit @land)
+  @revision += 1
+}
+
 // The rounds are played in a worker, so that the picture stays smooth at any pace.
 task play {
   restart on @games_started
@@ -56,6 +62,7 @@ task play {
   (@shells, @history, @steps_due) = (Purses().shells, [], 0)
   file(Census.of(@shells, @land.homes, 0))
   (seed, first_land) = (Random.below(1 << 48), @land)
+  var sent = @revision
   var engine = await worker.keep(() => Engine(seed, first_land)) else {
     @has_failed = true
     return
@@ -67,6 +74,14 @@ task play {
     seconds = if @is_paused { 0.0 } else { (now - last_frame) / 1000.0 }
     rounds = metronome.tick(@pace, seconds) + replace(edit @steps_due, 0)
     last_frame = now
+
+    // Nothing waits between counting the rounds and reading the land, so a round that's asked for
+    // after a change is always played on the changed land.
+    if replace(edit sent, @revision) != @revision {
+      changed = @land
+      await engine.run((edit it) => it.set_land(changed))
+    }
+
     if rounds > 0 { @shells = await engine.run((edit it) => it.play(rounds)) }
     if now >= next_census {
       file(await engine.run((edit it) => it.take_census()))

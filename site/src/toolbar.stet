@@ -1,0 +1,139 @@
+// The tools below the land, and the custom of the district that they paint.
+import icons { Icon }
+import ./customs { Custom, Kind }
+import ./districts { District }
+import ./drawing
+import ./land { Reach }
+import ./purses { Percent }
+import ./tools { Tool }
+import ./wording
+import ./world
+
+pub view Toolbar() {
+  <div class="toolbar">
+    <div class="row"><Tools/><Settings/></div>
+    <Swatches/>
+    <CustomEditor district={drawing.hand.district}/>
+  </div>
+}
+
+view Tools() {
+  <div class="segmented" role="group" aria-label="Tool">
+    for tool in Tool.all {
+      <button
+        aria-pressed={drawing.hand.tool == tool}
+        data-tip={tool.hint}
+        data-tip-keys={tool.shortcut.upper_ascii()}
+        on.click={drawing.pick_up(tool)}
+      >
+        <ToolIcon tool={tool}/>
+        <span>{tool.label}</span>
+      </button>
+    }
+  </div>
+  <button
+    class="icon ghost"
+    aria-label="Undo"
+    data-tip="Undo the last stroke"
+    disabled={not drawing.history.can_undo()}
+    on.click={drawing.undo_stroke()}
+  >
+    <Icon name={icons.undo_2}/>
+  </button>
+  <label>
+    "Brush"
+    <input
+      type="range"
+      min="4"
+      max="120"
+      value={drawing.hand.brush_pixels}
+      on.input={drawing.size_brush(value)}
+    />
+  </label>
+}
+
+view ToolIcon(tool: Tool) {
+  match tool {
+    :paint => <Icon name={icons.paintbrush}/>
+    :fill => <Icon name={icons.paint_bucket}/>
+    :wall => <Icon name={icons.brick_wall}/>
+    :gate => <Icon name={icons.door_open}/>
+    :erase => <Icon name={icons.eraser}/>
+    :move => <Icon name={icons.hand}/>
+  }
+}
+
+view Settings() {
+  <label data-tip="How many doors someone will try, in looking for a neighbor who isn't broke">
+    <span class="reach">"Reach {world.land.reach}"</span>
+    <input
+      type="range"
+      aria-label="Reach"
+      min="1"
+      max="40"
+      value={world.land.reach}
+      on.input={set_reach(value)}
+    />
+  </label>
+  <label>
+    <input
+      type="checkbox"
+      role="switch"
+      checked={world.land.walls.are_gates_open}
+      on.change={set_gates(checked)}
+    />
+    "Gates open"
+  </label>
+}
+
+fn set_reach(reach: Reach) {
+  world.change((edit land) => { land.reach = reach })
+}
+
+fn set_gates(are_open: Bool) {
+  world.change((edit land) => { land.walls.are_gates_open = are_open })
+}
+
+view Swatches() {
+  <div class="swatches" role="group" aria-label="District">
+    for district in District.all {
+      <button
+        class="plain name district-{district.name}"
+        aria-label={district.label}
+        aria-pressed={drawing.hand.district == district}
+        on.click={drawing.choose(district)}
+      >
+        <strong>{district.label}</strong>
+        <small>{wording.name_of(world.land.custom_of(district))}</small>
+      </button>
+    }
+  </div>
+}
+
+view CustomEditor(district: District) {
+  live custom = world.land.custom_of(district)
+
+  fn keep(chosen: Custom) {
+    world.change((edit land) => land.set_custom(district, chosen))
+  }
+
+  fn set_amount(amount: Percent) { keep(Custom { ..@custom, amount }) }
+
+  <div class="row custom district-{district.name}">
+    <select aria-label="Custom" value={@custom.kind} on.change={keep(Custom.of(value))}>
+      for kind in Kind.all {
+        <option value={kind.name}>{kind.label}</option>
+      }
+    </select>
+    <input
+      type="range"
+      aria-label="Amount"
+      min="1"
+      max="100"
+      disabled={@custom.kind == :all_in}
+      value={@custom.amount}
+      on.input={set_amount(value)}
+    />
+    <p>"In " <strong>{district.label}</strong> ", {wording.rule_of(@custom)}"</p>
+  </div>
+}

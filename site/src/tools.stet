@@ -1,0 +1,40 @@
+// What each tool does to the land as it's dragged.
+import shading { Vec2 }
+import ./districts { District }
+import ./grid { Stroke }
+import ./land { Land }
+
+pub table Tool | label: Str | shortcut: Str | hint: Str {
+  paint        | "Paint"    | "b"           | "Drag to paint the chosen district"
+  fill         | "Fill"     | "f"           | "Click to paint as far as the nearest walls and borders"
+  wall         | "Wall"     | "w"           | "Drag to build a wall, which no bet can cross"
+  gate         | "Gate"     | "g"           | "Click on a wall to make a gate"
+  erase        | "Erase"    | "e"           | "Drag to pull down walls and gates"
+  move         | "Move"     | "m"           | "Drag to move the land, and scroll or pinch to zoom"
+}
+
+// Sizes on the screen stay the same as the camera zooms in, so that it allows finer work.
+pub data Hand { tool: Tool = :paint, district: District = :jade, brush_pixels: Int = 40 }
+
+// The radius of what the tool touches, in pixels.
+pub fn Hand.radius(self) -> F32 {
+  match @tool {
+    :paint => F32(@brush_pixels)
+    :gate | :erase => 14
+    :fill | :wall | :move => 0
+  }
+}
+
+// A press is a drag that starts and ends at the same place.
+pub fn Hand.drag(self, edit land: Land, from: Vec2, to: Vec2, pixels_per_cell: F32) {
+  // Even the smallest stroke has to cover the cell that it's in.
+  stroke = Stroke { from, to, radius: max(@radius() / pixels_per_cell, 0.71) }
+  match @tool {
+    :paint => land.paint(stroke, @district)
+    :fill => if from == to and grid.cell_under(to) is some(cell) { land.fill(cell, @district) }
+    :wall => land.walls.build(grid.nearest_corner(from), grid.nearest_corner(to))
+    :gate => land.walls.replace(stroke, :gate)
+    :erase => land.walls.replace(stroke, :open)
+    :move => {}
+  }
+}
