@@ -25,12 +25,11 @@ main { display: flex; flex-direction: column; min-height: 0; }
 
 /* The land */
 .stage { position: relative; flex: 1; min-height: 0; overflow: hidden; }
-canvas { position: absolute; inset: 0; width: 100%; height: 100%; touch-action: none; }
-.notice { position: absolute; inset: 45% 16px auto; text-align: center; }
+canvas { position: absolute; inset: 0; width: 100%; height: 100%; touch-action: none; cursor: crosshair; }
+.notice { position: absolute; pointer-events: none; inset: 45% 16px auto; text-align: center; }
 
-.stage > :not(canvas) { pointer-events: none; }
-canvas { cursor: crosshair; }
-.ring { position: absolute; aspect-ratio: 1; translate: -50% -50%; border: 2px solid white; border-radius: 50%; box-shadow: 0 0 0 1px #0008, inset 0 0 0 1px #0008; }
+canvas.movable { cursor: grab; }
+.ring { position: absolute; pointer-events: none; aspect-ratio: 1; translate: -50% -50%; border: 2px solid white; border-radius: 50%; box-shadow: 0 0 0 1px #0008, inset 0 0 0 1px #0008; }
 .ring.colored { border-color: var(--ink); }
 
 /* The tools */

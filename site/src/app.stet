@@ -5,6 +5,7 @@ import widgets/tooltips
 import ./districts { District }
 import ./drawing
 import ./header { Header }
+import ./pointing
 import ./report { Report }
 import ./stage { Stage }
 import ./toolbar { Toolbar }
@@ -36,7 +37,7 @@ fn obey(order: Order) {
 view Page() {
   var listener = shortcuts.Listener()
 
-  <div class="page dark" on.keydown={if @listener.press(event, commands) is some(order) { obey(order) }}>
+  <div class="page dark" on.keydown={if @listener.press(event, commands) is some(order) { obey(order) } else { pointing.press_key(event) }}>
     <Header/>
     <main>
       <p class="question">{world.lesson.question}</p>

@@ -13,6 +13,7 @@ pub var history = undo.History<Land>.new(30)
 // While a stroke is being made, these are the land as it was before, and where the pointer is.
 var before: Land? = none
 var last_place = Vec2.zero()
+pub live is_in_stroke = @before is not none
 
 pub fn pick_up(tool: Tool) { @hand.tool = tool }
 
@@ -29,7 +30,6 @@ pub fn begin(place: Vec2, pixels_per_cell: F32) {
 }
 
 pub fn extend(place: Vec2, pixels_per_cell: F32) {
-  if @before is none { return }
   (from, held) = (replace(edit @last_place, place), @hand)
   world.change((edit land) => held.drag(edit land, from, place, pixels_per_cell))
 }

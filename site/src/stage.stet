@@ -1,8 +1,10 @@
 // The canvas, which draws the land on each frame.
 import browser
+import extra/zoomable/buttons
 import gpu
 import graphics
 import shading { vec2 }
+import ./camera
 import ./drawing
 import ./pointing
 import ./scene { Scene }
@@ -44,6 +46,7 @@ pub view Stage() {
   <div class="stage">
     <canvas
       role="img"
+      class.movable={drawing.hand.tool == :move}
       aria-label="The land. It's a green plain where people are equal, sea where they're broke, and golden peaks where they're rich."
       on.mount={@screen = element}
       on.pointerdown={pointing.press(event)}
@@ -51,8 +54,15 @@ pub view Stage() {
       on.pointerup={pointing.lift(event)}
       on.pointercancel={pointing.cancel(event)}
       on.pointerleave={pointing.leave()}
+      on.wheel.prevent={pointing.turn_wheel(event)}
+      on.contextmenu.prevent={}
     ></canvas>
     <BrushRing/>
+    <buttons.Buttons
+      can_zoom_in={pointing.camera.zoom < camera.most_zoom}
+      can_zoom_out={pointing.camera.zoom > 1}
+      on.zoom={pointing.zoom_by(value)}
+    />
     if world.has_failed {
       <p class="notice">"The game couldn't be loaded. Please reload the page."</p>
     } else if @has_gpu == false {
