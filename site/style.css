@@ -31,15 +31,25 @@ canvas { position: absolute; inset: 0; width: 100%; height: 100%; touch-action: 
 canvas.movable { cursor: grab; }
 .ring { position: absolute; pointer-events: none; aspect-ratio: 1; translate: -50% -50%; border: 2px solid white; border-radius: 50%; box-shadow: 0 0 0 1px #0008, inset 0 0 0 1px #0008; }
 .ring.colored { border-color: var(--ink); }
+.caption, .readout { position: absolute; margin: 0; padding: 3px 9px; border-radius: 7px; background: #0b0f1ac4; pointer-events: none; white-space: nowrap; }
+.caption { translate: -50% -50%; text-align: center; }
+.caption.name small { color: #d8dcea; }
+.readout { left: 8px; bottom: 8px; font-size: 12.5px; font-variant-numeric: tabular-nums; }
+.key { display: flex; gap: 12px; }
+.key span::before { content: ""; display: inline-block; width: 10px; height: 10px; margin-right: 5px; border-radius: 50%; background: var(--ink); }
+.key .sea { --ink: #1a5a92; }
+.key .plain-land { --ink: #74a553; }
+.key .peak { --ink: #ffc23d; }
 
 /* The tools */
 .toolbar { display: grid; gap: 7px; padding: 9px 16px; background: var(--panel); border-top: 1px solid var(--line); }
 .toolbar .row { --gap: 6px 12px; }
 .toolbar label { display: flex; align-items: center; gap: 7px; margin: 0; white-space: nowrap; }
 .toolbar input[type=range] { width: 76px; }
+.toolbar input[role=switch] { margin: 0; }
 .reach { min-width: 4.4em; font-variant-numeric: tabular-nums; }
 .swatches { display: grid; grid-template-columns: repeat(auto-fit, minmax(112px, 1fr)); gap: 6px; }
-.swatches button { display: grid; gap: 0; padding: 4px 9px; text-align: start; justify-items: start; border: 1px solid var(--line); border-left: 5px solid var(--ink); border-radius: 6px; }
+.swatches button { display: grid; gap: 0; padding: 4px 9px; text-align: start; justify-content: start; border: 1px solid var(--line); border-left: 5px solid var(--ink); border-radius: 6px; }
 .swatches button[aria-pressed=true] { border-color: var(--ink); background: color-mix(in srgb, var(--ink) 16%, transparent); }
 .custom select { width: auto; }
 .toolbar .custom input[type=range] { width: 130px; }
@@ -69,5 +79,7 @@ h2 small { font-weight: 400; font-size: 11.5px; }
   .tally { margin: 0; }
   .stage { flex: none; aspect-ratio: 8 / 5; }
   aside { border-left: 0; }
+  .caption { font-size: 11px; padding: 1px 5px; }
+  .caption small, .key { display: none; }
   .toolbar .segmented span { position: absolute; clip-path: inset(50%); }
 }

@@ -21,8 +21,16 @@ const commands: List<Command<Order>> = [
   Command { id: Order.step, label: "Play one round", keys: "n" },
   Command { id: Order.undo, label: "Undo the last stroke", keys: "mod+z" },
 ]
-  + Tool.all.map(tool => Command { id: Order.pick_up(tool), label: tool.label, keys: tool.shortcut })
-  + District.all.map(district => Command { id: Order.choose(district), label: district.label, keys: "{Int(district) + 1}" })
+  + Tool.all.map(tool => Command {
+    id: Order.pick_up(tool),
+    label: tool.label,
+    keys: tool.shortcut,
+  })
+  + District.all.map(district => Command {
+    id: Order.choose(district),
+    label: district.label,
+    keys: "{Int(district) + 1}",
+  })
 
 fn obey(order: Order) {
   match order {
@@ -37,7 +45,16 @@ fn obey(order: Order) {
 view Page() {
   var listener = shortcuts.Listener()
 
-  <div class="page dark" on.keydown={if @listener.press(event, commands) is some(order) { obey(order) } else { pointing.press_key(event) }}>
+  <div
+    class="page dark"
+    on.keydown={
+      if @listener.press(event, commands) is some(order) {
+        obey(order)
+      } else {
+        pointing.press_key(event)
+      }
+    }
+  >
     <Header/>
     <main>
       <p class="question">{world.lesson.question}</p>

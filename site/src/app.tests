@@ -1,6 +1,7 @@
-import test_tabs { css, open_tab, wait }
+import test_tabs { becomes_true, css, open_tab, wait }
 import ./helpers {
   color_of, colors_across, colors_around, draw, is_gold, is_meadow, is_sea, is_stone, open_world,
+  richest_around, round_shown,
 }
 
 with test_tabs
@@ -17,6 +18,23 @@ test "a green plain turns into golden peaks in a sea, except where a pot is shar
   coral = colors_around(tab, 312.0, 78.0) + colors_around(tab, 335.0, 78.0)
   expect coral.count(is_sea) > 20 and coral.any(is_gold)
   expect colors_around(tab, 82.0, 72.0).all(is_meadow)
+}
+
+test "the richest neighbor stands on a golden peak, under a star" {
+  set_time_limit(4m)
+  tab = open_world()
+  tab.click("Fast")
+  expect becomes_true(20s, () => round_shown(tab) > 150)
+  tab.click("Pause")
+  wait(2s)
+  (x, y) = richest_around(tab, 312.0, 78.0)
+  draw(tab)
+
+  // The sun is in the northwest, so only the star can light the southeast side of the tip.
+  sunny_side = tab.color_at(css("canvas"), x - 6.0, y - 6.0)
+  shady_side = tab.color_at(css("canvas"), x + 6.0, y + 6.0)
+  expect is_gold(sunny_side) and sunny_side.r > shady_side.r + 50
+  expect tab.color_at(css("canvas"), x + 1.0, y + 1.0).r > 235
 }
 
 test "a town has a wall, with a band of its color inside" {

@@ -99,3 +99,19 @@ pub fn drag_through(tab: BrowserTab, places: [(F64, F64)]) {
 
   tab.pointer_up()
 }
+
+// Sweeps the pointer over a square of fifty cells, and returns the point of the canvas where the
+// page rings the richest neighbor that it finds.
+pub fn richest_around(tab: BrowserTab, x: F64, y: F64) -> (F64, F64) {
+  canvas = tab.bounding_box(css("canvas"))
+  var most = 0, found = (0.0, 0.0)
+  for k in 0..64 {
+    point_at(tab, x + (F64(k % 8) - 3.5) * 6.5, y + (F64(k / 8) - 3.5) * 6.5)
+    shells = tab.texts(css(".readout strong"))[0].cut(' ').0.replace(",", "").to_int() else panic("no number")
+    if shells <= most { continue }
+    ring = tab.bounding_box(css(".ring.picked"))
+    (most, found) = (shells, (ring.x + ring.width / 2.0 - canvas.x, ring.y + ring.height / 2.0 - canvas.y))
+  }
+
+  found
+}

@@ -49,11 +49,11 @@ pub view Report() {
 
 view Standings() {
   live columns = [
-    data_table.column("district", "District", width: 118),
-    data_table.column("gini", "Gini", width: 48, numeric: true),
-    data_table.column("broke", "Broke", width: 58, numeric: true),
-    data_table.column("top", "Top 1%", width: 64, numeric: true),
-    data_table.column("richest", "Richest", width: 70, numeric: true),
+    data_table.column("district", "District", sortable: false, width: 118),
+    data_table.column("gini", "Gini", sortable: false, width: 48, numeric: true),
+    data_table.column("broke", "Broke", sortable: false, width: 58, numeric: true),
+    data_table.column("top", "Top 1%", sortable: false, width: 64, numeric: true),
+    data_table.column("richest", "Richest", sortable: false, width: 70, numeric: true),
   ]
   live lines = world.census.standings.map(
     standing => line_of(standing, wording.name_of(world.land.custom_of(standing.district)))

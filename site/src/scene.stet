@@ -4,6 +4,7 @@ import graphics as g
 import shading { Camera2d, Vec2, gray, smoothstep, srgb, transparent }
 import ./borders { Borders }
 import ./camera { Camera, land_size }
+import ./glitter
 import ./land { Land }
 import ./masonry { Masonry }
 import ./purses { Shells }
@@ -43,6 +44,7 @@ pub fn Scene.draw(self, canvas: HTMLCanvasElement, camera: Camera) {
     pass.camera = area
     @draw_ground(edit pass, heights, sunshine, pixel_size)
     @masonry.draw(edit pass, pixel_size)
+    glitter.draw(edit pass, @relief, pixel_size, time)
   })
 }
 

@@ -5,6 +5,7 @@ import gpu
 import graphics
 import shading { vec2 }
 import ./camera
+import ./captions { DistrictNames, Readout }
 import ./drawing
 import ./pointing
 import ./scene { Scene }
@@ -57,6 +58,8 @@ pub view Stage() {
       on.wheel.prevent={pointing.turn_wheel(event)}
       on.contextmenu.prevent={}
     ></canvas>
+    <DistrictNames/>
+    <Readout/>
     <BrushRing/>
     <buttons.Buttons
       can_zoom_in={pointing.camera.zoom < camera.most_zoom}

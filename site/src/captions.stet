@@ -1,0 +1,52 @@
+// The words that lie over the land: the districts' names, a key, and who's under the pointer.
+import ./drawing
+import ./grid { Cell }
+import ./landmarks
+import ./pointing
+import ./wording
+import ./world
+
+// The pointer picks out the richest neighbor within this many pixels, since a cell is hard to hit.
+const pick_pixels: F32 = 9
+
+pub view DistrictNames() {
+  live hearts = landmarks.hearts(world.land.homes)
+
+  // A name would only get in the way of a stroke, or of a close look.
+  if drawing.is_in_stroke or pointing.camera.zoom > 3 { return }
+  for heart in @hearts {
+    point = pointing.camera.point_of(heart.place)
+    <p
+      class="caption name district-{heart.district.name}"
+      style.left="{point.x}px"
+      style.top="{point.y}px"
+    >
+      <strong>{heart.district.label}</strong>
+      " "
+      <small>{wording.name_of(world.land.custom_of(heart.district))}</small>
+    </p>
+  }
+}
+
+fn picked_cell() -> Cell? {
+  camera = pointing.camera
+  place = camera.place_under(try pointing.pointer)
+  landmarks.richest_near(place, pick_pixels / camera.pixels_per_cell(), world.shells)
+}
+
+pub view Readout() {
+  if picked_cell() is some(cell) {
+    point = pointing.camera.point_of(grid.center_of(cell))
+    <div class="ring picked" style.left="{point.x}px" style.top="{point.y}px" style.width="11px"></div>
+    <p class="readout">
+      "This neighbor in {world.land.homes[cell].label} has "
+      <strong>{Int(world.shells[cell]).with_noun("shell", "shells")}</strong>
+    </p>
+  } else {
+    <p class="readout key">
+      <span class="sea">"Few shells nearby"</span>
+      <span class="plain-land">"About 100 each"</span>
+      <span class="peak">"A great fortune"</span>
+    </p>
+  }
+}

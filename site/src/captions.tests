@@ -1,0 +1,19 @@
+import test_tabs { css }
+import ./helpers { open_paused, point_at, point_of }
+
+with test_tabs
+
+test "each district's name lies on it, and pointing says what a neighbor has" {
+  set_time_limit(2m)
+  tab = open_paused()
+  expect tab.texts(css(".caption strong")) == ["Pearl", "Coral", "Jade", "Iris", "Amber"]
+  (canvas, name) =
+    (tab.bounding_box(css("canvas")), tab.bounding_box(css(".caption.district-jade")))
+  (x, y) = point_of(tab, 82.0, 72.0)
+  expect (name.x + name.width / 2.0 - canvas.x - x).abs() < 50.0
+  expect (name.y + name.height / 2.0 - canvas.y - y).abs() < 50.0
+
+  expect tab.has_text(css(".readout"), "A great fortune")
+  point_at(tab, 312.0, 78.0)
+  expect tab.texts(css(".readout")) == ["This neighbor in Coral has 100 shells"]
+}
