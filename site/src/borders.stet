@@ -39,7 +39,10 @@ fn share_of_strangers(map: g.Texture, place: Vec2) -> F32 {
   strangers / F32(samples)
 }
 
-pub fn tint(color: Rgb, borders: g.Texture, place: Vec2) -> Rgb {
+// The band narrows as the camera comes closer. A white one is kept faint, or it would look like fog.
+pub fn tint(color: Rgb, borders: g.Texture, place: Vec2, pixel_size: F32) -> Rgb {
   ink = relief.smoothly(borders, place)
-  color.mix(ink.rgb() * 0.8, smoothstep(0, 0.45, ink.a) * 0.62)
+  whiteness = min(ink.r, min(ink.g, ink.b))
+  band = smoothstep(smoothstep(0.3, 0.03, pixel_size) * 0.3, 0.45, ink.a)
+  color.mix(ink.rgb() * 0.8, band * (0.75 - whiteness * 0.7))
 }

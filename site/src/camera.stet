@@ -5,7 +5,7 @@ import ./grid
 
 pub const land_size = vec2(F32(grid.width), F32(grid.height))
 
-pub const most_zoom: F32 = 24
+pub const most_zoom: F32 = 32
 
 // At a `zoom` of 1 the whole land just fits in the canvas.
 pub type Camera {
@@ -23,6 +23,16 @@ pub fn Camera.pixels_per_cell(self) -> F32 {
 pub fn Camera.area(self) -> Camera2d {
   size = @canvas_size / @pixels_per_cell()
   Camera2d { top_left: @center - size / 2, size }
+}
+
+pub fn Camera.cells_in_sight(self) -> grid.Area {
+  (low, high) = (@place_under(Vec2.zero()), @place_under(@canvas_size) + 1)
+  grid.Area {
+    left: low.x.to_int_clamped(),
+    top: low.y.to_int_clamped(),
+    right: high.x.to_int_clamped(),
+    bottom: high.y.to_int_clamped(),
+  }
 }
 
 pub fn Camera.resize(edit self, canvas_size: Vec2) {

@@ -31,16 +31,21 @@ pub view DistrictNames() {
 fn picked_cell() -> Cell? {
   camera = pointing.camera
   place = camera.place_under(try pointing.pointer)
-  landmarks.richest_near(place, pick_pixels / camera.pixels_per_cell(), world.shells)
+  landmarks.richest_near(place, pick_pixels / camera.pixels_per_cell(), world.latest.shells)
 }
 
 pub view Readout() {
   if picked_cell() is some(cell) {
     point = pointing.camera.point_of(grid.center_of(cell))
-    <div class="ring picked" style.left="{point.x}px" style.top="{point.y}px" style.width="11px"></div>
+    <div
+      class="ring picked"
+      style.left="{point.x}px"
+      style.top="{point.y}px"
+      style.width="11px"
+    ></div>
     <p class="readout">
       "This neighbor in {world.land.homes[cell].label} has "
-      <strong>{Int(world.shells[cell]).with_noun("shell", "shells")}</strong>
+      <strong>{Int(world.latest.shells[cell]).with_noun("shell", "shells")}</strong>
     </p>
   } else {
     <p class="readout key">

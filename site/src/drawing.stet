@@ -1,6 +1,6 @@
 // The tool in hand, the stroke that it's making, and the strokes that can be undone.
-import extra/undo
 import shading { Vec2 }
+import extra/undo
 import ./districts { District }
 import ./land { Land }
 import ./tools { Hand, Tool }

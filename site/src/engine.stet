@@ -2,8 +2,9 @@
 // page holds a handle to it, and gets copies of what it needs to show.
 import ./census { Census }
 import ./game { Game }
+import ./grid { Area }
 import ./land { Land }
-import ./purses { Shells }
+import ./purses { Bet, Shells }
 
 pub unique type Engine { game: Game, land: Land }
 
@@ -11,15 +12,29 @@ export fn Engine.new(seed: Int, take land: Land) -> Engine { Engine { game: Game
 
 export fn Engine.set_land(edit self, take land: Land) { @land = land }
 
-// Returns everyone's shells, as they are after these rounds.
-export fn Engine.play(edit self, rounds: Size) -> List<Shells> {
+// Everyone's shells after a round, and those of its bets that were lost in the watched area.
+pub data Outcome { round: Size, shells: List<Shells>, bets: List<Bet> }
+
+export fn Engine.play(edit self, rounds: Size, watched: Area?) -> Outcome {
+  var bets = List<Bet>()
   for _ in 0..rounds {
-    @game.play_round(@land, _ => {})
+    bets.clear()
+    @game.play_round(@land, bet => if watched is some(area) and area.has(bet.loser) {
+      bets.push(bet)
+    })
   }
 
-  @game.purses.shells
+  Outcome { round: @game.rounds, shells: @game.purses.shells, bets }
 }
 
 export fn Engine.take_census(self) -> Census {
   Census.of(@game.purses.shells, @land.homes, @game.rounds)
+}
+
+test "only the last round's bets are reported, and only those in the watched area" {
+  var engine = Engine(1, Land())
+  expect engine.play(1, none).bets.is_empty()
+  outcome = engine.play(3, Area { left: 10, top: 20, right: 40, bottom: 30 })
+  expect outcome.round == 4 and 250 < outcome.bets.size < 350
+  expect outcome.bets.all(bet => 10 <= bet.loser % 400 < 40 and 20 <= bet.loser / 400 < 30)
 }

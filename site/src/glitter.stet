@@ -12,7 +12,9 @@ pub fn draw(edit pass: g.RenderPass, relief: Relief, pixel_size: F32, time: F32)
   relief.draw_heaps(
     edit pass,
     :add,
-    heap => if heap.fortune < least_fortune { 0 } else {
+    heap => if heap.fortune < least_fortune {
+      0
+    } else {
       min(heap.peak_size() * 1.25, pixel_size * 45) * brightness(heap, time)
     },
     (offset, _) => star(offset),

@@ -40,6 +40,13 @@ pub spec fn doors_between(a: Cell, b: Cell) -> Int {
 // A point where cells meet. Walls run from corner to corner.
 pub data Corner { x: Int, y: Int } where 0 <= x <= width and 0 <= y <= height
 
+// A rectangle of cells, which stops short of its `right` column and its `bottom` row.
+pub data Area { left: Int, top: Int, right: Int, bottom: Int }
+
+pub fn Area.has(self, cell: Cell) -> Bool {
+  @left <= column_of(cell) < @right and @top <= row_of(cell) < @bottom
+}
+
 // The area that a round brush covers as it's dragged in a straight line. Places are measured in
 // cells from the land's top left corner, and may be outside the land.
 pub data Stroke { from: Vec2, to: Vec2, radius: F32 }

@@ -61,7 +61,8 @@ pub fn is_stone(color: TestColor) -> Bool {
 }
 
 pub fn round_shown(tab: BrowserTab) -> Int {
-  tab.texts(css(".tally strong"))[0].replace(",", "").to_int() else panic("the round isn't a number")
+  tab.texts(css(".tally strong"))[0].replace(",", "").to_int()
+    else panic("the round isn't a number")
 }
 
 // A page with no GPU, which is quicker for tests that only read it. It's paused at round 0.
@@ -107,10 +108,12 @@ pub fn richest_around(tab: BrowserTab, x: F64, y: F64) -> (F64, F64) {
   var most = 0, found = (0.0, 0.0)
   for k in 0..64 {
     point_at(tab, x + (F64(k % 8) - 3.5) * 6.5, y + (F64(k / 8) - 3.5) * 6.5)
-    shells = tab.texts(css(".readout strong"))[0].cut(' ').0.replace(",", "").to_int() else panic("no number")
+    shells = tab.texts(css(".readout strong"))[0].cut(' ').0.replace(",", "").to_int()
+      else panic("no number")
     if shells <= most { continue }
     ring = tab.bounding_box(css(".ring.picked"))
-    (most, found) = (shells, (ring.x + ring.width / 2.0 - canvas.x, ring.y + ring.height / 2.0 - canvas.y))
+    (most, found) =
+      (shells, (ring.x + ring.width / 2.0 - canvas.x, ring.y + ring.height / 2.0 - canvas.y))
   }
 
   found

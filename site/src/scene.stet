@@ -4,10 +4,11 @@ import graphics as g
 import shading { Camera2d, Vec2, gray, smoothstep, srgb, transparent }
 import ./borders { Borders }
 import ./camera { Camera, land_size }
+import ./close_up { Flights }
+import ./engine { Outcome }
 import ./glitter
 import ./land { Land }
 import ./masonry { Masonry }
-import ./purses { Shells }
 import ./relief { HeightMap, Relief }
 import ./terrain
 
@@ -16,10 +17,21 @@ const backdrop = srgb(0x0b0f1a)
 // The terrain's heights are drawn no wider than this, however many pixels the screen has.
 const widest_height_map = 1600
 
-pub type Scene { relief: Relief, borders: Borders, masonry: Masonry, time: F64 = 0.0 }
+pub type Scene {
+  relief: Relief,
+  borders: Borders,
+  masonry: Masonry,
+  flights: Flights,
+  time: F64 = 0.0,
+}
 
 pub fn Scene.new(land: Land) -> Scene {
-  Scene { relief: Relief(), borders: Borders(land.homes), masonry: Masonry(land.walls) }
+  Scene {
+    relief: Relief(),
+    borders: Borders(land.homes),
+    masonry: Masonry(land.walls),
+    flights: Flights(),
+  }
 }
 
 // Call this whenever the land has changed.
@@ -27,9 +39,10 @@ pub fn Scene.survey(edit self, land: Land) {
   (@borders, @masonry) = (Borders(land.homes), Masonry(land.walls))
 }
 
-pub fn Scene.advance(edit self, shells: [Shells], seconds: F64) {
+pub fn Scene.advance(edit self, latest: Outcome, seconds: F64) {
   @time += seconds
-  @relief.follow(shells, F32(seconds))
+  @relief.follow(latest.shells, F32(seconds))
+  @flights.advance(latest.round, latest.bets, seconds)
 }
 
 pub fn Scene.draw(self, canvas: HTMLCanvasElement, camera: Camera) {
@@ -40,10 +53,18 @@ pub fn Scene.draw(self, canvas: HTMLCanvasElement, camera: Camera) {
   heights = @relief.draw_heights(edit frame, area, width, height)
   sunshine = draw_sunshine(edit frame, heights, area, time)
   pixel_size = area.size.x / F32(width)
+  closeness = close_up.closeness(camera.pixels_per_cell())
   frame.render_to_screen(backdrop, (edit pass) => {
     pass.camera = area
-    @draw_ground(edit pass, heights, sunshine, pixel_size)
+
+    // The ground dims behind the shells, so that they stand out.
+    @draw_ground(edit pass, heights, sunshine, pixel_size, 1 - closeness * 0.5)
     @masonry.draw(edit pass, pixel_size)
+    if closeness > 0 {
+      close_up.draw_shells(edit pass, @relief, closeness, pixel_size)
+      @flights.draw(edit pass, closeness)
+    }
+
     glitter.draw(edit pass, @relief, pixel_size, time)
   })
 }
@@ -63,13 +84,14 @@ fn Scene.draw_ground(
   heights: HeightMap,
   sunshine: g.Texture,
   pixel_size: F32,
+  brightness: F32,
 ) {
   (time, inks) = (F32(@time), @borders.texture)
   pass.fill(pixel => {
     place = pixel.position_2d()
     ground = terrain.color_at(heights, place, pixel.sample(sunshine, pixel.uv).r, pixel_size, time)
     backdrop.mix(
-      borders.tint(ground, inks, place),
+      borders.tint(ground * brightness, inks, place, pixel_size),
       smoothstep(pixel_size, 0, distance_outside(place)),
     )
   })

@@ -1,11 +1,12 @@
 // The canvas, which draws the land on each frame.
 import browser
-import extra/zoomable/buttons
 import gpu
 import graphics
 import shading { vec2 }
+import extra/zoomable/buttons
 import ./camera
 import ./captions { DistrictNames, Readout }
+import ./close_up
 import ./drawing
 import ./pointing
 import ./scene { Scene }
@@ -37,7 +38,9 @@ task draw {
     if replace(edit surveyed, world.revision) != world.revision { scene.survey(world.land) }
     graphics.resize_to_display(canvas)
     pointing.resize(vec2(F32(canvas.client_width), F32(canvas.client_height)))
-    scene.advance(world.shells, (now - last_frame) / 1000.0)
+    is_close = close_up.closeness(pointing.camera.pixels_per_cell()) > 0
+    world.watch(if is_close { pointing.camera.cells_in_sight() } else { none })
+    scene.advance(world.latest, (now - last_frame) / 1000.0)
     scene.draw(canvas, pointing.camera)
     last_frame = now
   }
@@ -77,6 +80,7 @@ pub view Stage() {
 view BrushRing() {
   point = pointing.pointer else return
   radius = drawing.hand.radius()
+
   if radius > 0 {
     <div
       class="ring district-{drawing.hand.district.name}"

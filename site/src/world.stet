@@ -2,7 +2,8 @@
 import worker
 import ./census { Census }
 import ./districts { District }
-import ./engine { Engine }
+import ./engine { Engine, Outcome }
+import ./grid { Area }
 import ./land { Land }
 import ./lessons { Lesson }
 import ./pace { Metronome, Pace }
@@ -18,7 +19,7 @@ pub var land = @lesson.land()
 
 // This goes up at each change to the land, so that whatever is made from it can be made again.
 pub var revision = 0
-pub var shells = Purses().shells
+pub var latest = opening()
 pub var census = Census { round: 0, standings: [] }
 pub var history = List<Record>()
 pub var pace = Pace.steady
@@ -28,6 +29,13 @@ pub var has_failed = false
 // The rounds that have been asked for one at a time, and haven't been played yet.
 var steps_due = 0
 var games_started = 0
+
+// The part of the land whose bets are wanted, if the camera is close enough to show them.
+var watched: Area? = none
+
+fn opening() -> Outcome { Outcome { round: 0, shells: Purses().shells, bets: [] } }
+
+pub fn watch(area: Area?) { @watched = area }
 
 pub fn set_pace(chosen: Pace) { (@pace, @is_paused) = (chosen, false) }
 
@@ -59,8 +67,8 @@ pub fn change(make_change: fn(edit Land)) {
 task play {
   restart on @games_started
 
-  (@shells, @history, @steps_due) = (Purses().shells, [], 0)
-  file(Census.of(@shells, @land.homes, 0))
+  (@latest, @history, @steps_due) = (opening(), [], 0)
+  file(Census.of(@latest.shells, @land.homes, 0))
   (seed, first_land) = (Random.below(1 << 48), @land)
   var sent = @revision
   var engine = await worker.keep(() => Engine(seed, first_land)) else {
@@ -82,7 +90,11 @@ task play {
       await engine.run((edit it) => it.set_land(changed))
     }
 
-    if rounds > 0 { @shells = await engine.run((edit it) => it.play(rounds)) }
+    area = @watched
+    if rounds > 0 {
+      @latest = await engine.run((edit it) => it.play(rounds, area))
+    }
+
     if now >= next_census {
       file(await engine.run((edit it) => it.take_census()))
       next_census = now + ms_between_censuses
