@@ -26,7 +26,7 @@ main { display: flex; flex-direction: column; min-height: 0; }
 /* The land */
 .stage { position: relative; flex: 1; min-height: 0; overflow: hidden; }
 canvas { position: absolute; inset: 0; width: 100%; height: 100%; touch-action: none; cursor: crosshair; }
-.notice { position: absolute; pointer-events: none; inset: 45% 16px auto; text-align: center; }
+.notice { position: absolute; pointer-events: none; inset: 0; display: grid; place-content: center; margin: 0; padding: 16px; background: var(--night); }
 
 canvas.movable { cursor: grab; }
 .ring { position: absolute; pointer-events: none; aspect-ratio: 1; translate: -50% -50%; border: 2px solid white; border-radius: 50%; box-shadow: 0 0 0 1px #0008, inset 0 0 0 1px #0008; }
@@ -43,10 +43,11 @@ canvas.movable { cursor: grab; }
 
 /* The tools */
 .toolbar { display: grid; gap: 7px; padding: 9px 16px; background: var(--panel); border-top: 1px solid var(--line); }
-.toolbar .row { --gap: 6px 12px; }
+.toolbar .row { --gap: 6px 9px; }
 .toolbar label { display: flex; align-items: center; gap: 7px; margin: 0; white-space: nowrap; }
-.toolbar input[type=range] { width: 76px; }
-.toolbar input[role=switch] { margin: 0; }
+.toolbar input[type=range] { width: 64px; }
+.toolbar input[role=switch] { margin: 0; align-self: center; translate: none; }
+.toolbar .segmented button { padding-inline: 8px; }
 .reach { min-width: 4.4em; font-variant-numeric: tabular-nums; }
 .swatches { display: grid; grid-template-columns: repeat(auto-fit, minmax(112px, 1fr)); gap: 6px; }
 .swatches button { display: grid; gap: 0; padding: 4px 9px; text-align: start; justify-content: start; border: 1px solid var(--line); border-left: 5px solid var(--ink); border-radius: 6px; }
@@ -74,9 +75,15 @@ h2 small { font-weight: 400; font-size: 11.5px; }
 .name strong { color: var(--ink); }
 .name small { color: var(--muted-foreground); font-size: 11.5px; }
 
+.help { width: min(36rem, 92vw); }
+.help h2 { font-size: 18px; }
+.help li + li { margin-top: 6px; }
+
 @media (max-width: 860px) {
   .page { display: block; height: auto; }
   .tally { margin: 0; }
+  .playback { --gap: 2px; }
+  .playback button { padding-inline: 7px; }
   .stage { flex: none; aspect-ratio: 8 / 5; }
   aside { border-left: 0; }
   .caption { font-size: 11px; padding: 1px 5px; }

@@ -5,6 +5,7 @@ import widgets/tooltips
 import ./districts { District }
 import ./drawing
 import ./header { Header }
+import ./help { Help }
 import ./pointing
 import ./report { Report }
 import ./stage { Stage }
@@ -14,9 +15,10 @@ import ./world
 
 const config = site.Config { wasm: ["site/src/engine"] }
 
-type Order = pause | step | undo | pick_up(Tool) | choose(District)
+type Order = help | pause | step | undo | pick_up(Tool) | choose(District)
 
 const commands: List<Command<Order>> = [
+  Command { id: Order.help, label: "How it works", keys: "?" },
   Command { id: Order.pause, label: "Pause or play", keys: "p" },
   Command { id: Order.step, label: "Play one round", keys: "n" },
   Command { id: Order.undo, label: "Undo the last stroke", keys: "mod+z" },
@@ -32,8 +34,11 @@ const commands: List<Command<Order>> = [
     keys: "{Int(district) + 1}",
   })
 
+var shows_help = false
+
 fn obey(order: Order) {
   match order {
+    :help => @shows_help = true
     :pause => world.toggle_pause()
     :step => world.step()
     :undo => drawing.undo_stroke()
@@ -55,13 +60,16 @@ view Page() {
       }
     }
   >
-    <Header/>
+    <Header on.help={obey(:help)}/>
     <main>
       <p class="question">{world.lesson.question}</p>
       <Stage/>
       <Toolbar/>
     </main>
     <Report/>
+    if @shows_help {
+      <Help on.close={@shows_help = false}><shortcuts.Sheet commands={commands}/></Help>
+    }
     <tooltips.Tooltips/>
   </div>
 }

@@ -39,7 +39,8 @@ fn share_of_strangers(map: g.Texture, place: Vec2) -> F32 {
   strangers / F32(samples)
 }
 
-// The band narrows as the camera comes closer. A white one is kept faint, or it would look like fog.
+// The band narrows as the camera comes closer. A white one is kept faint, or it would look like
+// fog.
 pub fn tint(color: Rgb, borders: g.Texture, place: Vec2, pixel_size: F32) -> Rgb {
   ink = relief.smoothly(borders, place)
   whiteness = min(ink.r, min(ink.g, ink.b))

@@ -52,6 +52,7 @@ pub view Readout() {
       <span class="sea">"Few shells nearby"</span>
       <span class="plain-land">"About 100 each"</span>
       <span class="peak">"A great fortune"</span>
+      <em>"Zoom in to see the bets"</em>
     </p>
   }
 }

@@ -5,7 +5,7 @@ import ./lessons { Lesson }
 import ./pace { Pace }
 import ./world
 
-pub view Header() {
+pub view Header(on.help) {
   <header>
     <h1>"A Field of Fair Bets"</h1>
     <select aria-label="Lesson" value={world.lesson} on.change={open(value)}>
@@ -15,6 +15,14 @@ pub view Header() {
     </select>
     <Playback/>
     <Tally/>
+    <button
+      class="icon ghost"
+      aria-label="How it works"
+      data-tip="How it works"
+      on.click={on.help()}
+    >
+      <Icon name={icons.circle_question_mark}/>
+    </button>
   </header>
 }
 

@@ -118,3 +118,18 @@ pub fn richest_around(tab: BrowserTab, x: F64, y: F64) -> (F64, F64) {
 
   found
 }
+
+// Zooms to four times the size, and drags what was at `point` to the middle, which it returns.
+pub fn zoom_in_on(tab: BrowserTab, point: (F64, F64)) -> (F64, F64) {
+  middle = point_of(tab, 200.0, 125.0)
+  for _ in 0..2 { tab.click("Zoom in") }
+  tab.click("Move")
+  for _ in 0..4 {
+    tab.point_at(css("canvas"), point.0, point.1)
+    tab.pointer_down()
+    tab.point_at(css("canvas"), middle.0, middle.1)
+    tab.pointer_up()
+  }
+
+  middle
+}

@@ -28,6 +28,15 @@ task find_gpu {
   }
 }
 
+task fit_camera {
+  run while @screen is some(canvas)
+
+  loop {
+    pointing.resize(vec2(F32(canvas.client_width), F32(canvas.client_height)))
+    _ = await Window.next_frame()
+  }
+}
+
 task draw {
   run while @has_gpu == true and @screen is some(canvas)
 
@@ -37,7 +46,6 @@ task draw {
     now = await Window.next_frame()
     if replace(edit surveyed, world.revision) != world.revision { scene.survey(world.land) }
     graphics.resize_to_display(canvas)
-    pointing.resize(vec2(F32(canvas.client_width), F32(canvas.client_height)))
     is_close = close_up.closeness(pointing.camera.pixels_per_cell()) > 0
     world.watch(if is_close { pointing.camera.cells_in_sight() } else { none })
     scene.advance(world.latest, (now - last_frame) / 1000.0)
