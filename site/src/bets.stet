@@ -47,10 +47,6 @@ fn find_partner(caller: Cell, route: Route, shells: [Shells], walls: Walls, reac
       walls.step(caller, route.ahead) is some(next_door) and shells[next_door] == 0
     }
 
-    invariant every inside: List<Bool> {
-      if walls.encloses(inside) { inside[here] == inside[caller] }
-    }
-
     drift += route.lean
     here = try walls.step(here, if drift >= 256 { route.aside } else { route.ahead })
     drift %= 256

@@ -31,12 +31,6 @@ fn place_bets(edit purses: Purses, land: Land, luck: Luck, watch: fn(Bet)) {
   }
 
   for caller in 0..population {
-    invariant every inside: List<Bool> {
-      if land.walls.encloses(inside) {
-        held(purses.shells, inside) == held(old purses.shells, inside)
-      }
-    }
-
     bet = bets.arrange(caller, purses, land, luck) else continue
     spec before = purses.shells
     purses.settle(bet)

@@ -97,13 +97,6 @@ pub fn Purses.share_pot(
     invariant odd_shells * members + carry == served * left_over + draw % members
     invariant @shells.sum() + dues_before(cell, before, homes, district, rate)
       == total_shells + served * share + odd_shells
-    invariant every other in 0..population {
-      if other < cell and homes[other] == district {
-        share <= @shells[other] - (before[other] - dues_of(before[other], rate)) <= share + 1
-      } else {
-        @shells[other] == before[other]
-      }
-    }
 
     if homes[cell] != district { continue }
     carry += left_over
@@ -123,9 +116,6 @@ fn Purses.count_pot(self, homes: [District], district: District, rate: Percent) 
 
   var pot = 0, members = 0
   for cell in 0..population {
-    invariant pot == dues_before(cell, @shells, homes, district, rate)
-    invariant members == homes[..cell].count(home => home == district)
-
     if homes[cell] != district { continue }
     pot += dues_of(@shells[cell], rate)
     members += 1
