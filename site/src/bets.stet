@@ -71,6 +71,13 @@ pub fn arrange(caller: Cell, purses: Purses, land: Land, luck: Luck) -> Bet? {
     }
   }
 
+  // Someone who has shells, and has neighbors with shells on every side, never sits a round out.
+  spec has_company = every heading: Heading {
+    land.walls.step(caller, heading) is some(next_door) and purses.shells[next_door] > 0
+  }
+
+  claim if purses.shells[caller] > 0 and has_company { result is not none }
+
   if purses.shells[caller] == 0 { return none }
   route = Route.of(luck.dice(caller))
   partner = try find_partner(caller, route, purses.shells, land.walls, land.reach)

@@ -31,7 +31,7 @@ pub fn Relief.new() -> Relief {
 pub fn Relief.follow(edit self, shells: [Shells], seconds: F32) {
   (counts, catch_up) = (gpu.Buffer.of(shells), 1 - exp(seconds * -5))
   @heaps.cells.each((cell, edit heap) => {
-    fortune = F32(counts.items().get(cell) else 0) / F32(purses.starting_shells)
+    fortune = F32(counts.items()[cell]) / F32(purses.starting_shells)
     heap.fortune += (fortune - heap.fortune) * catch_up
   })
 }
