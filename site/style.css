@@ -4,7 +4,7 @@
 :root { --font-size: 14px; --spacing: 3.5px; --night: #0b0f1a; --panel: #111725; --line: #242d42; }
 html, body { margin: 0; height: 100%; background: var(--night); }
 
-/* These are the colors in src/districts.stet. */
+/* These are the colors in src/rules/districts.stet. */
 .district-pearl { --ink: #eef0f6; }
 .district-coral { --ink: #ff7a6b; }
 .district-jade { --ink: #52e0a0; }

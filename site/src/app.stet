@@ -2,7 +2,7 @@
 import site
 import widgets/shortcuts { Command }
 import widgets/tooltips
-import ./districts { District }
+import ./rules/districts { District }
 import ./drawing
 import ./header { Header }
 import ./help { Help }

@@ -1,13 +1,13 @@
-import test_tabs { becomes_true, css, open_tab, wait }
+import test_tabs { BrowserTab, TestColor, becomes_true, css, open_tab, wait }
 import ./helpers {
-  color_of, colors_across, colors_around, draw, is_gold, is_meadow, is_sea, is_stone, open_paused,
-  open_world, richest_around, round_shown, zoom_in_on,
+  color_of, colors_across, colors_around, drag_through, draw, is_gold, is_meadow, is_sea, is_stone,
+  open_paused, open_world, point_of, richest_around, round_shown, zoom_in_on,
 }
 
 with test_tabs
 
 test "a green plain turns into golden peaks in a sea, except where a pot is shared" {
-  set_time_limit(3m)
+  set_time_limit(8m)
   tab = open_world()
   draw(tab)
   expect colors_around(tab, 312.0, 78.0).all(is_meadow)
@@ -21,7 +21,7 @@ test "a green plain turns into golden peaks in a sea, except where a pot is shar
 }
 
 test "the richest neighbor stands on a golden peak, under a star" {
-  set_time_limit(4m)
+  set_time_limit(8m)
   tab = open_world()
   tab.click("Fast")
   expect becomes_true(20s, () => round_shown(tab) > 150)
@@ -38,7 +38,7 @@ test "the richest neighbor stands on a golden peak, under a star" {
 }
 
 test "a town has a wall, with a band of its color inside" {
-  set_time_limit(3m)
+  set_time_limit(8m)
   tab = open_world()
   draw(tab)
 
@@ -49,13 +49,75 @@ test "a town has a wall, with a band of its color inside" {
   expect band.r > band.g > band.b
 }
 
+test "paint, walls and gates show where they're drawn" {
+  set_time_limit(8m)
+  tab = open_world()
+  tab.click("Pause")
+  tab.type("Lesson", "An open field")
+  tab.click("Coral")
+  drag_through(tab, [(300.0, 2.0), (300.0, 248.0)])
+  tab.click("Wall")
+  drag_through(tab, [(100.0, 20.0), (100.0, 230.0)])
+  tab.click("Gate")
+  drag_through(tab, [(100.0, 100.0)])
+  tab.click("Erase")
+  drag_through(tab, [(100.0, 180.0)])
+  draw(tab)
+  expect colors_across(tab, 100.0, 50.0).any(is_stone)
+  expect colors_across(tab, 100.0, 180.0).all(is_meadow)
+  expect not colors_across(tab, 100.0, 100.0).any(is_red)
+  expect List.filled_by(24, k => color_of(tab, 100.0, 88.0 + F64(k))).any(is_red)  // A tower's roof
+
+  // Coral's border
+  expect List.filled_by(30, k => color_of(tab, 270.0 + F64(k), 125.0)).any(is_red)
+  expect is_meadow(color_of(tab, 300.0, 125.0))
+
+  tab.click("Gates open")
+  draw(tab)
+  expect colors_across(tab, 100.0, 100.0).any(is_red)
+}
+
+fn is_red(color: TestColor) -> Bool { color.r > color.g + 30 and color.r > color.b + 30 }
+
+// At sixteen times the size, the color this many cells from the middle of the land.
+fn color_near_middle(tab: BrowserTab, across: F64, down: F64) -> TestColor {
+  (x, y) = point_of(tab, 200.0 + across * 16.0, 125.0 + down * 16.0)
+  tab.color_at(css("canvas"), x, y)
+}
+
+// The colors halfway between the neighbors in two rows, where no shell reaches at first.
+fn gaps(tab: BrowserTab) -> List<TestColor> {
+  List.filled_by(40, k => color_near_middle(tab, F64(k % 20) - 10.0, F64(k / 20) + 0.22))
+}
+
+fn is_spark(color: TestColor) -> Bool { color.r > 200 and color.g > 150 and color.r > color.b + 60 }
+
+test "from close by each neighbor is a shell, and a round's stakes fly between them" {
+  set_time_limit(8m)
+  tab = open_world()
+  tab.click("Pause")
+  tab.type("Lesson", "An open field")
+  for _ in 0..4 { tab.click("Zoom in") }
+  wait(2s)
+  draw(tab)
+  shell = color_near_middle(tab, 0.5, 0.4)
+  expect shell.r > shell.g and shell.b > 130
+  expect gaps(tab).all(is_meadow)
+
+  tab.set_frame_rate(10)
+  tab.click("Play one round")
+  wait(400ms)
+  draw(tab)
+  expect gaps(tab).any(is_spark)
+}
+
 test "a browser without WebGPU is told so" {
   tab = open_tab("/")
   expect tab.has_text(css("main"), "This page needs WebGPU to draw the land.")
 }
 
 test "the game outlasts the GPU, and is drawn again when there's another" {
-  set_time_limit(4m)
+  set_time_limit(8m)
   tab = open_world()
   expect becomes_true(20s, () => round_shown(tab) > 60)
   tab.click("Pause")

@@ -1,6 +1,6 @@
 // The words that lie over the land: the districts' names, a key, and who's under the pointer.
 import ./drawing
-import ./grid { Cell }
+import ./rules/grid { Cell }
 import ./landmarks
 import ./pointing
 import ./wording

@@ -1,6 +1,6 @@
 // The Lorenz curves, and the Gini indexes over time. Each district's line is in its own color.
-import ./census { Standing }
-import ./districts { District }
+import ./rules/census { Standing }
+import ./rules/districts { District }
 import ./world { Record }
 
 // Both charts plot on an area of this width, whose top left corner is the origin.

@@ -1,10 +1,10 @@
 // The tool in hand, the stroke that it's making, and the strokes that can be undone.
 import shading { Vec2 }
 import extra/undo
-import ./districts { District }
-import ./land { Land }
+import ./rules/districts { District }
+import ./rules/land { Land }
 import ./tools { Hand, Tool }
-import ./walls { Walls }
+import ./rules/walls { Walls }
 import ./world
 
 pub var hand = Hand {}

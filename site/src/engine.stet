@@ -1,10 +1,10 @@
 // The game as it's kept in Wasm, which plays a round several times as fast as JavaScript does. The
 // page holds a handle to it, and gets copies of what it needs to show.
-import ./census { Census }
-import ./game { Game }
-import ./grid { Area }
-import ./land { Land }
-import ./purses { Bet, Shells }
+import ./rules/census { Census }
+import ./rules/game { Game }
+import ./rules/grid { Area }
+import ./rules/land { Land }
+import ./rules/purses { Bet, Shells }
 
 pub unique type Engine { game: Game, land: Land }
 

@@ -1,7 +1,7 @@
 // The bar along the top, which chooses the lesson and runs the clock.
 import icons { Icon }
 import ./drawing
-import ./lessons { Lesson }
+import ./rules/lessons { Lesson }
 import ./pace { Pace }
 import ./world
 

@@ -1,8 +1,8 @@
 // Places on the land that are worth a caption.
 import shading { Vec2, direction }
-import ./districts { District }
-import ./grid { Cell, Stroke }
-import ./purses { Shells }
+import ./rules/districts { District }
+import ./rules/grid { Cell, Stroke }
+import ./rules/purses { Shells }
 
 // `room` is about how many cells it is from `place` to the district's nearest border.
 pub data Heart { key district: District, place: Vec2, room: Int }

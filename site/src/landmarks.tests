@@ -1,5 +1,5 @@
 import shading { vec2 }
-import ./land { Land }
+import ./rules/land { Land }
 
 test "a district's name goes well inside it, and a speck gets none" {
   var land = Land()

@@ -2,7 +2,7 @@
 // wheel move the camera, whatever the tool is.
 import shading { Vec2, vec2 }
 import extra/gestures
-import ./camera { Camera }
+import ./picture/camera { Camera }
 import ./drawing
 
 pub var camera = Camera()

@@ -1,9 +1,9 @@
 // The panel beside the land, which says how evenly each district's shells are spread.
 import fields
 import extra/data_table
-import ./census { Standing }
+import ./rules/census { Standing }
 import ./charts { HistoryChart, LorenzChart }
-import ./districts { District }
+import ./rules/districts { District }
 import ./wording
 import ./world
 

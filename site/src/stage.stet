@@ -4,12 +4,12 @@ import gpu
 import graphics
 import shading { vec2 }
 import extra/zoomable/buttons
-import ./camera
+import ./picture/camera
 import ./captions { DistrictNames, Readout }
-import ./close_up
+import ./picture/close_up
 import ./drawing
 import ./pointing
-import ./scene { Scene }
+import ./picture/scene { Scene }
 import ./world
 
 var screen: HTMLCanvasElement? = none

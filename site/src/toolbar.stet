@@ -1,10 +1,10 @@
 // The tools below the land, and the custom of the district that they paint.
 import icons { Icon }
-import ./customs { Custom, Kind }
-import ./districts { District }
+import ./rules/customs { Custom, Kind }
+import ./rules/districts { District }
 import ./drawing
-import ./land { Reach }
-import ./purses { Percent }
+import ./rules/land { Reach }
+import ./rules/purses { Percent }
 import ./tools { Tool }
 import ./wording
 import ./world

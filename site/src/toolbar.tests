@@ -1,8 +1,5 @@
-import test_tabs { BrowserTab, TestColor, becomes_true, css }
-import ./helpers {
-  color_of, colors_across, column, drag_through, draw, is_meadow, is_stone, open_paused, open_world,
-  play_rounds, round_shown,
-}
+import test_tabs { BrowserTab, becomes_true, css }
+import ./helpers { column, drag_through, open_paused, play_rounds, round_shown }
 
 with test_tabs
 
@@ -49,33 +46,3 @@ test "the shortest reach leaves no great fortunes" {
   expect becomes_true(30s, () => round_shown(tab) > 60)
   expect (column(tab, 5)[1].replace(",", "").to_int() else 0) is 500..=5_000
 }
-
-test "paint, walls and gates show where they're drawn" {
-  set_time_limit(5m)
-  tab = open_world()
-  tab.click("Pause")
-  tab.type("Lesson", "An open field")
-  tab.click("Coral")
-  drag_through(tab, [(300.0, 2.0), (300.0, 248.0)])
-  tab.click("Wall")
-  drag_through(tab, [(100.0, 20.0), (100.0, 230.0)])
-  tab.click("Gate")
-  drag_through(tab, [(100.0, 100.0)])
-  tab.click("Erase")
-  drag_through(tab, [(100.0, 180.0)])
-  draw(tab)
-  expect colors_across(tab, 100.0, 50.0).any(is_stone)
-  expect colors_across(tab, 100.0, 180.0).all(is_meadow)
-  expect not colors_across(tab, 100.0, 100.0).any(is_red)
-  expect List.filled_by(24, k => color_of(tab, 100.0, 88.0 + F64(k))).any(is_red)  // A tower's roof
-
-  // Coral's border
-  expect List.filled_by(30, k => color_of(tab, 270.0 + F64(k), 125.0)).any(is_red)
-  expect is_meadow(color_of(tab, 300.0, 125.0))
-
-  tab.click("Gates open")
-  draw(tab)
-  expect colors_across(tab, 100.0, 100.0).any(is_red)
-}
-
-fn is_red(color: TestColor) -> Bool { color.r > color.g + 30 and color.r > color.b + 30 }

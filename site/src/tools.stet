@@ -1,8 +1,8 @@
 // What each tool does to the land as it's dragged.
 import shading { Vec2 }
-import ./districts { District }
-import ./grid { Stroke }
-import ./land { Land }
+import ./rules/districts { District }
+import ./rules/grid { Stroke }
+import ./rules/land { Land }
 
 pub table Tool | label: Str | shortcut: Str | hint: Str {
   paint        | "Paint"    | "b"           | "Drag to paint the chosen district"

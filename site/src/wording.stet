@@ -1,5 +1,5 @@
 // The words and figures that the page shows.
-import ./customs { Custom, rounds_in_season, usual_percent }
+import ./rules/customs { Custom, rounds_in_season, usual_percent }
 
 // A custom in a few words.
 pub fn name_of(custom: Custom) -> Text {

@@ -1,18 +1,21 @@
 // The state of the game and of the land, which the rest of the page reads.
 import worker
-import ./census { Census }
-import ./districts { District }
+import ./rules/census { Census }
+import ./rules/districts { District }
 import ./engine { Engine, Outcome }
-import ./grid { Area }
-import ./land { Land }
-import ./lessons { Lesson }
+import ./rules/grid { Area }
+import ./rules/land { Land }
+import ./rules/lessons { Lesson }
 import ./pace { Metronome, Pace }
-import ./purses { Purses }
+import ./rules/purses { Purses }
 
 const ms_between_censuses = 250.0
 
 // That's two minutes' worth.
 const most_censuses = 480
+
+// What's remembered of an earlier census: the Gini index of each district that anyone lived in.
+pub data Record { round: Size, ginis: List<F64?> }
 
 pub var lesson = Lesson.five_customs
 pub var land = @lesson.land()
@@ -54,9 +57,6 @@ pub fn open(chosen: Lesson) {
   @revision += 1
   start_over()
 }
-
-// What's remembered of an earlier census: the Gini index of each district that anyone lived in.
-pub data Record { round: Size, ginis: List<F64?> }
 
 pub fn change(make_change: fn(edit Land)) {
   make_change(edit @land)

@@ -7,8 +7,8 @@ import shading {
   Camera2d, Rgba, Vec2, direction, exp, gray, noise, saturate, smoothstep, transparent, vec2,
 }
 import ./camera { land_size }
-import ./grid
-import ./purses { Shells }
+import ../rules/grid
+import ../rules/purses { Shells }
 
 // A fortune of 1 is what everyone starts with. Up to this much of it raises the ground, and the
 // rest is piled on top as a peak.

@@ -2,8 +2,8 @@
 import graphics as g
 import shading { Rgb, Vec2, direction, smoothstep, srgb, step, vec2 }
 import ./camera { land_size }
-import ./districts { District }
-import ./grid
+import ../rules/districts { District }
+import ../rules/grid
 import ./relief
 
 const inks: List<u32> = District.all.map(district => srgb(district.color).opaque().to_packed())

@@ -1,7 +1,7 @@
 // Which part of the land the canvas shows. Places on the land are measured in cells, and points on
 // the canvas in CSS pixels.
 import shading { Camera2d, Vec2, clamp, vec2 }
-import ./grid
+import ../rules/grid
 
 pub const land_size = vec2(F32(grid.width), F32(grid.height))
 

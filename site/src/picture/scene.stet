@@ -5,9 +5,9 @@ import shading { Camera2d, Vec2, gray, smoothstep, srgb, transparent }
 import ./borders { Borders }
 import ./camera { Camera, land_size }
 import ./close_up { Flights }
-import ./engine { Outcome }
+import ../engine { Outcome }
 import ./glitter
-import ./land { Land }
+import ../rules/land { Land }
 import ./masonry { Masonry }
 import ./relief { HeightMap, Relief }
 import ./terrain

@@ -2,8 +2,8 @@
 import gpu
 import graphics as g
 import shading { Quad, Rgba, Vec2, random, smoothstep, srgb, vec2 }
-import ./grid { Corner }
-import ./walls { Barrier, Walls }
+import ../rules/grid { Corner }
+import ../rules/walls { Barrier, Walls }
 
 const stone = srgb(0xe6dfd0)
 const mortar = srgb(0x1c1a26)

@@ -4,8 +4,8 @@ import gpu
 import graphics as g
 import math { pi }
 import shading { Quad, Rgba, Vec2, fract, random, rgb, saturate, smoothstep, srgb, vec2 }
-import ./grid
-import ./purses { Bet }
+import ../rules/grid
+import ../rules/purses { Bet }
 import ./relief { Heap, Relief }
 
 const pearl = srgb(0xfff1e6)
