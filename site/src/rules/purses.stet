@@ -98,6 +98,15 @@ pub fn Purses.share_pot(
     invariant @shells.sum() + dues_before(cell, before, homes, district, rate)
       == total_shells + served * share + odd_shells
 
+    // The members who've been passed have had their share, and nobody else has been touched.
+    invariant every other in 0..population {
+      if other < cell and homes[other] == district {
+        share <= @shells[other] - (before[other] - dues_of(before[other], rate)) <= share + 1
+      } else {
+        @shells[other] == before[other]
+      }
+    }
+
     if homes[cell] != district { continue }
     carry += left_over
     odd_shell = if carry >= members { 1 } else { 0 }
