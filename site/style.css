@@ -21,10 +21,10 @@ h1 { margin: 0; font: 600 21px/1.2 Georgia, "Times New Roman", serif; color: #ff
 header select { width: auto; }
 .playback { --gap: 6px; }
 .question { margin: 0; padding: 8px 16px; text-align: center; font: italic 15.5px/1.3 Georgia, "Times New Roman", serif; color: #d8dcea; }
-main { display: flex; flex-direction: column; min-height: 0; }
+main { display: flex; flex-direction: column; min-height: 0; overflow-y: auto; }
 
 /* The land */
-.stage { position: relative; flex: 1; min-height: 0; overflow: hidden; }
+.stage { position: relative; flex: 1; min-height: 160px; overflow: hidden; }
 canvas { position: absolute; inset: 0; width: 100%; height: 100%; touch-action: none; cursor: crosshair; }
 .notice { position: absolute; pointer-events: none; inset: 0; display: grid; place-content: center; margin: 0; padding: 16px; background: var(--night); }
 

@@ -37,6 +37,8 @@ test "a lesson brings its own land and its own question" {
   expect round_shown(tab) == 0
   expect column(tab, 1)
     == ["Pearl Stakes of 20%", "Coral Pot of 1%", "Jade Pot of 3%", "Iris Pot of 10%"]
+  expect tab.attribute(css(".standings .district-jade"), "data-tip")
+    == "2,500,000 shells among 25,000 neighbors"
   expect tab.has_text(css(".question"), "How much sharing is enough?")
 
   play_rounds(tab, 8)

@@ -11,6 +11,7 @@ data Line {
   district: Text,
   custom: Text,
   people: Int,
+  shells: Int,
   gini: F64,
   broke: F64,
   top: F64,
@@ -24,6 +25,7 @@ fn line_of(standing: Standing, custom: Text) -> Line {
     district: standing.district.name,
     custom,
     people: standing.people,
+    shells: standing.shells,
     gini: standing.gini,
     broke: F64(standing.broke) / F64(standing.people),
     top: standing.share_of_richest_percent(),
@@ -84,7 +86,7 @@ view Name(line: Line) {
 
   <span
     class="name district-{district.name}"
-    title={line.people.with_noun("neighbor", "neighbors")}
+    data-tip="{line.shells.with_noun("shell", "shells")} among {line.people.with_noun("neighbor", "neighbors")}"
   >
     <strong>{district.label}</strong>
     " "
