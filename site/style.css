@@ -44,7 +44,7 @@ canvas.movable { cursor: grab; }
 /* The tools */
 .toolbar { display: grid; gap: 7px; padding: 9px 16px; background: var(--panel); border-top: 1px solid var(--line); }
 .toolbar .row { --gap: 6px 9px; }
-.toolbar label { display: flex; align-items: center; gap: 7px; margin: 0; white-space: nowrap; }
+.toolbar label { display: flex; align-items: center; align-self: center; gap: 7px; margin: 0; white-space: nowrap; }
 .toolbar input[type=range] { width: 64px; }
 .toolbar input[role=switch] { margin: 0; align-self: center; translate: none; }
 .toolbar .segmented button { padding-inline: 8px; }

@@ -72,7 +72,7 @@ view Standings() {
     view cell(line, field) {
       match field {
         "district" => <Name line={line}/>
-        "gini" => "{line.gini.to_fixed(2)}"
+        "gini" => "{wording.gini(line.gini)}"
         "broke" => "{wording.percent(line.broke)}"
         "top" => "{wording.percent(line.top)}"
         else => "{line.richest.with_commas()}"

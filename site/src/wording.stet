@@ -33,3 +33,10 @@ pub fn percent(share: F64) -> Text {
 
 expect [0.0, 0.0004, 0.004, 0.256, 0.996, 0.9996, 1.0].map(percent)
   == ["0%", "<0.1%", "0.4%", "26%", "99.6%", ">99.9%", "100%"]
+
+// An index of 1.00 would say that one person has everything.
+pub fn gini(index: F64) -> Text {
+  if index > 0.99 { ">0.99" } else { index.to_fixed(2) }
+}
+
+expect [0.0, 0.456, 0.997].map(gini) == ["0.00", "0.46", ">0.99"]
