@@ -29,8 +29,19 @@ pub table usual_amount(kind: Kind) -> Percent {
 
 pub fn Custom.of(kind: Kind) -> Custom { Custom { kind, amount: usual_amount(kind) } }
 
+// The stake that each custom names, as README.md gives it. It shares nothing with the code below.
+pub spec fn Custom.named_stake(self, poorer: Shells) -> Int {
+  match @kind {
+    :fixed => min(@amount, poorer)
+    :proportional => (Int(poorer) * @amount).ceil_div(100)
+    :all_in => poorer
+    :pot | :jubilee => (Int(poorer) * 20).ceil_div(100)
+  }
+}
+
 // What this custom would stake, when the poorer partner has this many shells.
 pub fn Custom.stake(self, poorer: Shells) -> Shells {
+  claim result == @named_stake(poorer)
   claim result <= poorer
   claim (result == 0) == (poorer == 0)
 
@@ -51,6 +62,13 @@ fn percent_of(shells: Shells, percent: Percent) -> Shells {
 
 // The part of their shells that everyone pays into the pot after this round, if there's a pot.
 pub fn Custom.dues_after(self, round: Size) -> Percent? {
+  claim if @kind == :pot { result == @amount }
+  claim if @kind == :jubilee {
+    result == (if round % (@amount * 20) == 0 { some(100) } else { none })
+  }
+
+  claim if @kind is not :pot | :jubilee { result is none }
+
   match @kind {
     :pot => @amount
     :jubilee if round % (@amount * rounds_in_season) == 0 => 100
@@ -60,6 +78,8 @@ pub fn Custom.dues_after(self, round: Size) -> Percent? {
 
 // Partners from different districts stake the smaller of the two amounts that their customs name.
 pub fn agreed_stake(a: Custom, a_shells: Shells, b: Custom, b_shells: Shells) -> Shells {
+  claim result
+    == min(a.named_stake(min(a_shells, b_shells)), b.named_stake(min(a_shells, b_shells)))
   claim result <= a_shells and result <= b_shells
   claim (result == 0) == (a_shells == 0 or b_shells == 0)
 
