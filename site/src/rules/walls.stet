@@ -27,8 +27,19 @@ pub spec fn Walls.is_shut(self, barrier: Barrier) -> Bool {
   barrier == :wall or (barrier == :gate and not @are_gates_open)
 }
 
+// Whether the land goes on that way, with no wall or shut gate on that side of the cell.
+pub spec fn Walls.has_way(self, from: Cell, heading: Heading) -> Bool {
+  match heading {
+    :east => from % width < width - 1 and not @is_shut(@east[from])
+    :west => from % width > 0 and not @is_shut(@east[from - 1])
+    :south => from / width < height - 1 and not @is_shut(@south[from])
+    :north => from / width > 0 and not @is_shut(@south[from - width])
+  }
+}
+
 // The cell next door, unless something is in the way or the land ends there.
 pub fn Walls.step(self, from: Cell, heading: Heading) -> Cell? {
+  claim (result is not none) == @has_way(from, heading)
   claim if result is some(to) {
     grid.progress(from, to, heading) == 1 and grid.doors_between(from, to) == 1
   }
