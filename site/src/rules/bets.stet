@@ -112,6 +112,7 @@ proof fn walk_ends(
 // The bet that the rules call for, when it's this caller's turn.
 pub spec fn bet_due(caller: Cell, shells: [Shells], land: Land, luck: Luck) -> Bet? {
   require shells.size == grid.population
+  claim if result is some(bet) { bet.stake <= shells[bet.loser] }
 
   if shells[caller] == 0 { return none }
   partner = try first_solvent(caller, Route.of(luck.dice(caller)), shells, land.walls, land.reach)

@@ -22,7 +22,27 @@ pub fn Game.play_round(edit self, land: Land, watch: fn(Bet)) {
   }
 }
 
+// Everyone's shells once this many callers have had their turns. Each bet that's due is paid as it
+// fell, before the next caller sets off.
+spec fn after_turns(callers: Int, first: [Shells], land: Land, luck: Luck) -> [Shells] {
+  require 0 <= callers <= first.size == population
+  claim result.size == population
+  decreases callers
+
+  if callers == 0 { return first }
+  shells = after_turns(callers - 1, first, land, luck)
+  bet = bets.bet_due(callers - 1, shells, land, luck) else return shells
+  purses.after_bet(shells, bet)
+}
+
 fn place_bets(edit purses: Purses, land: Land, luck: Luck, watch: fn(Bet)) {
+  claim purses.shells == after_turns(population, old purses.shells, land, luck)
+
+  // Nobody who's broke gets a shell by betting.
+  claim every cell in 0..population {
+    if (old purses.shells)[cell] == 0 { purses.shells[cell] == 0 }
+  }
+
   // Betting never carries a shell into or out of a place that's walled in.
   claim every inside: List<Bool> {
     if land.walls.encloses(inside) {
@@ -31,6 +51,8 @@ fn place_bets(edit purses: Purses, land: Land, luck: Luck, watch: fn(Bet)) {
   }
 
   for caller in 0..population {
+    invariant purses.shells == after_turns(caller, old purses.shells, land, luck)
+
     bet = bets.arrange(caller, purses, land, luck) else continue
     spec before = purses.shells
     purses.settle(bet)

@@ -42,6 +42,28 @@ test "in the first round everyone calls on someone next door, and the watcher se
   expect game.purses.shells.map(shells => Int(shells)) == replayed
 }
 
+test "a great fortune loses to a poor neighbor just as it would have won" {
+  magnate = grid.cell_at(200, 100)
+  var unequal = Purses()
+  for cell in population - 5_000..population {
+    unequal.settle(Bet { winner: magnate, loser: cell, stake: min(unequal.shells[cell], 100) })
+  }
+
+  seed = u32(each(0..4))
+  records = [false, true].map(is_flipped => {
+    var after = copy unequal, wins = 0, losses = 0, gain = 0
+    place_bets(edit after, Land(), Luck { seed, is_flipped }, bet => {
+      if bet.winner == magnate { (wins, gain) = (wins + 1, gain + bet.stake) }
+      if bet.loser == magnate { (losses, gain) = (losses + 1, gain - bet.stake) }
+    })
+
+    expect after.shells[magnate] == 500_100 + gain and wins + losses > 0
+    (wins, losses)
+  })
+
+  expect records[0] == (records[1].1, records[1].0)
+}
+
 test "fair bets that are all in ruin most people and make a few rich" {
   var game = Game(1)
   play(edit game, land_of(Custom.of(:all_in)), 20)

@@ -22,11 +22,23 @@ pub fn Purses.new() -> Purses {
   Purses { shells: List.filled(population, starting_shells) }
 }
 
+// Everyone's shells once the loser of a bet has paid its winner. The `+%` only spares a proof from
+// asking about overflow, since `settle` shows that the winner gains exactly the stake.
+pub spec fn after_bet(shells: [Shells], bet: Bet) -> [Shells] {
+  require shells.size == population
+  require bet.stake <= shells[bet.loser]
+  claim result.size == population
+
+  paid = shells.with_item_at(bet.loser, shells[bet.loser] - bet.stake)
+  paid.with_item_at(bet.winner, paid[bet.winner] +% bet.stake)
+}
+
 // Every caller has to prove that both sides could have paid, so nobody can stake more than the
 // poorer partner owns.
 pub fn Purses.settle(edit self, bet: Bet) {
   proved require bet.winner != bet.loser
   proved require bet.stake <= min(@shells[bet.winner], @shells[bet.loser])
+  claim @shells == after_bet(old @shells, bet)
   claim @shells[bet.winner] == old @shells[bet.winner] + bet.stake
   claim @shells[bet.loser] == old @shells[bet.loser] - bet.stake
   claim every cell in 0..population {
