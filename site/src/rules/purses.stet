@@ -74,6 +74,31 @@ spec fn dues_before(
   dues_before(count - 1, shells, homes, district, rate) + dues
 }
 
+// Whether this draw gives an odd shell to the member who has `rank` others before them.
+spec fn wins_lot(draw: Int, rank: Int, left_over: Int, members: Int) -> Bool {
+  require members > 0
+
+  (draw + rank * left_over) % members + left_over >= members
+}
+
+// What a member of the district has once its pot has been shared.
+pub spec fn after_pot(
+  cell: Cell,
+  shells: [Shells],
+  homes: [District],
+  rate: Percent,
+  draw: u32,
+) -> Int {
+  require shells.size == homes.size == population
+
+  district = homes[cell]
+  pot = dues_before(population, shells, homes, district, rate)
+  members = max(homes.count(home => home == district), 1)
+  rank = homes[..cell].count(home => home == district)
+  odd_shell = if wins_lot(draw, rank, pot % members, members) { 1 } else { 0 }
+  shells[cell] - dues_of(shells[cell], rate) + pot / members + odd_shell
+}
+
 // Everyone whose home is `district` pays their dues into a pot, which is then shared out among
 // them. The shells that don't divide evenly go one each to members who are evenly spaced through
 // the district, and `draw` decides which members those are.
@@ -96,6 +121,10 @@ pub fn Purses.share_pot(
     }
   }
 
+  claim every cell in 0..population {
+    if homes[cell] == district { @shells[cell] == after_pot(cell, before, homes, rate, draw) }
+  }
+
   (pot, members) = @count_pot(homes, district, rate)
   if members == 0 { return }
   (share, left_over) = (pot / members, pot % members)
@@ -116,6 +145,13 @@ pub fn Purses.share_pot(
         share <= @shells[other] - (before[other] - dues_of(before[other], rate)) <= share + 1
       } else {
         @shells[other] == before[other]
+      }
+    }
+
+    invariant carry == (draw + served * left_over) % members
+    invariant every other in 0..cell {
+      if homes[other] == district {
+        @shells[other] == after_pot(other, before, homes, rate, draw)
       }
     }
 
@@ -143,4 +179,36 @@ fn Purses.count_pot(self, homes: [District], district: District, rate: Percent) 
   }
 
   (pot, members)
+}
+
+// The lot favors no member. Of as many draws as there are members, each member wins an odd shell
+// in just as many as there are odd shells.
+pub proof fn lot_is_fair(rank: Size, left_over: Size, members: Size) {
+  require left_over < members
+  claim range_list(0, members).count(draw => wins_lot(draw, rank, left_over, members)) == left_over
+
+  lots_won(members, rank, left_over, members)
+}
+
+// A member's winning draws are one run of `left_over`, which may wrap around.
+proof fn lots_won(draws: Int, rank: Size, left_over: Size, members: Size) {
+  require left_over < members and 0 <= draws <= members
+
+  spec offset = rank * left_over % members
+  spec first = members - left_over
+  claim range_list(0, draws).count(draw => wins_lot(draw, rank, left_over, members))
+    == max(min(draws + offset, members) - max(offset, first), 0)
+      + max(draws + offset - members - first, 0)
+
+  decreases draws
+
+  if draws > 0 {
+    lots_won(draws - 1, rank, left_over, members)
+    prove (draws - 1 + rank * left_over) % members
+      == (if draws - 1 + offset < members {
+        draws - 1 + offset
+      } else {
+        draws - 1 + offset - members
+      })
+  }
 }
