@@ -3,22 +3,68 @@
 import random
 import ./bets
 import ./districts { District }
-import ./grid { population }
+import ./grid { Cell, population }
 import ./land { Land }
-import ./luck { Luck }
-import ./purses { Bet, Purses, Shells }
+import ./luck { Luck, Lots, draw_lots }
+import ./purses { Bet, Purses, Shells, dues_are_local }
 
 pub type Game { pub readonly purses: Purses, pub readonly rounds: Size = 0, rng: random.Rng }
 
-pub fn Game.new(seed: Int) -> Game { Game { purses: Purses(), rng: random.new(seed) } }
+pub fn Game.new(seed: Int) -> Game {
+  claim result.rounds == 0 and every shells in result.purses.shells { shells == 100 }
+
+  Game { purses: Purses(), rng: random.new(seed) }
+}
 
 // `watch` is told of each bet as it's settled.
 pub fn Game.play_round(edit self, land: Land, watch: fn(Bet)) {
+  claim @rounds == old @rounds + 1
+
+  // A round is its bets and then its pots, by the chance that it draws. Nothing else moves a shell.
+  claim last Luck.draw returned coins
+    and last draw_lots returned lots
+    and every cell in 0..population {
+      @purses.shells[cell] == after_pots(
+        cell,
+        after_turns(population, old @purses.shells, land, coins),
+        land,
+        @rounds,
+        lots,
+      )
+    }
+
   @rounds += 1
   place_bets(edit @purses, land, Luck.draw(edit @rng), watch)
-  for district in District.all {
-    rate = land.custom_of(district).dues_after(@rounds) else continue
-    @purses.share_pot(land.homes, district, rate, u32.wrap(@rng.next()))
+  share_pots(edit @purses, land, @rounds, draw_lots(edit @rng))
+}
+
+// What someone has once their district has shared its pot, if one is due after this round.
+spec fn after_pots(cell: Cell, shells: [Shells], land: Land, round: Size, lots: Lots) -> Int {
+  require shells.size == population
+
+  home = Int(land.homes[cell])
+  rate = land.customs[home].dues_after(round) else return shells[cell]
+  purses.after_pot(cell, shells, land.homes, rate, lots[home])
+}
+
+fn share_pots(edit purses: Purses, land: Land, round: Size, lots: Lots) {
+  claim every cell in 0..population {
+    purses.shells[cell] == after_pots(cell, old purses.shells, land, round, lots)
+  }
+
+  for done, district in District.all {
+    invariant every cell in 0..population {
+      purses.shells[cell]
+        == if Int(land.homes[cell]) < done {
+          after_pots(cell, old purses.shells, land, round, lots)
+        } else {
+          (old purses.shells)[cell]
+        }
+    }
+
+    rate = land.custom_of(district).dues_after(round) else continue
+    proof dues_are_local(population, old purses.shells, purses.shells, land.homes, district, rate)
+    purses.share_pot(land.homes, district, rate, lots[Int(district)])
   }
 }
 

@@ -95,6 +95,49 @@ test "each district shares its own pot" {
   expect game.purses.shells[..top_cells].count(shells => shells == 0) > top_cells / 3
 }
 
+test "from round to round, a pot's odd shell goes to each member equally often" {
+  // Coral is three people with 301 shells. They're walled in, and all of it goes in their pot.
+  var land = land_of(Custom.of(:all_in)), purses = Purses()
+  land.set_custom(:coral, Custom { kind: :pot, amount: 100 })
+  for cell in 0..3 { land.homes[cell] = :coral }
+  land.walls.build(Corner { x: 0, y: 1 }, Corner { x: 3, y: 1 })
+  land.walls.build(Corner { x: 3, y: 1 }, Corner { x: 3, y: 0 })
+  purses.settle(Bet { winner: 0, loser: 9, stake: 1 })
+
+  var game = Game { ..Game(1), purses }, odd_shells = [0; 3]
+  for _ in 0..150 {
+    play(edit game, land, 1)
+    for cell in 0..3 { odd_shells[cell] += Int(game.purses.shells[cell]) - 100 }
+  }
+
+  // A fair lot gives each of them 50, with a standard deviation of 6.
+  expect odd_shells.sum() == 150 and odd_shells.all(count => 30 < count < 70)
+}
+
+// For each cell, how many more bets it wins than it loses in the next round.
+fn next_scores(edit game: Game) -> List<Int> {
+  var scores = List.filled(population, 0)
+  game.play_round(Land(), bet => {
+    scores[bet.winner] += 1
+    scores[bet.loser] -= 1
+  })
+
+  scores
+}
+
+// This is about 200,000 for the same tosses. For unrelated ones it's within about 700 of 0.
+fn likeness(a: [Int], b: [Int]) -> Int {
+  List.filled_by(population, cell => a[cell] * b[cell]).sum().abs()
+}
+
+test "who wins in one round says nothing of who wins in the next, or in a game with another seed" {
+  var game = Game(1), twin = Game(1), other = Game(each(0, 2, 1 + (1 << 40)))
+  first = next_scores(edit game)
+  expect likeness(first, next_scores(edit twin)) > 190_000
+  expect likeness(first, next_scores(edit other)) < 4_000
+  expect likeness(first, next_scores(edit game)) < 4_000
+}
+
 test "shells cross a wall only by an open gate" {
   var game = Game(1), land = divided_land()
   land.walls.replace(Stroke.dab(vec2(200, 10), 20), :gate)

@@ -1,5 +1,6 @@
 // The chance in one round. It knows nothing of anyone's shells or customs.
 import random
+import ./districts { district_count }
 import ./grid { Cell }
 
 // Each cell's dice come from `seed`. `is_flipped` turns every coin over, so however well or badly
@@ -8,6 +9,15 @@ pub data Luck { seed: u32, is_flipped: Bool }
 
 pub fn Luck.draw(edit rng: random.Rng) -> Luck {
   Luck { seed: u32.wrap(rng.next()), is_flipped: rng.below(2) == 1 }
+}
+
+// For each district, the number that decides who gets the odd shells of its pot.
+pub type Lots = [u32; district_count]
+
+pub fn draw_lots(edit rng: random.Rng) -> Lots {
+  var lots: Lots = [0; district_count]
+  for edit lot in lots { lot = u32.wrap(rng.next()) }
+  lots
 }
 
 // Thirty-one random bits for this cell, which leave out the one that tosses its coin.

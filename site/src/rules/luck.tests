@@ -45,3 +45,13 @@ test "both ways up are drawn equally often" {
   draws = List.filled_by(10_000, _ => Luck.draw(edit rng))
   expect 4_800 < draws.count(luck => luck.is_flipped) < 5_200
 }
+
+test "each district draws a lot of its own, which may pick any of a whole land's members" {
+  var rng = random.new(1)
+  draws = List.filled_by(10_000, _ => draw_lots(edit rng))
+  for district in 0..district_count {
+    next = (district + 1) % district_count
+    expect 4_800 < draws.count(lots => lots[district] < lots[next]) < 5_200
+    expect 4_800 < draws.count(lots => lots[district] % 100_000 < 50_000) < 5_200
+  }
+}

@@ -212,3 +212,13 @@ proof fn lots_won(draws: Int, rank: Size, left_over: Size, members: Size) {
       })
   }
 }
+
+// A district's pot depends on nobody's shells but its members'.
+pub proof fn dues_are_local(count: Int, a: [Shells], b: [Shells], homes: [District], district: District, rate: Percent) {
+  require 0 <= count <= homes.size and a.size == b.size == homes.size
+  require every cell in 0..count { homes[cell] != district or a[cell] == b[cell] }
+  claim dues_before(count, a, homes, district, rate) == dues_before(count, b, homes, district, rate)
+  decreases count
+
+  if count > 0 { dues_are_local(count - 1, a, b, homes, district, rate) }
+}
