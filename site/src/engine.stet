@@ -10,12 +10,20 @@ pub unique type Engine { game: Game, land: Land }
 
 export fn Engine.new(seed: Int, take land: Land) -> Engine { Engine { game: Game(seed), land } }
 
-export fn Engine.set_land(edit self, take land: Land) { @land = land }
+export fn Engine.set_land(edit self, take land: Land) {
+  claim @land == old land and identical(@game, old @game)
+
+  @land = land
+}
 
 // Everyone's shells after a round, and those of its bets that were lost in the watched area.
 pub data Outcome { round: Size, shells: List<Shells>, bets: List<Bet> }
 
 export fn Engine.play(edit self, rounds: Size, watched: Area?) -> Outcome {
+  claim result.round == @game.rounds == old @game.rounds + rounds
+  claim result.shells == @game.purses.shells
+  claim before Game.play_round(_, land, _) { identical(land, old @land) }
+
   var bets = List<Bet>()
   for _ in 0..rounds {
     bets.clear()
@@ -29,12 +37,4 @@ export fn Engine.play(edit self, rounds: Size, watched: Area?) -> Outcome {
 
 export fn Engine.take_census(self) -> Census {
   Census.of(@game.purses.shells, @land.homes, @game.rounds)
-}
-
-test "only the last round's bets are reported, and only those in the watched area" {
-  var engine = Engine(1, Land())
-  expect engine.play(1, none).bets.is_empty()
-  outcome = engine.play(3, Area { left: 10, top: 20, right: 40, bottom: 30 })
-  expect outcome.round == 4 and 250 < outcome.bets.size < 350
-  expect outcome.bets.all(bet => 10 <= bet.loser % 400 < 40 and 20 <= bet.loser / 400 < 30)
 }

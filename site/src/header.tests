@@ -1,5 +1,5 @@
-import test_tabs { becomes_true, css, wait }
-import ./helpers { column, open_paused, play_rounds, round_shown }
+import test_tabs { BrowserTab, becomes_true, css, wait }
+import ./helpers { column, holdings, open_paused, play_rounds, round_shown }
 
 with test_tabs
 
@@ -16,6 +16,25 @@ test "a paused game only moves a round at a time, and can be started equal again
 
   tab.click("Start equal")
   expect round_shown(tab) == 0 and column(tab, 2).all(gini => gini == "0.00")
+}
+
+// What the report says of every district's fortunes, five rounds from now.
+fn fortunes_ahead(tab: BrowserTab) -> List<Text> {
+  play_rounds(tab, 5)
+  column(tab, 5) + holdings(tab, ["pearl", "coral", "jade", "iris", "amber"])
+}
+
+test "each start is a new game, in which other people get rich" {
+  set_time_limit(2m)
+  tab = open_paused()
+  first = fortunes_ahead(tab)
+  tab.click("Start equal")
+  second = fortunes_ahead(tab)
+
+  // A class that opens the page another day doesn't see the same game either.
+  tab.close()
+  third = fortunes_ahead(open_paused())
+  expect first != second and first != third and second != third
 }
 
 test "choosing a pace sets the game going at that pace" {

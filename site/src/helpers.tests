@@ -86,6 +86,13 @@ pub fn column(tab: BrowserTab, number: Int) -> List<Text> {
   tab.texts(css(".standings tbody td:nth-child({number})"))
 }
 
+// What the table says that each of these districts holds, such as "900 shells among 9 neighbors".
+pub fn holdings(tab: BrowserTab, districts: [Text]) -> List<Text> {
+  districts.map(
+    name => tab.attribute(css(".standings .district-{name}"), "data-tip") else panic("no tip")
+  )
+}
+
 pub fn point_at(tab: BrowserTab, x: F64, y: F64) {
   (across, down) = point_of(tab, x, y)
   tab.point_at(css("canvas"), across, down)

@@ -1,0 +1,24 @@
+import ./rules/lessons { Lesson }
+
+test "only the last round's bets are reported, and only those in the watched area" {
+  var engine = Engine(1, Land())
+  expect engine.play(1, none).bets.is_empty()
+  outcome = engine.play(3, Area { left: 10, top: 20, right: 40, bottom: 30 })
+  expect outcome.round == 4 and 250 < outcome.bets.size < 350
+  expect outcome.bets.all(bet => 10 <= bet.loser % 400 < 40 and 20 <= bet.loser / 400 < 30)
+}
+
+test "the engine plays its seed's game, and a new land changes only the rounds that follow" {
+  seed = each(1, 1 << 47)
+  (towns, strips) = (Lesson.five_customs.land(), Lesson.stakes.land())
+  var engine = Engine(seed, towns), game = Game(seed)
+  for land in [towns, towns, strips, strips, strips] {
+    game.play_round(land, _ => {})
+  }
+
+  _ = engine.play(2, none)
+  engine.set_land(strips)
+  outcome = engine.play(3, none)
+  expect outcome.round == 5 and outcome.shells == game.purses.shells
+  expect engine.take_census() == Census.of(game.purses.shells, strips.homes, 5)
+}
