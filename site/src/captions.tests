@@ -1,5 +1,5 @@
 import test_tabs { css }
-import ./helpers { open_paused, point_at, point_of }
+import ./helpers { column, open_paused, play_rounds, point_at, point_of }
 
 with test_tabs
 
@@ -16,4 +16,13 @@ test "each district's name lies on it, and pointing says what a neighbor has" {
   expect tab.has_text(css(".readout"), "A great fortune")
   point_at(tab, 312.0, 78.0)
   expect tab.texts(css(".readout")) == ["This neighbor in Coral has 100 shells"]
+}
+
+test "once bets have been made, pointing picks out a winner and says what they have now" {
+  set_time_limit(2m)
+  tab = open_paused()
+  play_rounds(tab, 3)
+  point_at(tab, 312.0, 78.0)
+  shells = tab.texts(css(".readout strong"))[0].cut(' ').0.replace(",", "").to_int() else 0
+  expect 100 < shells <= (column(tab, 5)[1].replace(",", "").to_int() else 0)
 }

@@ -64,3 +64,16 @@ test "a lesson brings its own land and its own question" {
   ginis = column(tab, 2)
   expect ginis[0] > ginis[2] > ginis[3]
 }
+
+test "the bolder a strip's stakes, the sooner it grows unequal" {
+  set_time_limit(2m)
+  tab = open_paused()
+  tab.type("Lesson", "Does caution help?")
+  play_rounds(tab, 5)
+
+  // After ten bets each, fortunes spread by about the stake times three, and a bell curve's Gini
+  // index is 0.56 of its spread. It's less for bold stakes, which follow the poorer partner.
+  [five, ten, twenty, fifty] = column(tab, 2) else panic("there are four strips")
+  expect "0.07" <= five <= "0.09" and "0.14" <= ten <= "0.18"
+  expect "0.25" <= twenty <= "0.33" and "0.50" <= fifty
+}

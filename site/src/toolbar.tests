@@ -1,5 +1,5 @@
 import test_tabs { BrowserTab, becomes_true, css }
-import ./helpers { column, drag_through, open_paused, play_rounds, round_shown }
+import ./helpers { column, drag_through, holdings, open_paused, play_rounds, round_shown }
 
 with test_tabs
 
@@ -45,4 +45,59 @@ test "the shortest reach leaves no great fortunes" {
   tab.click("Fast")
   expect becomes_true(30s, () => round_shown(tab) > 60)
   expect (column(tab, 5)[1].replace(",", "").to_int() else 0) is 500..=5_000
+}
+
+test "the reach goes up to 40" {
+  set_time_limit(2m)
+  tab = open_paused()
+  tab.type("Reach", "40")
+  expect tab.texts(css(".reach")) == ["Reach 40"]
+}
+
+const strips: List<Text> = ["pearl", "coral", "jade", "iris"]
+
+fn are_strips_even(tab: BrowserTab) -> Bool {
+  holdings(tab, strips).all(held => held == "2,500,000 shells among 25,000 neighbors")
+}
+
+test "shut gates keep each strip's shells in, through a fresh start, until they're opened" {
+  set_time_limit(2m)
+  tab = open_paused()
+  tab.type("Lesson", "Does caution help?")
+  tab.click("Gates open")
+  play_rounds(tab, 3)
+  expect are_strips_even(tab)
+
+  tab.click("Start equal")
+  play_rounds(tab, 3)
+  expect are_strips_even(tab)
+
+  tab.click("Gates open")
+  play_rounds(tab, 3)
+  expect not are_strips_even(tab)
+}
+
+test "an erased wall lets bets through, and undoing that leaves the gates as they now are" {
+  set_time_limit(2m)
+  tab = open_paused()
+  tab.type("Lesson", "Does caution help?")
+  tab.click("Erase")
+  drag_through(tab, [(100.0, 20.0), (100.0, 80.0)])
+  tab.click("Gates open")
+  play_rounds(tab, 3)
+  expect not are_strips_even(tab)
+
+  tab.click("Undo")
+  tab.click("Start equal")
+  play_rounds(tab, 3)
+  expect are_strips_even(tab) and not tab.is_checked("Gates open")
+}
+
+test "a new lesson can't be undone into the last one's land" {
+  set_time_limit(2m)
+  tab = open_paused()
+  drag_through(tab, [(200.0, 125.0)])
+  expect tab.is_enabled("Undo")
+  tab.type("Lesson", "Only next door")
+  expect tab.is_disabled("Undo") and tab.texts(css(".reach")) == ["Reach 1"]
 }
