@@ -72,3 +72,22 @@ test "a wall can be pulled down" {
   walls.replace(Stroke { from: vec2(-50, 33), to: vec2(500, 33), radius: 3 }, :open)
   expect walls == Walls()
 }
+
+test "a wall of any length and slant, drawn either way, keeps close to its line" (
+  from: Corner,
+  to: Corner,
+) {
+  var walls = Walls()
+  walls.build(from, to)
+  (across, down) = (to.x - from.x, to.y - from.y)
+
+  // A cross product gives a corner's distance from the line, times the line's length.
+  for cell in 0..population {
+    if walls.east[cell] == :open and walls.south[cell] == :open { continue }
+    (x, y) = (cell % width + 1, cell / width + 1)
+    expect 2 * ((x - from.x) * down - (y - from.y) * across).abs() <= across.abs() + down.abs()
+  }
+
+  built = walls.east.count(edge => edge == :wall) + walls.south.count(edge => edge == :wall)
+  expect built <= across.abs() + down.abs()
+}
