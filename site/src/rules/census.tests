@@ -38,3 +38,30 @@ test "a curve only rises, and never passes above the diagonal" (others: List<u16
   curve = standing(others.map(fortune => Shells(fortune)) + [1]).curve
   for k in 1..=100 { expect curve[k - 1] <= curve[k] <= F64(k) / 100.0 }
 }
+
+test "the census agrees with a plain count, however the districts are mixed" (
+  people: List<(District, u8, Bool)>,
+) {
+  homes = people.map(((home, _, _)) => home)
+  shells = people.map(((_, few, is_rich)) => Shells(few) * (if is_rich { 1_000 } else { 1 }))
+  found = Census.of(shells, homes, 9)
+  expect found.round == 9
+  expect found.standings.map(row => row.district) == District.all.filter(home => homes.has(home))
+  for row in found.standings {
+    var fortunes = List<Int>()
+    for cell, home in homes {
+      if home == row.district { fortunes.push(shells[cell]) }
+    }
+
+    expect (row.people, row.shells, row.broke, Int(row.richest))
+      == (fortunes.size, fortunes.sum(), fortunes.count(held => held == 0), fortunes.max() else 0)
+    if row.shells == 0 { continue }
+
+    // With a hundred copies of everyone, each percent is a whole number of people.
+    crowd = fortunes.flat_map(held => List.filled(100, held)).sorted()
+    for percent in 0..=100 {
+      share = F64(crowd[..percent * fortunes.size].sum()) / F64(crowd.sum())
+      expect (row.curve[percent] - share).abs() < 1e-9
+    }
+  }
+}

@@ -36,6 +36,10 @@ pub fn Land.custom_of(self, district: District) -> Custom { @customs[Int(distric
 pub fn Land.custom_at(self, cell: Cell) -> Custom { @custom_of(@homes[cell]) }
 
 pub fn Land.set_custom(edit self, district: District, custom: Custom) {
+  claim every other: District {
+    @customs[Int(other)] == if other == district { custom } else { (old @customs)[Int(other)] }
+  }
+
   @customs[Int(district)] = custom
 }
 
