@@ -1,4 +1,6 @@
 // How one person finds a partner, and what the two of them bet.
+must only panic explicitly
+
 import ./customs
 import ./grid { Cell, Heading }
 import ./land { Land, Reach }

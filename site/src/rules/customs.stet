@@ -1,4 +1,6 @@
 // The customs that a district can keep: how much its people stake, and whether they share a pot.
+must only panic explicitly
+
 import ./purses { Percent, Shells }
 
 pub table Kind | label: Str {

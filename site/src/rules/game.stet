@@ -1,5 +1,7 @@
 // The game, a round at a time. Everyone with shells calls on a neighbor, and then the pots that are
 // due are shared out.
+must only panic explicitly
+
 import random
 import ./bets
 import ./districts { District }

@@ -1,4 +1,6 @@
 // The land is a grid with one neighbor in each cell. Cells are numbered in rows from the top left.
+must only panic explicitly
+
 import shading { Vec2, saturate, vec2 }
 
 pub const width = 400

@@ -1,5 +1,7 @@
 // All that the class can change: the districts, their customs and the walls. It holds no shells, so
 // no change to it can make or lose one.
+must only panic explicitly
+
 import ./customs { Custom }
 import ./districts { District, district_count }
 import ./grid { Cell, Stroke, population }

@@ -1,4 +1,6 @@
 // The chance in one round. It knows nothing of anyone's shells or customs.
+must only panic explicitly
+
 import random
 import ./districts { district_count }
 import ./grid { Cell }

@@ -1,5 +1,7 @@
 // Everyone's shells. Other modules can only move them by the methods here, so the rules in this
 // file hold whatever those modules do.
+must only panic explicitly
+
 import ./districts { District }
 import ./grid { Cell, population }
 
@@ -214,7 +216,14 @@ proof fn lots_won(draws: Int, rank: Size, left_over: Size, members: Size) {
 }
 
 // A district's pot depends on nobody's shells but its members'.
-pub proof fn dues_are_local(count: Int, a: [Shells], b: [Shells], homes: [District], district: District, rate: Percent) {
+pub proof fn dues_are_local(
+  count: Int,
+  a: [Shells],
+  b: [Shells],
+  homes: [District],
+  district: District,
+  rate: Percent,
+) {
   require 0 <= count <= homes.size and a.size == b.size == homes.size
   require every cell in 0..count { homes[cell] != district or a[cell] == b[cell] }
   claim dues_before(count, a, homes, district, rate) == dues_before(count, b, homes, district, rate)

@@ -1,4 +1,6 @@
 // Walls and gates. They stand on the edges between cells, so building one turns nobody out.
+must only panic explicitly
+
 import shading { Vec2, vec2 }
 import ./grid { Cell, Corner, Heading, Stroke, height, population, width }
 
@@ -118,6 +120,8 @@ pub fn Walls.build(edit self, from: Corner, to: Corner) {
 
 // The rim of the land needs no wall, since nobody lives beyond it.
 fn Walls.build_edge(edit self, a: Corner, b: Corner) {
+  proved require a != b
+
   (x, y) = (min(a.x, b.x), min(a.y, b.y))
   if a.x == b.x and 0 < x < width { @east[grid.cell_at(x - 1, y)] = :wall }
   if a.y == b.y and 0 < y < height { @south[grid.cell_at(x, y - 1)] = :wall }
