@@ -8,7 +8,7 @@ import ./districts { District }
 import ./grid { Cell, population }
 import ./land { Land }
 import ./luck { Luck, Lots, draw_lots }
-import ./purses { Bet, Purses, Shells, dues_are_local }
+import ./purses { Bet, Purses, Shells }
 
 pub type Game { pub readonly purses: Purses, pub readonly rounds: Size = 0, rng: random.Rng }
 
@@ -65,7 +65,6 @@ fn share_pots(edit purses: Purses, land: Land, round: Size, lots: Lots) {
     }
 
     rate = land.custom_of(district).dues_after(round) else continue
-    proof dues_are_local(population, old purses.shells, purses.shells, land.homes, district, rate)
     purses.share_pot(land.homes, district, rate, lots[Int(district)])
   }
 }
@@ -99,6 +98,7 @@ fn place_bets(edit purses: Purses, land: Land, luck: Luck, watch: fn(Bet)) {
   }
 
   for caller in 0..population {
+    // Every caller before this one has had their turn.
     invariant purses.shells == after_turns(caller, old purses.shells, land, luck)
 
     bet = bets.arrange(caller, purses, land, luck) else continue

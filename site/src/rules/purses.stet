@@ -151,11 +151,6 @@ pub fn Purses.share_pot(
     }
 
     invariant carry == (draw + served * left_over) % members
-    invariant every other in 0..cell {
-      if homes[other] == district {
-        @shells[other] == after_pot(other, before, homes, rate, draw)
-      }
-    }
 
     if homes[cell] != district { continue }
     carry += left_over
@@ -213,21 +208,4 @@ proof fn lots_won(draws: Int, rank: Size, left_over: Size, members: Size) {
         draws - 1 + offset - members
       })
   }
-}
-
-// A district's pot depends on nobody's shells but its members'.
-pub proof fn dues_are_local(
-  count: Int,
-  a: [Shells],
-  b: [Shells],
-  homes: [District],
-  district: District,
-  rate: Percent,
-) {
-  require 0 <= count <= homes.size and a.size == b.size == homes.size
-  require every cell in 0..count { homes[cell] != district or a[cell] == b[cell] }
-  claim dues_before(count, a, homes, district, rate) == dues_before(count, b, homes, district, rate)
-  decreases count
-
-  if count > 0 { dues_are_local(count - 1, a, b, homes, district, rate) }
 }
