@@ -1,5 +1,5 @@
-import test_tabs { becomes_true, css, open_tab }
-import ./helpers { column, round_shown }
+import test_tabs { BrowserTab, becomes_true, css, open_tab }
+import ./helpers { column, drag_through, open_paused, play_rounds, round_shown }
 
 with test_tabs
 
@@ -32,4 +32,37 @@ test "the report starts equal, and then follows each district's own fortunes" {
     " 150.0,210.0 "
   )
   expect (tab.attribute(css(".history .district-coral"), "d") else "").starts_with("M0.0,80.0L")
+}
+
+test "a district's line gives its own shares" {
+  [standing] = census.Census.of([0, 0, 0, 40, 360], List.filled(5, District.jade), 0).standings
+    else panic("there's one district")
+  line = line_of(standing, "")
+  expect (line.people, line.shells, line.richest) == (5, 400, 360)
+  expect [line.gini, line.broke, line.top].map(share => share.to_fixed(3))
+    == ["0.760", "0.600", "0.045"]
+}
+
+// Where a district's line ends on the chart of the Gini index, which is 300 wide and 80 high.
+fn end_of_history(tab: BrowserTab, district: Str) -> (F64, F64)? {
+  path = try tab.attribute(css(".history .district-{district}"), "d")
+  (x, y) = (try path.replace("M", "L").cut_last('L').1).cut(',')
+  (try x.to_float(), try (try y).to_float())
+}
+
+test "a district's history ends at the index in the table, or stops when it's painted over" {
+  set_time_limit(2m)
+  tab = open_paused()
+  play_rounds(tab, 2)
+  tab.click("Fill")
+  drag_through(tab, [(312.0, 78.0)])
+  play_rounds(tab, 2)
+  for row, district in ["pearl", "jade", "iris", "amber"] {
+    (x, y) = end_of_history(tab, district) else panic("no line")
+    gini = column(tab, 2)[row].to_float() else panic("no index")
+    expect x == 300.0 and (1.0 - y / 80.0 - gini).abs() < 0.006
+  }
+
+  expect end_of_history(tab, "coral") is some((x, _)) and x <= 150.0
+  expect end_of_history(tab, "azure") is none
 }

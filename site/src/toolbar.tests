@@ -47,11 +47,19 @@ test "the shortest reach leaves no great fortunes" {
   expect (column(tab, 5)[1].replace(",", "").to_int() else 0) is 500..=5_000
 }
 
-test "the reach goes up to 40" {
-  set_time_limit(2m)
+test "the longest reach leaves fewer than one in a thousand with any shells" {
+  set_time_limit(4m)
   tab = open_paused()
+  tab.type("Lesson", "An open field")
+  tab.click("Pearl")
+  tab.type("Custom", "All in")
   tab.type("Reach", "40")
   expect tab.texts(css(".reach")) == ["Reach 40"]
+  tab.click("Fast")
+
+  // After 120 rounds, about 80 people are left. With a reach of 20 it's about 220.
+  expect becomes_true(30s, () => round_shown(tab) > 150)
+  expect column(tab, 3) == [">99.9%"]
 }
 
 const strips: List<Text> = ["pearl", "coral", "jade", "iris"]

@@ -42,6 +42,20 @@ test "in the first round everyone calls on someone next door, and the watcher se
   expect game.purses.shells.map(shells => Int(shells)) == replayed
 }
 
+test "the watcher still sees every shell move once fortunes are large and partners far apart" {
+  var game = Game(1), replayed = List.filled(population, 100), largest = 0
+  land = Land { ..land_of(Custom.of(:all_in)), reach: 40 }
+  for _ in 0..30 {
+    game.play_round(land, bet => {
+      replayed[bet.winner] += bet.stake
+      replayed[bet.loser] -= bet.stake
+      largest = max(largest, Int(bet.stake))
+    })
+  }
+
+  expect game.purses.shells.map(shells => Int(shells)) == replayed and largest > 5_000
+}
+
 test "a great fortune loses to a poor neighbor just as it would have won" {
   magnate = grid.cell_at(200, 100)
   var unequal = Purses()
@@ -95,8 +109,9 @@ test "each district shares its own pot" {
   expect game.purses.shells[..top_cells].count(shells => shells == 0) > top_cells / 3
 }
 
-test "from round to round, a pot's odd shell goes to each member equally often" {
-  // Coral is three people with 301 shells. They're walled in, and all of it goes in their pot.
+// Coral is three people with 301 shells, who are walled in and put all of it in their pot. This is
+// which of them gets the odd shell in each round.
+fn odd_shell_winners(seed: Int, rounds: Size) -> List<Int> {
   var land = land_of(Custom.of(:all_in)), purses = Purses()
   land.set_custom(:coral, Custom { kind: :pot, amount: 100 })
   for cell in 0..3 { land.homes[cell] = :coral }
@@ -104,14 +119,20 @@ test "from round to round, a pot's odd shell goes to each member equally often" 
   land.walls.build(Corner { x: 3, y: 1 }, Corner { x: 3, y: 0 })
   purses.settle(Bet { winner: 0, loser: 9, stake: 1 })
 
-  var game = Game { ..Game(1), purses }, odd_shells = [0; 3]
-  for _ in 0..150 {
+  var game = Game { ..Game(seed), purses }
+  List.filled_by(rounds, _ => {
     play(edit game, land, 1)
-    for cell in 0..3 { odd_shells[cell] += Int(game.purses.shells[cell]) - 100 }
-  }
+    expect game.purses.shells[..3].sorted() == [100, 100, 101]
+    game.purses.shells[..3].find(101) else panic("nobody has it")
+  })
+}
+
+test "a pot's odd shell goes to each member equally often, and in another order in another game" {
+  winners = odd_shell_winners(1, 150)
 
   // A fair lot gives each of them 50, with a standard deviation of 6.
-  expect odd_shells.sum() == 150 and odd_shells.all(count => 30 < count < 70)
+  for member in 0..3 { expect 30 < winners.count(winner => winner == member) < 70 }
+  expect odd_shell_winners(2, 20) != winners[..20]
 }
 
 // For each cell, how many more bets it wins than it loses in the next round.

@@ -40,6 +40,36 @@ test "a coin doesn't follow the dice that choose the partner" {
   }
 }
 
+test "every cell's coin changes with the seed, even while none is flipped" {
+  var rng = random.new(1)
+  seeds = List.filled_by(100, _ => Luck.draw(edit rng).seed)
+
+  // The standard deviation is 5, and this allows for the oddest of 100,000 cells.
+  for cell in 0..grid.population {
+    expect 22 < seeds.count(seed => Luck { seed, is_flipped: false }.is_heads(cell)) < 78
+  }
+}
+
+test "the dice roll each of the 1,024 routes equally often" {
+  var rng = random.new(1), rolls = List.filled(1024, 0)
+  for _ in 0..10 {
+    luck = Luck.draw(edit rng)
+    for cell in 0..grid.population { rolls[luck.dice(cell) % 1024] += 1 }
+  }
+
+  // That's 977 each, with a standard deviation of 31.
+  expect rolls.all(count => 840 < count < 1_115)
+}
+
+test "the way that someone sets off doesn't follow their neighbors', or their own last one" {
+  apart = each(1, 2, grid.width)
+  with_neighbor = times_in_a_million(
+    (luck, _, cell) => luck.dice(cell) % 4 == luck.dice((cell + apart) % grid.population) % 4
+  )
+  with_last = times_in_a_million((luck, next, cell) => luck.dice(cell) % 4 == next.dice(cell) % 4)
+  expect 248_000 < with_neighbor < 252_000 and 248_000 < with_last < 252_000
+}
+
 test "both ways up are drawn equally often" {
   var rng = random.new(1)
   draws = List.filled_by(10_000, _ => Luck.draw(edit rng))
