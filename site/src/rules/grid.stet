@@ -13,7 +13,12 @@ pub type Cell = Int where 0 <= it < population
 
 pub fn cell_at(column: Column, row: Row) -> Cell { row * width + column }
 
-pub fn column_of(cell: Cell) -> Column { cell % width }
+pub fn column_of(cell: Cell) -> Column {
+  // The claims about walks measure by these three functions, so they have to agree.
+  claim cell_at(result, row_of(cell)) == cell
+
+  cell % width
+}
 
 pub fn row_of(cell: Cell) -> Row { cell / width }
 
