@@ -1,0 +1,109 @@
+#!/usr/bin/env python3
+"""Once the page has loaded, it goes on working without its server.
+
+A page test can't show this, since its worker is simulated and is never fetched. So this serves the
+built site to a real Chromium, which it drives by the DevTools protocol.
+"""
+import http.server
+import json
+import os
+import shutil
+import subprocess
+import tempfile
+import threading
+import time
+
+
+class Site(http.server.SimpleHTTPRequestHandler):
+    is_reachable = True
+
+    def __init__(self, *args):
+        super().__init__(*args, directory=os.environ["SITE"])
+
+    def do_GET(self):
+        if Site.is_reachable:
+            super().do_GET()
+
+    def end_headers(self):
+        self.send_header("Cache-Control", "no-store")
+        super().end_headers()
+
+    def log_message(self, *_):
+        pass
+
+
+class Tab:
+    def __init__(self, address, profile):
+        program = os.environ.get("CHROME_PATH") or os.environ.get("CHROME") or "chromium"
+        flags = ["--headless", "--remote-debugging-pipe", f"--user-data-dir={profile}"]
+        if os.environ.get("STET_NO_BROWSER_SANDBOX") == "1":
+            flags.append("--no-sandbox")
+
+        # Chromium reads commands from descriptor 3, and answers on 4.
+        self.chromium = subprocess.Popen(
+            ["sh", "-c", 'exec "$@" 3<&0 4>&1 </dev/null >/dev/null 2>&1', "sh", program, *flags],
+            stdin=subprocess.PIPE,
+            stdout=subprocess.PIPE,
+        )
+        self.session = {}
+        target = self.call("Target.createTarget", url=address)
+        self.session = self.call("Target.attachToTarget", flatten=True, **target)
+
+    def call(self, method, **params):
+        command = {"id": 1, "method": method, "params": params, **self.session}
+        self.chromium.stdin.write(json.dumps(command).encode() + b"\0")
+        self.chromium.stdin.flush()
+        while True:
+            message = json.loads(b"".join(iter(self.read_byte, b"\0")))
+            if "id" in message:
+                return message["result"]
+
+    def read_byte(self):
+        byte = self.chromium.stdout.read(1)
+        assert byte, "Chromium has gone"
+        return byte
+
+    def evaluate(self, expression):
+        answer = self.call("Runtime.evaluate", expression=expression, returnByValue=True)
+        assert "exceptionDetails" not in answer, answer
+        return answer["result"].get("value")
+
+    def close(self):
+        self.chromium.terminate()
+        self.chromium.wait()
+
+
+def click(tab, label):
+    tab.evaluate(f"""[...document.querySelectorAll("button")]
+        .find(button => (button.ariaLabel ?? button.textContent) == "{label}").click()""")
+
+
+def round_shown(tab):
+    return tab.evaluate("""+(document.querySelector(".tally strong")?.textContent ?? "0").replaceAll(",", "")""")
+
+
+def expect_play(tab, when):
+    """Waits for the count of rounds to rise."""
+    before, deadline = round_shown(tab), time.monotonic() + 30
+    while (latest := round_shown(tab)) <= before:
+        assert time.monotonic() < deadline, f"the game stands still {when}"
+        before = latest
+        time.sleep(0.05)
+
+
+def check(tab):
+    expect_play(tab, "as the page opens")
+    Site.is_reachable = False
+    click(tab, "Start equal")
+    expect_play(tab, "after Start equal")
+
+
+server = http.server.ThreadingHTTPServer(("127.0.0.1", 0), Site)
+threading.Thread(target=server.serve_forever, daemon=True).start()
+profile = tempfile.mkdtemp()
+tab = Tab(f"http://127.0.0.1:{server.server_port}", profile)
+try:
+    check(tab)
+finally:
+    tab.close()
+    shutil.rmtree(profile, ignore_errors=True)
