@@ -1,5 +1,5 @@
 #!/usr/bin/env python3
-"""Once the page has loaded, it goes on working without its server.
+"""Once the page has loaded, every button and choice on it works without its server.
 
 A page test can't show this, since its worker is simulated and is never fetched. So this serves the
 built site to a real Chromium, which it drives by the DevTools protocol.
@@ -16,6 +16,7 @@ import time
 
 class Site(http.server.SimpleHTTPRequestHandler):
     is_reachable = True
+    missed = []
 
     def __init__(self, *args):
         super().__init__(*args, directory=os.environ["SITE"])
@@ -23,6 +24,8 @@ class Site(http.server.SimpleHTTPRequestHandler):
     def do_GET(self):
         if Site.is_reachable:
             super().do_GET()
+        elif self.path != "/favicon.ico":
+            Site.missed.append(self.path)
 
     def end_headers(self):
         self.send_header("Cache-Control", "no-store")
@@ -73,9 +76,21 @@ class Tab:
         self.chromium.wait()
 
 
-def click(tab, label):
-    tab.evaluate(f"""[...document.querySelectorAll("button")]
-        .find(button => (button.ariaLabel ?? button.textContent) == "{label}").click()""")
+def use_control(tab, number):
+    """Presses a button, or chooses an option. Returns its name, or None if there are no more."""
+    return tab.evaluate(f"""{{
+        const control = document.querySelectorAll("button, option")[{number}]
+        if (control?.matches("option")) {{
+            control.selected = true
+            for (const kind of ["input", "change"]) control.dispatchEvent(new Event(kind, {{ bubbles: true }}))
+        }} else control?.click()
+        control?.ariaLabel ?? control?.textContent
+    }}""")
+
+
+def resume(tab):
+    tab.evaluate("""document.querySelector("dialog .primary, dialog .danger")?.click()
+        document.querySelector("[aria-label=Play]")?.click()""")
 
 
 def round_shown(tab):
@@ -94,8 +109,14 @@ def expect_play(tab, when):
 def check(tab):
     expect_play(tab, "as the page opens")
     Site.is_reachable = False
-    click(tab, "Start equal")
-    expect_play(tab, "after Start equal")
+    used = []
+    while (name := use_control(tab, len(used))) is not None:
+        used.append(name)
+        resume(tab)
+        expect_play(tab, f"after {name}")
+        assert not Site.missed, f"{name} asked the server for {Site.missed}"
+
+    assert {"Start equal", "An open field", "Jubilee"} <= set(used), used
 
 
 server = http.server.ThreadingHTTPServer(("127.0.0.1", 0), Site)
