@@ -18,6 +18,18 @@ test "a paused game only moves a round at a time, and can be started equal again
   expect round_shown(tab) == 0 and column(tab, 2).all(gini => gini == "0.00")
 }
 
+test "a game that's started again in full flight leaves nothing of the last one" {
+  set_time_limit(2m)
+  tab = open_paused()
+  tab.click("Fast")
+  expect becomes_true(10s, () => round_shown(tab) > 20)
+  tab.click("Play one round")
+  tab.click("Start equal")
+  wait(1s)
+  expect round_shown(tab) == 0 and column(tab, 5).all(richest => richest == "100")
+  play_rounds(tab, 1)
+}
+
 // What the report says of every district's fortunes, five rounds from now.
 fn fortunes_ahead(tab: BrowserTab) -> List<Text> {
   play_rounds(tab, 5)

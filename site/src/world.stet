@@ -50,7 +50,11 @@ pub fn step() {
 }
 
 // Everyone gets their first hundred shells again, and the land stays as it is.
-pub fn start_over() { @games_started += 1 }
+pub fn start_over() {
+  @games_started += 1
+  (@latest, @history, @steps_due) = (opening(), [], 0)
+  file(Census.of(@latest.shells, @land.homes, 0))
+}
 
 pub fn open(chosen: Lesson) {
   (@lesson, @land) = (chosen, chosen.land())
@@ -63,22 +67,28 @@ pub fn change(make_change: fn(edit Land)) {
   @revision += 1
 }
 
-// The rounds are played in a worker, so that the picture stays smooth at any pace.
+// The rounds are played in a worker, so that the picture stays smooth at any pace. One worker plays
+// every game, since starting another would need the network.
 task play {
-  restart on @games_started
-
-  (@latest, @history, @steps_due) = (opening(), [], 0)
-  file(Census.of(@latest.shells, @land.homes, 0))
-  (seed, first_land) = (Random.below(1 << 48), @land)
-  var sent = @revision
-  var engine = await worker.keep(() => Engine(seed, first_land)) else {
+  start_over()
+  var engine = await worker.keep(() => Engine(0, Land())) else {
     @has_failed = true
     return
   }
 
+  loop { await play_game(edit engine) }
+}
+
+// Plays a new game, until the next is asked for. What the engine says after that is out of date.
+fn play_game(edit engine: worker.Kept<Engine>) {
+  (game, seed, first_land) = (@games_started, Random.below(1 << 48), @land)
+  var sent = @revision
+  await engine.run((edit it) => { it = Engine(seed, first_land) })
+
   var metronome = Metronome(), last_frame = await Window.next_frame(), next_census = 0.0
   loop {
     now = await Window.next_frame()
+    if @games_started != game { return }
     seconds = if @is_paused { 0.0 } else { (now - last_frame) / 1000.0 }
     rounds = metronome.tick(@pace, seconds) + replace(edit @steps_due, 0)
     last_frame = now
@@ -92,11 +102,15 @@ task play {
 
     area = @watched
     if rounds > 0 {
-      @latest = await engine.run((edit it) => it.play(rounds, area))
+      outcome = await engine.run((edit it) => it.play(rounds, area))
+      if @games_started != game { return }
+      @latest = outcome
     }
 
     if now >= next_census {
-      file(await engine.run((edit it) => it.take_census()))
+      counted = await engine.run((edit it) => it.take_census())
+      if @games_started != game { return }
+      file(counted)
       next_census = now + ms_between_censuses
     }
   }
