@@ -38,6 +38,17 @@ test "a fill takes over a whole town" {
   expect has_districts(tab, ["Pearl", "Jade", "Iris", "Amber", "Azure"])
 }
 
+test "a fill takes only the town that was pressed, even if the pointer slips out and rests" {
+  set_time_limit(2m)
+  tab = open_paused()
+  tab.click("Azure")
+  tab.click("Fill")
+
+  // A pen or a finger reports a move of no length whenever its pressure changes.
+  drag_through(tab, [(312.0, 78.0), (200.0, 125.0), (200.0, 125.0)])
+  expect has_districts(tab, ["Pearl", "Jade", "Iris", "Amber", "Azure"])
+}
+
 test "the shortest reach leaves no great fortunes" {
   set_time_limit(2m)
   tab = open_paused()
