@@ -27,6 +27,11 @@ pub fn Hand.radius(self) -> F32 {
 
 // A press is a drag that starts and ends at the same place.
 pub fn Hand.drag(self, edit land: Land, from: Vec2, to: Vec2, pixels_per_cell: F32) {
+  // Each tool changes only what it's for, however far it's dragged.
+  claim if @tool != :paint { land.homes == old land.homes }
+  claim if @tool is not :wall | :gate | :erase { land.walls == old land.walls }
+  claim land.customs == old land.customs and land.reach == old land.reach
+
   // Even the smallest stroke has to cover the cell that it's in.
   stroke = Stroke { from, to, radius: max(@radius() / pixels_per_cell, 0.71) }
   match @tool {
