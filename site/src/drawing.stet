@@ -26,7 +26,8 @@ pub fn choose(district: District) {
 
 pub fn begin(place: Vec2, pixels_per_cell: F32) {
   (@before, @last_place) = (world.land, place)
-  extend(place, pixels_per_cell)
+  held = @hand
+  world.change((edit land) => held.press(edit land, place, pixels_per_cell))
 }
 
 pub fn extend(place: Vec2, pixels_per_cell: F32) {

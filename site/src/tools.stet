@@ -25,7 +25,12 @@ pub fn Hand.radius(self) -> F32 {
   }
 }
 
-// A press is a drag that starts and ends at the same place.
+// Fill works only at a press. To the other tools, a press is a drag of no length.
+pub fn Hand.press(self, edit land: Land, place: Vec2, pixels_per_cell: F32) {
+  if @tool == :fill and grid.cell_under(place) is some(cell) { land.fill(cell, @district) }
+  @drag(edit land, place, place, pixels_per_cell)
+}
+
 pub fn Hand.drag(self, edit land: Land, from: Vec2, to: Vec2, pixels_per_cell: F32) {
   // Each tool changes only what it's for, however far it's dragged.
   claim if @tool != :paint { land.homes == old land.homes }
@@ -36,10 +41,9 @@ pub fn Hand.drag(self, edit land: Land, from: Vec2, to: Vec2, pixels_per_cell: F
   stroke = Stroke { from, to, radius: max(@radius() / pixels_per_cell, 0.71) }
   match @tool {
     :paint => land.paint(stroke, @district)
-    :fill => if from == to and grid.cell_under(to) is some(cell) { land.fill(cell, @district) }
     :wall => land.walls.build(grid.nearest_corner(from), grid.nearest_corner(to))
     :gate => land.walls.replace(stroke, :gate)
     :erase => land.walls.replace(stroke, :open)
-    :move => {}
+    :fill | :move => {}
   }
 }

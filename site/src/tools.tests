@@ -16,9 +16,10 @@ test "a fill happens at a press on the land, and not as the pointer moves on" {
   var land = Land()
   hand = Hand { tool: :fill }
   hand.drag(edit land, vec2(5, 5), vec2(6, 5), 2)
-  hand.drag(edit land, vec2(-0.5, 5), vec2(-0.5, 5), 2)
+  hand.drag(edit land, vec2(6, 5), vec2(6, 5), 2)
+  hand.press(edit land, vec2(-0.5, 5), 2)
   expect painted(land) == 0
-  hand.drag(edit land, vec2(5, 5), vec2(5, 5), 2)
+  hand.press(edit land, vec2(5, 5), 2)
   expect painted(land) == 100_000
 }
 
@@ -29,5 +30,5 @@ test "any tool can be dragged anywhere, even far off the land" (
 ) {
   var land = Land()
   Hand { tool: hand }.drag(edit land, vec2(F32(from.0), F32(from.1)), vec2(F32(to.0), F32(to.1)), 2)
-  expect painted(land) == 0 or hand is :paint | :fill
+  expect painted(land) == 0 or hand == :paint
 }
