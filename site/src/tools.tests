@@ -32,3 +32,13 @@ test "any tool can be dragged anywhere, even far off the land" (
   Hand { tool: hand }.drag(edit land, vec2(F32(from.0), F32(from.1)), vec2(F32(to.0), F32(to.1)), 2)
   expect painted(land) == 0 or hand == :paint
 }
+
+fn with_wall(from: Vec2, to: Vec2) -> Land {
+  var land = Land()
+  Hand { tool: :wall }.drag(edit land, from, to, 2)
+  land
+}
+
+test "a wall that's dragged past a corner of the land, without touching it, builds nothing" {
+  expect with_wall(vec2(-40, 20), vec2(20, -40)).walls.east.count(edge => edge == :wall) == 0
+}
