@@ -41,7 +41,7 @@ pub fn Hand.drag(self, edit land: Land, from: Vec2, to: Vec2, pixels_per_cell: F
   stroke = Stroke { from, to, radius: max(@radius() / pixels_per_cell, 0.71) }
   match @tool {
     :paint => land.paint(stroke, @district)
-    :wall => land.walls.build(grid.nearest_corner(from), grid.nearest_corner(to))
+    :wall => land.walls.build(grid.first_corner(from, to), grid.first_corner(to, from))
     :gate => land.walls.replace(stroke, :gate)
     :erase => land.walls.replace(stroke, :open)
     :fill | :move => {}

@@ -1,7 +1,7 @@
 // The land is a grid with one neighbor in each cell. Cells are numbered in rows from the top left.
 must only panic explicitly
 
-import shading { Vec2, saturate, vec2 }
+import shading { Vec2, clamp, saturate, vec2 }
 
 pub const width = 400
 pub const height = 250
@@ -88,6 +88,19 @@ pub fn nearest_corner(place: Vec2) -> Corner {
     x: (place.x + 0.5).to_int_clamped(0, width),
     y: (place.y + 0.5).to_int_clamped(0, height),
   }
+}
+
+// The corner that's nearest to where a line first touches the land. If a line misses the land, both
+// of its ends give corners on the same side of the rim.
+pub fn first_corner(from: Vec2, to: Vec2) -> Corner {
+  part = max(part_before(from.x, to.x, F32(width)), part_before(from.y, to.y, F32(height)))
+  nearest_corner(from + (to - from) * part)
+}
+
+// The part of the way from one number to another that's gone before it comes within 0..size.
+fn part_before(from: F32, to: F32, size: F32) -> F32 {
+  if from == to { return 0 }
+  saturate((clamp(from, 0, size) - from) / (to - from))
 }
 
 pub fn Corner.place(self) -> Vec2 { vec2(F32(@x), F32(@y)) }
