@@ -1,4 +1,4 @@
-import test_tabs { BrowserTab, becomes_true, css }
+import test_tabs { BrowserTab, becomes_true, css, wait }
 import ./helpers { drag_through, open_paused, point_of }
 
 with test_tabs
@@ -32,4 +32,18 @@ test "a pinch zooms, and leaves no paint where the first finger landed" {
   tab.finger_up()
   expect becomes_true(10s, () => not districts(tab).has("Azure"))
   expect tab.is_enabled("Zoom out") and tab.is_disabled("Undo")
+}
+
+test "a long stroke stays when a second hand touches the screen" {
+  set_time_limit(2m)
+  tab = open_paused()
+  tab.click("Azure")
+  (x, y) = point_of(tab, 100.0, 125.0)
+  tab.finger_down(css("canvas"), x, y)
+  tab.finger_move(css("canvas"), x + 300.0, y)
+  tab.finger_down(css("canvas"), x, y + 90.0, finger: 2)
+  tab.finger_up(2)
+  tab.finger_up()
+  wait(1s)
+  expect districts(tab).has("Azure")
 }
