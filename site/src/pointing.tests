@@ -1,5 +1,5 @@
 import test_tabs { BrowserTab, becomes_true, css, wait }
-import ./helpers { drag_through, open_paused, point_of }
+import ./helpers { drag_through, holdings, open_paused, point_of }
 
 with test_tabs
 
@@ -34,16 +34,43 @@ test "a pinch zooms, and leaves no paint where the first finger landed" {
   expect tab.is_enabled("Zoom out") and tab.is_disabled("Undo")
 }
 
-test "a long stroke stays when a second hand touches the screen" {
-  set_time_limit(2m)
+type Interruption = second_finger | canceled_touch | wheel | other_tool | help
+
+fn interrupt(tab: BrowserTab, interruption: Interruption) {
+  match interruption {
+    :second_finger => {
+      tab.finger_down(css("canvas"), 50.0, 50.0, finger: 2)
+      tab.finger_up(2)
+    }
+    :canceled_touch => return tab.cancel_touch()
+    :wheel => tab.scroll_by(css("canvas"), 0.0, -100.0)
+    :other_tool => tab.press("f")
+    :help => {
+      tab.press("?")
+      tab.press("escape")
+    }
+  }
+
+  tab.finger_up()
+}
+
+test "whatever interrupts a long stroke, all of it stays, and one Undo takes it back" {
+  set_time_limit(4m)
   tab = open_paused()
   tab.click("Azure")
   (x, y) = point_of(tab, 100.0, 125.0)
   tab.finger_down(css("canvas"), x, y)
-  tab.finger_move(css("canvas"), x + 300.0, y)
-  tab.finger_down(css("canvas"), x, y + 90.0, finger: 2)
-  tab.finger_up(2)
-  tab.finger_up()
+
+  // It goes in short moves, and ends where it began, as the outline of a town would.
+  for k in 1..=12 {
+    tab.finger_move(css("canvas"), x + F64(min(k, 12 - k)) * 10.0, y)
+  }
+
   wait(1s)
-  expect districts(tab).has("Azure")
+  drawn = holdings(tab, ["azure"])
+  interrupt(tab, each(:second_finger, :canceled_touch, :wheel, :other_tool, :help))
+  wait(1s)
+  expect districts(tab).has("Azure") and holdings(tab, ["azure"]) == drawn
+  tab.click("Undo")
+  expect becomes_true(10s, () => not districts(tab).has("Azure")) and tab.is_disabled("Undo")
 }
