@@ -28,7 +28,7 @@ pub fn press(event: PointerEvent) {
   place = track(event)
   @pressed.press(event)
   if @pressed.count() > 1 {
-    drawing.abandon()
+    drawing.interrupt()
   } else if event.button == 0 and drawing.hand.tool != :move {
     drawing.begin(place, @camera.pixels_per_cell())
   }
@@ -50,7 +50,7 @@ pub fn lift(event: PointerEvent) {
 
 pub fn cancel(event: PointerEvent) {
   @pressed.cancel(event)
-  drawing.abandon()
+  drawing.interrupt()
 }
 
 pub fn leave() { @pointer = none }

@@ -25,6 +25,7 @@ test "a pinch zooms, and leaves no paint where the first finger landed" {
   expect tab.is_disabled("Zoom out")
   (x, y) = point_of(tab, 200.0, 125.0)
   tab.finger_down(css("canvas"), x, y)
+  tab.finger_move(css("canvas"), x - 10.0, y)
   expect becomes_true(10s, () => districts(tab).has("Azure"))
   tab.finger_down(css("canvas"), x + 40.0, y, finger: 2)
   tab.finger_move(css("canvas"), x + 160.0, y, finger: 2)
