@@ -120,3 +120,11 @@ test "a new lesson can't be undone into the last one's land" {
   tab.type("Lesson", "Only next door")
   expect tab.is_disabled("Undo") and tab.texts(css(".reach")) == ["Reach 1"]
 }
+
+test "P starts the game just after a custom has been chosen, and leaves that custom alone" {
+  set_time_limit(2m)
+  tab = open_paused()
+  tab.type("Custom", "Jubilee")
+  tab.press_in("Custom", "p")
+  expect tab.value("Custom") == "jubilee" and tab.is_visible("Pause")
+}
