@@ -137,6 +137,20 @@ test "the rules are there for whoever asks" {
   expect tab.count(css("dialog")) == 0
 }
 
+test "each tool's key picks it up and changes nothing else, whichever field has the focus" {
+  set_time_limit(4m)
+  tab = open_paused()
+  tab.type("Lesson", "An open field")
+  customs = tab.texts(css(".swatches small"))
+  for field in ["Lesson", "Brush", "Reach", "Gates open", "Custom", "Amount"] {
+    for tool in Tool.all {
+      tab.press_in(field, tool.shortcut)
+      expect tab.attribute(tool.label, "aria-pressed") == "true"
+      expect tab.value("Lesson") == "open_field" and tab.texts(css(".swatches small")) == customs
+    }
+  }
+}
+
 test "the page fits a phone" {
   set_time_limit(2m)
   tab = open_paused()
