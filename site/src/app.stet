@@ -53,7 +53,8 @@ view Page() {
   <div
     class="page dark"
     on.keydown={
-      if @listener.press(event, commands) is some(order) {
+      // The only fields that count as text are lists, where a letter would pick another choice.
+      if @listener.press(KeyEvent { ..event, in_text_field: false }, commands) is some(order) {
         obey(order)
       } else {
         pointing.press_key(event)
