@@ -1,5 +1,5 @@
 import test_tabs { BrowserTab, css, wait }
-import ./helpers { drag_through, open_paused }
+import ./helpers { drag_through, holdings, open_paused, play_rounds }
 
 with test_tabs
 
@@ -19,4 +19,68 @@ test "what's painted is still there after a look at another lesson, and after a 
   expect districts(tab).has("Azure")
   tab.reload()
   expect districts(tab).has("Azure")
+}
+
+type Departure = other_lesson | reload | next_day | other_tab_saves
+
+// Leaves the lesson about caution in some way, and returns a tab that shows it again, paused.
+fn come_back(tab: BrowserTab, departure: Departure) -> BrowserTab {
+  match departure {
+    :other_lesson => {
+      tab.type("Lesson", "An open field")
+      drag_through(tab, [(200.0, 125.0)])
+      tab.type("Lesson", "Does caution help?")
+    }
+    :reload => {
+      tab.reload()
+      tab.click("Pause")
+      tab.click("Start equal")
+    }
+    :next_day => {
+      tab.close()
+      return open_paused()
+    }
+    :other_tab_saves => {
+      other = open_paused()
+      other.type("Lesson", "An open field")
+      drag_through(other, [(200.0, 125.0)])
+      other.close()
+      tab.reload()
+      tab.click("Pause")
+      tab.type("Lesson", "Does caution help?")
+    }
+  }
+
+  tab
+}
+
+// All that the page says of the land, at round 0.
+fn description(tab: BrowserTab) -> List<Text> {
+  wait(1s)
+  holdings(tab, ["pearl", "coral", "jade", "iris", "azure"])
+    + tab.texts(css(".question, .swatches small, .reach"))
+    + ["{tab.is_checked("Gates open")}"]
+}
+
+test "every kind of change to the land outlasts every way of leaving it" {
+  set_time_limit(5m)
+  first = open_paused()
+  first.type("Lesson", "Does caution help?")
+  first.click("Azure")
+  first.type("Custom", "Fixed stakes")
+  first.type("Amount", "17")
+  first.type("Reach", "9")
+  first.click("Gates open")
+  drag_through(first, [(350.0, 60.0)])
+  first.click("Erase")
+  drag_through(first, [(100.0, 20.0), (100.0, 80.0)])
+  made = description(first)
+
+  tab = come_back(first, each(:other_lesson, :reload, :next_day, :other_tab_saves))
+  expect description(tab) == made
+
+  // Shells pass where the wall was erased, and the other walls still hold them in.
+  play_rounds(tab, 3)
+  even = "2,500,000 shells among 25,000 neighbors"
+  expect holdings(tab, ["pearl", "jade"]).map(held => held == even) == [false, true]
 }
