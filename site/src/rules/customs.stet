@@ -1,6 +1,7 @@
 // The customs that a district can keep: how much its people stake, and whether they share a pot.
 must only panic explicitly
 
+import json { Json }
 import ./purses { Percent, Shells }
 
 pub table Kind | label: Str {
@@ -14,6 +15,8 @@ pub table Kind | label: Str {
 // Each kind has one number to adjust, apart from `all_in`, which ignores it. The functions below
 // say what the number means.
 pub data Custom { kind: Kind, amount: Percent }
+
+pub Custom is Json
 
 // Districts that share a pot all stake this percentage, so that only their pots differ.
 pub const usual_percent = 20
