@@ -32,17 +32,20 @@ pub fn choose(district: District) {
 pub fn begin(place: Vec2, pixels_per_cell: F32) {
   (@before, @last_place, @pixels_gone) = (world.land, place, 0)
   held = @hand
-  world.change((edit land) => held.press(edit land, place, pixels_per_cell))
+  world.preview((edit land) => held.press(edit land, place, pixels_per_cell))
 }
 
 pub fn extend(place: Vec2, pixels_per_cell: F32) {
   (from, held) = (replace(edit @last_place, place), @hand)
   @pixels_gone += (place - from).length() * pixels_per_cell
-  world.change((edit land) => held.drag(edit land, from, place, pixels_per_cell))
+  world.preview((edit land) => held.drag(edit land, from, place, pixels_per_cell))
 }
 
 pub fn finish() {
-  if @before.take() is some(earlier) and earlier != world.land { @history.record(earlier) }
+  if @before.take() is some(earlier) and earlier != world.land {
+    @history.record(earlier)
+    world.save()
+  }
 }
 
 // Ends the stroke early, as when a second finger lands. One that has hardly begun is taken back,

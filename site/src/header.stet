@@ -1,6 +1,5 @@
 // The bar along the top, which chooses the lesson and runs the clock.
 import icons { Icon }
-import ./drawing
 import ./rules/lessons { Lesson }
 import ./pace { Pace }
 import ./world
@@ -8,7 +7,7 @@ import ./world
 pub view Header(on.help) {
   <header>
     <h1>"A Field of Fair Bets"</h1>
-    <select aria-label="Lesson" value={world.lesson} on.change={open(value)}>
+    <select aria-label="Lesson" value={world.lesson} on.change={world.open(value)}>
       for lesson in Lesson.all {
         <option value={lesson.name}>{lesson.title}</option>
       }
@@ -24,11 +23,6 @@ pub view Header(on.help) {
       <Icon name={icons.circle_question_mark}/>
     </button>
   </header>
-}
-
-fn open(lesson: Lesson) {
-  drawing.forget_strokes()
-  world.open(lesson)
 }
 
 view Playback() {

@@ -1,13 +1,17 @@
 // The state of the game and of the land, which the rest of the page reads.
+import json { Json }
+import storage
 import worker
 import ./rules/census { Census }
 import ./rules/districts { District }
+import ./drawing
 import ./engine { Engine, Outcome }
 import ./rules/grid { Area }
 import ./rules/land { Land }
 import ./rules/lessons { Lesson }
 import ./pace { Metronome, Pace }
 import ./rules/purses { Purses }
+import ./rules/sketch { Sketch }
 
 const ms_between_censuses = 250.0
 
@@ -17,8 +21,18 @@ const most_censuses = 480
 // What's remembered of an earlier census: the Gini index of each district that anyone lived in.
 pub data Record { round: Size, ginis: List<F64?> }
 
-pub var lesson = Lesson.five_customs
-pub var land = @lesson.land()
+// What the browser keeps between visits: the land of each lesson that the class has changed, and
+// the lesson that was opened last.
+data Shelf { lands: Map<Lesson, Sketch> = Map(), lesson: Lesson = :five_customs }
+
+Shelf is Json
+
+fn Shelf.land_of(self, chosen: Lesson) -> Land { @lands.get(chosen)?.land() else chosen.land() }
+
+live shelf = storage.slot("shelf", Shelf {}, on.outside_change: follow_other_tab())
+
+pub var lesson = @shelf.value.lesson
+pub var land = @shelf.value.land_of(@lesson)
 
 // This goes up at each change to the land, so that whatever is made from it can be made again.
 pub var revision = 0
@@ -57,14 +71,39 @@ pub fn start_over() {
 }
 
 pub fn open(chosen: Lesson) {
-  (@lesson, @land) = (chosen, chosen.land())
-  @revision += 1
+  drawing.finish()
+  @lesson = chosen
+  @shelf.change(it => it.lesson = chosen)
+  replace_land(@shelf.value.land_of(chosen))
   start_over()
 }
 
+// Otherwise this tab's next save would erase what the other has drawn.
+fn follow_other_tab() {
+  theirs = @shelf.value.land_of(@lesson)
+  if theirs != @land { replace_land(theirs) }
+}
+
+fn replace_land(take other: Land) {
+  drawing.forget_strokes()
+  @land = other
+  @revision += 1
+}
+
 pub fn change(make_change: fn(edit Land)) {
+  preview(make_change)
+  save()
+}
+
+// Changes the land without saving it, for a stroke that will be saved when it ends.
+pub fn preview(make_change: fn(edit Land)) {
   make_change(edit @land)
   @revision += 1
+}
+
+pub fn save() {
+  (current, sketch) = (@lesson, Sketch.of(@land))
+  @shelf.change(it => it.lands[current] = sketch)
 }
 
 // The rounds are played in a worker, so that the picture stays smooth at any pace. One worker plays

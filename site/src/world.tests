@@ -1,4 +1,4 @@
-import test_tabs { BrowserTab, css, wait }
+import test_tabs { BrowserTab, css, role, wait }
 import ./helpers { drag_through, holdings, open_paused, play_rounds }
 
 with test_tabs
@@ -83,4 +83,40 @@ test "every kind of change to the land outlasts every way of leaving it" {
   play_rounds(tab, 3)
   even = "2,500,000 shells among 25,000 neighbors"
   expect holdings(tab, ["pearl", "jade"]).map(held => held == even) == [false, true]
+}
+
+test "two tabs can take turns on one land, and neither erases the other's work" {
+  set_time_limit(3m)
+  (first, second) = (open_paused(), open_paused())
+  first.type("Lesson", "An open field")
+  second.type("Lesson", "An open field")
+  drag_through(first, [(100.0, 125.0)])
+  expect districts(second) == ["Pearl", "Jade"]
+  second.click("Azure")
+  drag_through(second, [(300.0, 125.0)])
+  expect districts(first) == ["Pearl", "Jade", "Azure"] and first.is_disabled("Undo")
+  first.reload()
+  expect districts(first) == ["Pearl", "Jade", "Azure"]
+}
+
+test "a browser that can't save says so, and keeps the land for as long as the page is open" {
+  set_time_limit(2m)
+  tab = open_paused()
+  tab.set_storage_full(true)
+  tab.click("Azure")
+  drag_through(tab, [(200.0, 125.0)])
+  expect tab.has_text(role(:alert), "saved")
+  tab.type("Lesson", "An open field")
+  tab.type("Lesson", "Five customs")
+  expect districts(tab).has("Azure")
+}
+
+test "a saved land that can't be read gives way to the lesson's own" {
+  set_time_limit(2m)
+  tab = open_paused()
+  tab.type("Reach", "9")
+  saved = tab.stored(:local, "shelf") else panic("nothing was saved")
+  tab.store(:local, "shelf", saved.replace(`"cells":"AAAA`, `"cells":"////`), is_heard: false)
+  tab.reload()
+  expect tab.texts(css(".reach")) == ["Reach 20"] and districts(tab).size == 5
 }
