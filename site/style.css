@@ -19,7 +19,7 @@ h1 { margin: 0; font: 600 21px/1.2 Georgia, "Times New Roman", serif; color: #ff
 .tally { display: flex; gap: 18px; margin: 0 0 0 auto; color: var(--muted-foreground); font-variant-numeric: tabular-nums; white-space: nowrap; }
 .tally strong { color: var(--foreground); }
 header select { width: auto; }
-.playback { --gap: 6px; }
+.lessons, .playback { --gap: 6px; }
 .question { margin: 0; padding: 8px 16px; text-align: center; font: italic 15.5px/1.3 Georgia, "Times New Roman", serif; color: #d8dcea; }
 main { display: flex; flex-direction: column; min-height: 0; overflow-y: auto; }
 

@@ -1,5 +1,6 @@
 // The page: the land, with its controls around it and the census beside it.
 import site
+import widgets/dialog
 import widgets/shortcuts { Command }
 import widgets/tooltips
 import ./rules/districts { District }
@@ -71,6 +72,7 @@ view Page() {
     if @shows_help {
       <Help on.close={@shows_help = false}><shortcuts.Sheet commands={commands}/></Help>
     }
+    <dialog.ConfirmDialog/>
     <tooltips.Tooltips/>
   </div>
 }

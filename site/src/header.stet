@@ -7,11 +7,7 @@ import ./world
 pub view Header(on.help) {
   <header>
     <h1>"A Field of Fair Bets"</h1>
-    <select aria-label="Lesson" value={world.lesson} on.change={world.open(value)}>
-      for lesson in Lesson.all {
-        <option value={lesson.name}>{lesson.title}</option>
-      }
-    </select>
+    <Lessons/>
     <Playback/>
     <Tally/>
     <button
@@ -23,6 +19,25 @@ pub view Header(on.help) {
       <Icon name={icons.circle_question_mark}/>
     </button>
   </header>
+}
+
+view Lessons() {
+  <div class="row lessons">
+    <select aria-label="Lesson" value={world.lesson} on.change={world.open(value)}>
+      for lesson in Lesson.all {
+        <option value={lesson.name}>{lesson.title}</option>
+      }
+    </select>
+    <button
+      class="icon ghost"
+      aria-label="Reset the land"
+      data-tip="Put this lesson's land back as it first was"
+      disabled={not world.is_land_changed}
+      on.click={world.reset_land()}
+    >
+      <Icon name={icons.trash_2}/>
+    </button>
+  </div>
 }
 
 view Playback() {

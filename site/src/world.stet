@@ -2,6 +2,7 @@
 import json { Json }
 import storage
 import worker
+import widgets/dialog
 import ./rules/census { Census }
 import ./rules/districts { District }
 import ./drawing
@@ -33,6 +34,7 @@ live shelf = storage.slot("shelf", Shelf {}, on.outside_change: follow_other_tab
 
 pub var lesson = @shelf.value.lesson
 pub var land = @shelf.value.land_of(@lesson)
+pub live is_land_changed = @shelf.value.lands.has(@lesson)
 
 // This goes up at each change to the land, so that whatever is made from it can be made again.
 pub var revision = 0
@@ -75,6 +77,20 @@ pub fn open(chosen: Lesson) {
   @lesson = chosen
   @shelf.change(it => it.lesson = chosen)
   replace_land(@shelf.value.land_of(chosen))
+  start_over()
+}
+
+// This can't be undone, so it asks first.
+pub action reset_land() {
+  skip if running
+
+  detail = "All that's been drawn or chosen in this lesson will be lost."
+  is_sure =
+    await dialog.confirm("Reset the land?", detail: detail, accept: "Reset", is_destructive: true)
+  if not is_sure { return }
+  current = @lesson
+  @shelf.change(it => it.lands.retain((other, _) => other != current))
+  replace_land(current.land())
   start_over()
 }
 

@@ -120,3 +120,24 @@ test "a saved land that can't be read gives way to the lesson's own" {
   tab.reload()
   expect tab.texts(css(".reach")) == ["Reach 20"] and districts(tab).size == 5
 }
+
+test "a reset asks first, and then gives back this lesson's own land and leaves the others" {
+  set_time_limit(2m)
+  tab = open_paused()
+  expect tab.is_disabled("Reset the land")
+  tab.type("Reach", "7")
+  tab.type("Lesson", "An open field")
+  tab.type("Reach", "9")
+  drag_through(tab, [(200.0, 125.0)])
+  tab.click("Reset the land")
+  tab.click("Cancel")
+  expect districts(tab) == ["Pearl", "Jade"]
+
+  tab.click("Reset the land")
+  tab.click("Reset")
+  expect districts(tab) == ["Pearl"] and tab.is_disabled("Undo")
+  tab.reload()
+  expect districts(tab) == ["Pearl"] and tab.texts(css(".reach")) == ["Reach 20"]
+  tab.type("Lesson", "Five customs")
+  expect tab.texts(css(".reach")) == ["Reach 7"]
+}
