@@ -112,6 +112,21 @@ test "an erased wall lets bets through, and undoing that leaves the gates as the
   expect are_strips_even(tab) and not tab.is_checked("Gates open")
 }
 
+test "strokes that were undone by mistake can be redone" {
+  set_time_limit(2m)
+  tab = open_paused()
+  tab.type("Lesson", "An open field")
+  drag_through(tab, [(100.0, 125.0)])
+  tab.click("Azure")
+  drag_through(tab, [(300.0, 125.0)])
+  for _ in 0..2 { tab.click("Undo") }
+  expect has_districts(tab, ["Pearl"])
+  tab.press("control+shift+z")
+  expect has_districts(tab, ["Pearl", "Jade"])
+  tab.click("Redo")
+  expect has_districts(tab, ["Pearl", "Jade", "Azure"]) and tab.is_disabled("Redo")
+}
+
 test "a new lesson can't be undone into the last one's land" {
   set_time_limit(2m)
   tab = open_paused()
