@@ -48,6 +48,7 @@ canvas.movable { cursor: grab; }
 .toolbar input[type=range] { width: 64px; }
 .toolbar input[role=switch] { margin: 0; align-self: center; translate: none; }
 .toolbar .segmented button { padding-inline: 8px; }
+.toolbar .undo { --gap: 0; }
 .reach { min-width: 4.4em; font-variant-numeric: tabular-nums; }
 .swatches { display: grid; grid-template-columns: repeat(auto-fit, minmax(112px, 1fr)); gap: 6px; }
 .swatches button { display: grid; gap: 0; padding: 4px 9px; text-align: start; justify-content: start; border: 1px solid var(--line); border-left: 5px solid var(--ink); border-radius: 6px; }

@@ -16,13 +16,14 @@ import ./world
 
 const config = site.Config { wasm: ["site/src/engine"] }
 
-type Order = help | pause | step | undo | pick_up(Tool) | choose(District)
+type Order = help | pause | step | undo | redo | pick_up(Tool) | choose(District)
 
 const commands: List<Command<Order>> = [
   Command { id: Order.help, label: "How it works", keys: "?" },
   Command { id: Order.pause, label: "Pause or play", keys: "p" },
   Command { id: Order.step, label: "Play one round", keys: "n" },
   Command { id: Order.undo, label: "Undo the last stroke", keys: "mod+z" },
+  Command { id: Order.redo, label: "Redo a stroke", keys: "mod+shift+z" },
 ]
   + Tool.all.map(tool => Command {
     id: Order.pick_up(tool),
@@ -43,6 +44,7 @@ fn obey(order: Order) {
     :pause => world.toggle_pause()
     :step => world.step()
     :undo => drawing.undo_stroke()
+    :redo => drawing.redo_stroke()
     :pick_up(tool) => drawing.pick_up(tool)
     :choose(district) => drawing.choose(district)
   }

@@ -61,6 +61,12 @@ pub fn undo_stroke() {
   if @history.undo(edit earlier) { restore(earlier) }
 }
 
+pub fn redo_stroke() {
+  finish()
+  var later = copy world.land
+  if @history.redo(edit later) { restore(later) }
+}
+
 pub fn forget_strokes() {
   @before = none
   @history.clear()

@@ -31,15 +31,7 @@ view Tools() {
       </button>
     }
   </div>
-  <button
-    class="icon ghost"
-    aria-label="Undo"
-    data-tip="Undo the last stroke"
-    disabled={not drawing.history.can_undo()}
-    on.click={drawing.undo_stroke()}
-  >
-    <Icon name={icons.undo_2}/>
-  </button>
+  <UndoButtons/>
   <label>
     "Brush"
     <input
@@ -50,6 +42,29 @@ view Tools() {
       on.input={drawing.size_brush(value)}
     />
   </label>
+}
+
+view UndoButtons() {
+  <div class="row undo">
+    <button
+      class="icon ghost"
+      aria-label="Undo"
+      data-tip="Undo the last stroke"
+      disabled={not drawing.history.can_undo()}
+      on.click={drawing.undo_stroke()}
+    >
+      <Icon name={icons.undo_2}/>
+    </button>
+    <button
+      class="icon ghost"
+      aria-label="Redo"
+      data-tip="Redo a stroke"
+      disabled={not drawing.history.can_redo()}
+      on.click={drawing.redo_stroke()}
+    >
+      <Icon name={icons.redo_2}/>
+    </button>
+  </div>
 }
 
 view ToolIcon(tool: Tool) {
