@@ -75,3 +75,20 @@ test "whatever interrupts a long stroke, all of it stays, and one Undo takes it 
   tab.click("Undo")
   expect becomes_true(10s, () => not districts(tab).has("Azure")) and tab.is_disabled("Undo")
 }
+
+// Presses Tab until the land has the focus.
+fn tab_to_land(tab: BrowserTab) {
+  tab.focus("How it works")
+  tab.press("tab")
+  expect tab.is_focused(css("canvas"))
+}
+
+test "someone with only a keyboard can paint, and see what a neighbor has" {
+  set_time_limit(2m)
+  tab = open_paused()
+  tab.press("6")
+  tab_to_land(tab)
+  expect tab.texts(css(".readout")) == ["This neighbor in Pearl has 100 shells"]
+  tab.press("enter")
+  expect tab.texts(css(".readout")) == ["This neighbor in Azure has 100 shells"]
+}
