@@ -31,10 +31,15 @@ canvas { position: absolute; inset: 0; width: 100%; height: 100%; touch-action: 
 canvas.movable { cursor: grab; }
 .ring { position: absolute; pointer-events: none; aspect-ratio: 1; translate: -50% -50%; border: 2px solid white; border-radius: 50%; box-shadow: 0 0 0 1px #0008, inset 0 0 0 1px #0008; }
 .ring.colored { border-color: var(--ink); }
-.caption, .readout { position: absolute; margin: 0; padding: 3px 9px; border-radius: 7px; background: #0b0f1ac4; pointer-events: none; white-space: nowrap; }
+.caption, .readout, .hint { position: absolute; margin: 0; padding: 3px 9px; border-radius: 7px; background: #0b0f1ac4; pointer-events: none; white-space: nowrap; }
 .caption { translate: -50% -50%; text-align: center; }
 .caption.name small { color: #d8dcea; }
 .readout { left: 8px; bottom: 8px; font-size: 12.5px; font-variant-numeric: tabular-nums; }
+canvas:not(.steered):focus { outline: none; }
+canvas.steered:focus { outline: 2px solid #ffd77a; outline-offset: -2px; }
+canvas:not(.steered:focus) ~ .steering { display: none; }
+.steering.ring { width: 6px; background: white; }
+.hint { top: 8px; left: 8px; font-size: 12.5px; }
 .key { display: flex; gap: 12px; }
 .key span::before { content: ""; display: inline-block; width: 10px; height: 10px; margin-right: 5px; border-radius: 50%; background: var(--ink); }
 .key .sea { --ink: #1a5a92; }

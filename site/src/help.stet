@@ -21,7 +21,13 @@ pub view Help(children: view(), on.close) {
         "The more shells there are in a place, the higher it stands. Zoom in, and slow the pace, to watch each bet."
       </li>
     </ul>
-    <details><summary>"Keys"</summary>children()</details>
+    <details>
+      <summary>"Keys"</summary>
+      <p>
+        "Tab to the land to draw by keyboard. The arrows move the pointer, Shift and an arrow drags it, Enter clicks, and + and - zoom."
+      </p>
+      children()
+    </details>
     <footer><button class="primary" on.click={on.close()}>"Back to the field"</button></footer>
   </dialog.Dialog>
 }

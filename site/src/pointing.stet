@@ -1,14 +1,20 @@
 // The pointers on the canvas. One draws with the tool in hand. Two fingers, another button or the
-// wheel move the camera, whatever the tool is.
+// wheel move the camera, whatever the tool is. The keyboard can take the place of a pointer.
 import shading { Vec2, vec2 }
 import extra/gestures
 import ./picture/camera { Camera }
 import ./drawing
 
+// How far an arrow key moves the pointer.
+const step_pixels: F32 = 8
+
 pub var camera = Camera()
 
 // Where the pointer is on the canvas, if it's there.
 pub var pointer: Vec2? = none
+
+// Whether the arrow keys move the pointer. After a press on the land they move the camera instead.
+pub var is_steered = true
 
 var pressed = gestures.Pointers.new()
 
@@ -25,6 +31,8 @@ fn track(event: PointerEvent) -> Vec2 {
 }
 
 pub fn press(event: PointerEvent) {
+  end_keyed_stroke()
+  @is_steered = false
   place = track(event)
   @pressed.press(event)
   if @pressed.count() > 1 {
@@ -35,6 +43,7 @@ pub fn press(event: PointerEvent) {
 }
 
 pub fn move(event: PointerEvent) {
+  end_keyed_stroke()
   (place, motion) = (track(event), @pressed.move(event))
   if drawing.is_in_stroke {
     drawing.extend(place, @camera.pixels_per_cell())
@@ -63,6 +72,66 @@ pub fn turn_wheel(event: PointerEvent) {
 pub fn press_key(event: KeyEvent) {
   size = @camera.canvas_size
   follow(gestures.key(event, F64(size.x), F64(size.y)) else return)
+}
+
+table way_of(key: Str) -> Vec2? {
+  "ArrowLeft"  => vec2(-1, 0)
+  "ArrowRight" => vec2(1, 0)
+  "ArrowUp"    => vec2(0, -1)
+  "ArrowDown"  => vec2(0, 1)
+  else         => none
+}
+
+// While the land has the focus, the arrows move the pointer, Shift drags it, and Enter clicks.
+pub fn steer(event: KeyEvent) {
+  if not @is_steered or event.ctrl or event.meta or event.alt { return press_key(event) }
+  if way_of(event.key) is some(way) {
+    step(way * step_pixels, event.shift)
+  } else {
+    drawing.finish()
+    if event.key is not "Enter" | " " { return press_key(event) }
+    drawing.begin(@camera.place_under(show_pointer()), @camera.pixels_per_cell())
+    drawing.finish()
+  }
+
+  event.prevent_default()
+}
+
+// The camera follows a pointer that's pushed against the edge of the canvas.
+fn step(offset: Vec2, is_drag: Bool) {
+  (from, scale) = (show_pointer(), @camera.pixels_per_cell())
+  to = (from + offset).max(Vec2.zero()).min(@camera.canvas_size)
+  @pointer = to
+  if is_drag and drawing.hand.tool == :move { return @camera.follow(from, to, 1) }
+  if is_drag and not drawing.is_in_stroke { drawing.begin(@camera.place_under(from), scale) }
+  @camera.follow(from + offset, to, 1)
+  if is_drag { drawing.extend(@camera.place_under(to), scale) } else { drawing.finish() }
+}
+
+// A pointer that isn't on the canvas starts in its middle.
+fn show_pointer() -> Vec2 {
+  point = @pointer else @camera.canvas_size / 2
+  @pointer = point
+  point
+}
+
+pub fn release_key(event: KeyEvent) {
+  if event.key == "Shift" { end_keyed_stroke() }
+
+  // Only the element that Tab has arrived at hears it come up.
+  if event.key == "Tab" {
+    @is_steered = true
+    _ = show_pointer()
+  }
+}
+
+pub fn lose_focus() {
+  end_keyed_stroke()
+  if @is_steered { leave() }
+}
+
+fn end_keyed_stroke() {
+  if @is_steered { drawing.finish() }
 }
 
 pub fn zoom_by(scale: F64) {

@@ -145,9 +145,34 @@ test "every tip can be reached by keyboard" {
   set_time_limit(2m)
   tab = open_paused()
   expect tab.count(css("[data-tip]")) > 10
-  expect tab.count(css("[data-tip]:not(button, [tabindex='0'], :has(input))")) == 0
+  expect tab.count(css("[data-tip]:not(button, input, [tabindex='0'])")) == 0
   tab.focus("Brush")
   tab.press("tab")
   expect becomes_true(2s, () => tab.count(role(:tooltip)) == 1)
   expect tab.has_text(role(:tooltip), "How many doors")
+}
+
+test "the keyboard can reach the land's far side while it's zoomed in" {
+  set_time_limit(3m)
+  tab = open_paused()
+  tab.type("Lesson", "Does caution help?")
+  tab_to_land(tab)
+  tab.press("+")
+  expect tab.is_enabled("Zoom out")
+
+  // Only Coral and Jade are in sight, and the pointer meets the canvas's edge after 56 steps.
+  for _ in 0..70 { tab.press("left") }
+  expect tab.has_text(css(".readout"), "in Pearl")
+}
+
+test "after a click on the land, the arrows move the camera and Enter draws nothing" {
+  set_time_limit(2m)
+  tab = open_paused()
+  tab.click("Zoom in")
+  tab.click("Gate")
+  drag_through(tab, [(200.0, 125.0)])
+  before = tab.bounding_box(css(".caption.district-jade")).x
+  for key in ["b", "left", "enter"] { tab.press(key) }
+  expect tab.bounding_box(css(".caption.district-jade")).x > before + 40.0
+    and tab.is_disabled("Undo")
 }

@@ -86,6 +86,7 @@ view Name(line: Line) {
 
   <span
     class="name district-{district.name}"
+    tabindex="0"
     data-tip="{line.shells.with_noun("shell", "shells")} among {line.people.with_noun("neighbor", "neighbors")}"
   >
     <strong>{district.label}</strong>

@@ -57,7 +57,9 @@ task draw {
 pub view Stage() {
   <div class="stage">
     <canvas
-      role="img"
+      role="application"
+      tabindex="0"
+      class.steered={pointing.is_steered}
       class.movable={drawing.hand.tool == :move}
       aria-label="The land. It's a green plain where people are equal, sea where they're broke, and golden peaks where they're rich."
       on.mount={@screen = element}
@@ -67,11 +69,15 @@ pub view Stage() {
       on.pointercancel={pointing.cancel(event)}
       on.pointerleave={pointing.leave()}
       on.wheel.prevent={pointing.turn_wheel(event)}
+      on.keydown={pointing.steer(event)}
+      on.keyup={pointing.release_key(event)}
+      on.blur={pointing.lose_focus()}
       on.contextmenu.prevent={}
     ></canvas>
     <DistrictNames/>
     <Readout/>
     <BrushRing/>
+    <Steering/>
     <buttons.Buttons
       can_zoom_in={pointing.camera.zoom < camera.most_zoom}
       can_zoom_out={pointing.camera.zoom > 1}
@@ -83,6 +89,14 @@ pub view Stage() {
       <p class="notice">"This page needs WebGPU to draw the land."</p>
     }
   </div>
+}
+
+// The style sheet shows these only while the keyboard is moving the pointer.
+view Steering() {
+  point = pointing.pointer else return
+
+  <div class="steering ring" style.left="{point.x}px" style.top="{point.y}px"></div>
+  <p class="steering hint">"The arrows move, Shift and an arrow drags, and Enter clicks."</p>
 }
 
 view BrushRing() {

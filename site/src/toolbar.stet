@@ -79,11 +79,12 @@ view ToolIcon(tool: Tool) {
 }
 
 view Settings() {
-  <label data-tip="How many doors someone will try, in looking for a neighbor who isn't broke">
+  <label>
     <span class="reach">"Reach {world.land.reach}"</span>
     <input
       type="range"
       aria-label="Reach"
+      data-tip="How many doors someone will try, in looking for a neighbor who isn't broke"
       min="1"
       max="40"
       value={world.land.reach}
