@@ -8,7 +8,12 @@ import ./rules/purses { Bet, Shells }
 
 pub unique type Engine { game: Game, land: Land }
 
-export fn Engine.new(seed: Int, take land: Land) -> Engine { Engine { game: Game(seed), land } }
+export fn Engine.new(seed: Int, take land: Land) -> Engine {
+  claim result.land == old land
+  claim result.game.rounds == 0 and every shells in result.game.purses.shells { shells == 100 }
+
+  Engine { game: Game(seed), land }
+}
 
 export fn Engine.set_land(edit self, take land: Land) {
   claim @land == old land and identical(@game, old @game)
@@ -23,6 +28,7 @@ export fn Engine.play(edit self, rounds: Size, watched: Area?) -> Outcome {
   claim result.round == @game.rounds == old @game.rounds + rounds
   claim result.shells == @game.purses.shells
   claim before Game.play_round(_, land, _) { identical(land, old @land) }
+  claim identical(@land, old @land)
 
   var bets = List<Bet>()
   for _ in 0..rounds {

@@ -8,6 +8,8 @@ import ./grid { Cell, population }
 pub const starting_shells = 100
 pub const total_shells = population * starting_shells
 
+claim population == 100_000 and total_shells == 10_000_000
+
 pub type Shells = u32
 pub type Percent = Int where 1 <= it <= 100
 
