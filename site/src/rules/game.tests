@@ -170,3 +170,38 @@ test "shells cross a wall only by an open gate" {
   play(edit game, land, 5)
   expect shells_at_the_top(game) != top_cells * 100
 }
+
+// The proof that a toss is fair starts from given fortunes. In play, earlier coins have made those
+// fortunes, so a coin that followed them could favor someone and leave the proof true.
+test "in play, neither wealth nor where someone lives makes them likelier to win" {
+  set_time_limit(2m)
+  var game = Game(1), land = Land(), leads = [0; 4], counts = [0; 4]
+  for cell in 0..population {
+    land.homes[cell] = District.all[(cell + cell / grid.width) % 6]
+  }
+
+  for _ in 0..20 {
+    var shells = game.purses.shells.map(held => Int(held))
+    game.play_round(land, bet => {
+      differences = [
+        shells[bet.winner] - shells[bet.loser],
+        grid.row_of(bet.winner) - grid.row_of(bet.loser),
+        grid.column_of(bet.winner) - grid.column_of(bet.loser),
+        Int(land.homes[bet.winner]) - Int(land.homes[bet.loser]),
+      ]
+
+      for k, difference in differences {
+        leads[k] += difference.clamp(-1, 1)
+        if difference != 0 { counts[k] += 1 }
+      }
+
+      shells[bet.winner] += bet.stake
+      shells[bet.loser] -= bet.stake
+    })
+  }
+
+  // Each lead is within four standard deviations of none.
+  for k in 0..4 {
+    expect counts[k] > 800_000 and leads[k] * leads[k] < 16 * counts[k]
+  }
+}

@@ -91,3 +91,23 @@ test "a wall of any length and slant, drawn either way, keeps close to its line"
   built = walls.east.count(edge => edge == :wall) + walls.south.count(edge => edge == :wall)
   expect built <= across.abs() + down.abs()
 }
+
+type Radius = Int where 1 <= it <= 30
+
+test "a gate or the eraser takes every wall within its radius, and no other" (
+  at: Corner,
+  radius: Radius,
+  barrier: Barrier,
+) {
+  var walls = Walls { east: List.filled(population, :wall), south: List.filled(population, :wall) }
+  walls.replace(Stroke.dab(at.place(), F32(radius)), barrier)
+
+  // In half cells, an edge's middle is an odd number from a corner one way and an even number the
+  // other. So it's never just on the circle, and rounding doesn't matter.
+  limit = 4 * radius * radius
+  for cell in 0..population {
+    (x, y) = (2 * (cell % width - at.x) + 1, 2 * (cell / width - at.y) + 1)
+    expect walls.east[cell] == (if (x + 1) * (x + 1) + y * y < limit { barrier } else { :wall })
+    expect walls.south[cell] == (if x * x + (y + 1) * (y + 1) < limit { barrier } else { :wall })
+  }
+}
