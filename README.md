@@ -5,6 +5,16 @@ A hundred thousand neighbors start with 100 shells each, and bet them on fair to
     stet run     # serves it at http://127.0.0.1:8080, for a browser that has WebGPU
     stet prove   # proves the claims
     stet test    # runs the tests, which need Chromium and take some minutes
+                 # with --scripts it also runs test/offline.py, which needs Python 3
+
+## Questions for the owner
+The brief doesn't settle these, and each could mislead a class.
+
+1. **Should a wall stop a pot?** Now a pot is shared by everyone of its color, so shells pass through a wall that splits such a district. Each walled-in part could have its own pot instead.
+2. **Should small dues be rounded by lot?** Now they're rounded down. In "How large a pot?", the 1% pot collects about 0.6%, since two thirds of its members have under 100 shells and pay nothing. The 3% pot collects about 2.5%.
+3. **Is someone 20 doors away a neighbor?** Now people walk past the broke, which is what lets great fortunes grow. A reach of 1 would be the brief's plainest reading.
+4. **Should the terrain show each person, or the shells nearby?** Now it's the shells nearby, so a district can look green while half of its people are broke, and a peak can spread over a wall.
+5. **Should the chart of the Gini index keep the whole game?** Now it keeps the last 480 counts, which is two minutes at the steady pace, so the first rise from equality scrolls away.
 
 ## What you can do
 - **Paint** six districts, and give each a custom: fixed stakes, proportional stakes, all in, a shared pot, or a jubilee that shares everything out now and then. Paint a pot over the peaks, and they melt.
@@ -12,6 +22,10 @@ A hundred thousand neighbors start with 100 shells each, and bet them on fair to
 - **Zoom in** until each neighbor is a shell, and watch the stakes fly from the losers to the winners. Point at anyone to see what they have.
 - **Pause,** play one round, change the pace, or start everyone equal again on the same land.
 - **Choose a lesson.** There are five lands to start from, and each asks a question.
+- **Come back to it.** The browser keeps each lesson's land as you left it, with its customs, reach and gates, until you reset it. The shells aren't kept, so each visit or change of lesson starts everyone equal. Undo and Redo cover the last 30 strokes since the lesson was opened.
+- **Use only a keyboard.** Tab to the land. The arrows move the pointer, Shift and an arrow drags it, and Enter clicks. Press ? for the other keys.
+
+Once the page has loaded, it needs no network.
 
 ## How the game goes
 The brief left these open, so they're decided here.
@@ -22,6 +36,8 @@ The brief left these open, so they're decided here.
 - A pot is shared after each round's bets. A jubilee is a pot of everything, every 20 rounds times its amount. Dues are rounded down. A pot's odd shells go one each to members who are chosen by lot.
 - Every start is a new game, with a random seed of its own.
 - A district is everyone of one color. Walls stop bets, but a pot is shared by its whole district, even one that's in pieces or has a wall through it.
+- A second finger ends a stroke. If the stroke had gone 24 pixels or less, it's taken back as the start of a pinch.
+- Tabs of one browser share their lands, and a change from another tab clears Undo.
 - A peak's volume follows its owner's shells, so it spreads over poorer neighbors, and even over a wall. The height of a place shows the shells near it. The close-up shows who owns them.
 
 ## The rules that it keeps
@@ -36,28 +52,30 @@ These are proved, for any fortunes, customs, walls and reach. The files are in s
 - **A pot is shared evenly.** Each member pays their dues and gets the pot's even share, or one shell more. Nobody outside the district gains or loses by it. A lot has as many outcomes as there are members, and every member gets an odd shell under the same number of them (purses.stet).
 - **Betting never carries a shell into or out of a place that's closed in** by walls and shut gates (game.stet).
 - **A wall from one corner to another has no gaps,** and building it pulls nothing down. Making a gate or erasing never changes open ground (walls.stet).
+- **Dragging a tool changes only what it's for.** Once a drag has begun, only Paint changes who lives in which district, only Wall, Gate and Erase change the walls, and none changes a custom or the reach (site/src/tools.stet).
+- **A land that's packed for saving unpacks just as it was** (sketch.stet). Writing it to the browser and reading it back are only tested.
 - **A round can't crash** by an overflow or a bad index, short of 2^56 rounds.
 
 The proofs stop in three places.
 
-- **At chance.** They take the coins, dice and lots as given, and say nothing of how likely each is. They also share with the code the functions that give each cell its coin, its dice and its route.
+- **At chance.** They take the coins, dice and lots as given, and say nothing of how likely each is. A toss is proved fair from given fortunes, but in play the earlier coins have made those fortunes, so it also rests on the coins' being independent. A lot is a 32-bit number's remainder, so one outcome can be likelier than another by up to 1 part in 42,000. The proofs also share with the code the functions that give each cell its coin, its dice and its route.
 - **At the engine.** It's proved to play as many rounds as it's asked for, on the land that it was last given, and to hand back the game's own shells (site/src/engine.stet). Nothing on the page beyond it is proved.
 - **At the pointer.** Which cells and corners a stroke touches is worked out in floats, and isn't proved.
 
 These are only tested.
 
-- That the two draws of a pair come up equally often, and so do the routes and a lot's outcomes. That a toss is independent of other tosses and of the choice of partner, and that rounds and games differ from one another. Those tests are statistical.
-- That each start draws a new seed and keeps the land, and that the customs, the reach, the gates, the tools and Undo reach the game.
-- That the brush paints what it covers, which is compared with a plain formula. That a fill stops where it should, that gates are made and walls erased under the pointer, that a wall keeps close to its line, and that the lessons make the land that they should.
+- That the two draws of a pair come up equally often, and so do the routes and a lot's outcomes. That a toss is independent of other tosses and of the choice of partner, that rounds and games differ from one another, and that in play no wealth, place or district wins more than half of its bets. Those tests are statistical.
+- That each start draws a new seed and keeps the land, and that the customs, the reach, the gates, the tools, Undo and Redo reach the game. That a land outlasts a reload, another lesson and another tab, that the keyboard draws as the mouse does, and that the page works once its server has gone.
+- That the brush paints what it covers, which is compared with a plain formula. That a fill stops where it should, that gates are made and walls erased under the pointer, that a wall keeps close to its line and stands nowhere else, even if the pointer leaves the land, and that the lessons make the land that they should.
 - That the stakes which fly in the close-up are the bets that were made.
 - The census, whose counts, Lorenz curve and Gini index are compared with slow, plain versions, and the words, figures and charts on the page.
 - The picture. site/src/app.tests looks for the plain, the sea, peaks, stars, borders, walls, gates, shells and flying stakes. It uses a GPU that's drawn in software, and nobody has timed the page on a real one.
 
-One rule is checked at run time: that the land has a home for every cell, after Undo has put them back.
+Two rules are checked at run time: that the land has a home for every cell, after Undo has put them back, and that a saved land is well formed. If one isn't, every lesson starts from its own land again.
 
 ## The code
 - site/src/rules has the game, with nothing of the page in it. Start with game.stet.
 - site/src/picture has the shaders. Start with scene.stet.
-- The rest of site/src is the page. world.stet has its state, and plays the rounds as Wasm in a worker.
+- The rest of site/src is the page. world.stet has its state, saves the lands, and plays the rounds as Wasm in a worker.
 
-The page uses Stet's look, icons, data table, dialog, tooltips, shortcuts, gestures, undo and zoom buttons. It leaves out `Zoomable` itself, which enlarges a finished picture and pans at every drag, since here the GPU draws the land afresh at each scale and a drag paints. It leaves out extra/panes, since the report has a natural width and has to go below the land on a phone. Stet has no part for charts, so those are plain SVG.
+The page uses Stet's look, icons, data table, dialog, tooltips, shortcuts, gestures, storage, undo and zoom buttons. It leaves out `Zoomable` itself, which enlarges a finished picture and pans at every drag, since here the GPU draws the land afresh at each scale and a drag paints. It leaves out extra/panes, since the report has a natural width and has to go below the land on a phone. Stet has no part for charts, so those are plain SVG.
