@@ -1,26 +1,18 @@
 # A Field of Fair Bets
 
-A hundred thousand neighbors start with 100 shells each, and bet them on fair tosses. Their wealth is drawn as sunlit terrain. An equal land is a green plain. As the bets go on, the sea covers the poor, and a few fortunes rise into glittering golden peaks. Beside the land are each district's Lorenz curve, its figures, and its Gini index over time.
+A hundred thousand neighbors start with 100 shells each, and bet them on fair tosses. Their wealth is drawn as sunlit terrain. An equal land is a green plain. As the bets go on, the sea covers the broke, and a few fortunes rise into glittering golden peaks. Beside the land are each district's Lorenz curve, its figures, and its Gini index over time.
 
     stet run     # serves it at http://127.0.0.1:8080, for a browser that has WebGPU
     stet prove   # proves the claims
     stet test    # runs the tests, which need Chromium and take some minutes
                  # with --scripts it also runs test/offline.py, which needs Python 3
 
-## Questions for the owner
-The brief doesn't settle these, and each could mislead a class.
-
-1. **Should a wall stop a pot?** Now a pot is shared by everyone of its color, so shells pass through a wall that splits such a district. Each walled-in part could have its own pot instead.
-2. **Should small dues be rounded by lot?** Now they're rounded down. In "How large a pot?", the 1% pot collects about 0.6%, since two thirds of its members have under 100 shells and pay nothing. The 3% pot collects about 2.5%.
-3. **Is someone 20 doors away a neighbor?** Now people walk past the broke, which is what lets great fortunes grow. A reach of 1 would be the brief's plainest reading.
-4. **Should the terrain show each person, or the shells nearby?** Now it's the shells nearby, so a district can look green while half of its people are broke, and a peak can spread over a wall.
-5. **Should the chart of the Gini index keep the whole game?** Now it keeps the last 480 counts, which is two minutes at the steady pace, so the first rise from equality scrolls away.
-
 ## What you can do
 - **Paint** six districts, and give each a custom: fixed stakes, proportional stakes, all in, a shared pot, or a jubilee that shares everything out now and then. Paint a pot over the peaks, and they melt.
 - **Draw walls,** make gates in them, and open or shut the gates.
 - **Zoom in** until each neighbor is a shell, and watch the stakes fly from the losers to the winners. Point at anyone to see what they have.
 - **Pause,** play one round, change the pace, or start everyone equal again on the same land.
+- **Look back.** The chart of the Gini index shows the whole game, or only what's recent.
 - **Choose a lesson.** There are five lands to start from, and each asks a question.
 - **Come back to it.** The browser keeps each lesson's land as you left it, with its customs, reach and gates, until you reset it. The shells aren't kept, so each visit or change of lesson starts everyone equal. Undo and Redo cover the last 30 strokes since the lesson was opened.
 - **Use only a keyboard.** Tab to the land. The arrows move the pointer, Shift and an arrow drags it, and Enter clicks. Press ? for the other keys.
@@ -28,17 +20,25 @@ The brief doesn't settle these, and each could mislead a class.
 Once the page has loaded, it needs no network.
 
 ## How the game goes
-The brief left these open, so they're decided here.
+The brief left these open, so they're decided here. The owner has settled the reach, the dues, a pot's passing through walls, the sea and the chart.
 
 - In each round, everyone takes a turn, row by row. Whoever has shells walks off in a random direction, and bets with the first neighbor who isn't broke. That's the one next door at first. They give up at a wall, at a shut gate, or after as many doors as the *reach*, which starts at 20. With a reach of 1 only next-door neighbors bet, and fortunes stay small.
 - A stake in percent is of the poorer partner's shells, rounded up, and a fixed stake is cut to what they have. With a pot or a jubilee, the stake is 20%. Across a border, the smaller of the two customs' stakes is used.
 - Someone who's broke can't bet, so only a pot or a jubilee brings them back.
-- A pot is shared after each round's bets. A jubilee is a pot of everything, every 20 rounds times its amount. Dues are rounded down. A pot's odd shells go one each to members who are chosen by lot.
+- A pot is shared after each round's bets. A jubilee is a pot of everything, every 20 rounds times its amount. Dues are rounded down to whole shells, so in a pot of 1% someone with 99 shells pays nothing. A pot's odd shells go one each to members who are chosen by lot.
 - Every start is a new game, with a random seed of its own.
 - A district is everyone of one color. Walls stop bets, but a pot is shared by its whole district, even one that's in pieces or has a wall through it.
 - A second finger ends a stroke. If the stroke had gone 24 pixels or less, it's taken back as the start of a pinch.
 - Tabs of one browser share their lands, and a change from another tab clears Undo.
-- A peak's volume follows its owner's shells, so it spreads over poorer neighbors, and even over a wall. The height of a place shows the shells near it. The close-up shows who owns them.
+
+## What the land and the chart show
+- **The land never looks equal where most people are broke.** Someone who's broke is sea, and anyone else is land, even if it's only an islet.
+- Only the peak of a great fortune, which is over 1,000 shells, can cover the broke. Its volume follows its owner's shells, and it may spread over a wall. Such peaks cover about a fifth of a district where nearly everyone is broke.
+- The land is higher, and the water paler, where there are more shells nearby. Land with few shells nearby is sand. The close-up shows who owns them.
+- **"Whole game" always runs from round 0 to the latest count, and shows only counts that were really taken.** It's the view at first. It thins a long game to a fixed number of points, and keeps the highs, the lows and the gaps where a district was empty.
+- "Recent" shows the last 480 counts, which is two minutes of play.
+- A round that's counted again, as after painting a paused game, keeps only its last count.
+- Switching views changes nothing else. Whatever starts everyone equal clears both, and leaves the same one chosen.
 
 ## The rules that it keeps
 These are proved, for any fortunes, customs, walls and reach. The files are in site/src/rules.
