@@ -1,7 +1,9 @@
 import test_tabs { BrowserTab, TestColor, becomes_true, css, wait }
 import ./helpers {
-  column, draw, is_gold, is_meadow, is_sea, open_world, play_rounds, point_of, round_shown,
+  color_of, column, draw, is_gold, is_meadow, is_sea, open_world, play_rounds, point_at, point_of,
+  round_shown,
 }
+import ./rules/lessons { Lesson }
 
 with test_tabs
 
@@ -33,7 +35,10 @@ fn percent_sea(colors: [TestColor]) -> Int { colors.count(is_sea) * 100 / colors
 
 // What the table says of each district.
 fn percents_broke(tab: BrowserTab) -> List<F64> {
-  column(tab, 3).map(text => text.replace("%", "").to_float() else panic("{text} isn't a share"))
+  column(tab, 3).map(
+    text => text.replace("%", "").replace("<", "").replace(">", "").to_float()
+      else panic("{text} isn't a share")
+  )
 }
 
 test "where only next-door neighbors bet, two thirds go broke and most of the land is sea" {
@@ -61,4 +66,76 @@ test "of five customs, those that leave more people broke leave more sea, until 
 
   pause_at(tab, 600)
   expect colors_in(tab, 268.0, 194.0, 30.0).all(is_meadow)
+}
+
+test "every lesson starts as a green plain, whatever the last game left" {
+  set_time_limit(8m)
+  tab = open_world()
+  pause_at(tab, 20)
+  for lesson in Lesson.all.reversed() {
+    tab.type("Lesson", lesson.title)
+    wait(2s)
+    draw(tab)
+    colors = colors_in(tab, 200.0, 125.0, 240.0)
+
+    // The rest are walls and borders.
+    expect percent_sea(colors) == 0 and colors.count(is_meadow) >= 160
+  }
+}
+
+test "a district's share of sea follows its share of the broke, early and late" {
+  set_time_limit(8m)
+  tab = open_world()
+  tab.type("Lesson", each("Does caution help?", "How large a pot?"))
+  for round in [30, 120, 400] {
+    pause_at(tab, round)
+    for strip, broke in percents_broke(tab) {
+      sea = F64(percent_sea(colors_in(tab, 50.0 + F64(strip) * 100.0, 125.0, 76.0)))
+
+      // Great peaks cover some of the broke, and an islet is smaller than its owner's cell.
+      expect broke * 0.7 - 5.0 <= sea <= broke * 1.4 + 5.0
+    }
+  }
+}
+
+// The middle of one of sixty cells in the middle of the land, as it's placed at this zoom.
+fn neighbor(k: Int, zoom: F64) -> (F64, F64) {
+  (200.0 + (F64(k % 10) - 4.5) * zoom, 125.0 + (F64(k / 10) - 2.5) * zoom)
+}
+
+fn is_under_sea(tab: BrowserTab, k: Int, zoom: F64) -> Bool {
+  (x, y) = neighbor(k, zoom)
+  is_sea(color_of(tab, x, y))
+}
+
+// None of these games has gone on long enough to raise a peak that could cover anyone.
+test "whoever is broke is sea, and nobody else is, whoever lives beside them" {
+  set_time_limit(8m)
+  (custom, amount, rounds) =
+    each(("Fixed stakes", "10", 60), ("Fixed stakes", "100", 2), ("Proportional stakes", "50", 14))
+  tab = open_world()
+  tab.click("Pause")
+  tab.type("Lesson", "An open field")
+  tab.click("Pearl")
+  tab.type("Custom", custom)
+  tab.type("Amount", amount)
+  play_rounds(tab, rounds)
+  for _ in 0..4 { tab.click("Zoom in") }
+  are_broke = List.filled_by(60, k => {
+    (x, y) = neighbor(k, 16.0)
+    point_at(tab, x, y)
+    tab.texts(css(".readout strong")) == ["0 shells"]
+  })
+
+  expect are_broke.has(true) and are_broke.has(false)
+
+  // It takes a sharp screen for a pixel to fall in the middle of every cell.
+  tab.resize(1200, 700, pixel_ratio: 2.0)
+  for _ in 0..3 { tab.click("Zoom out") }
+  wait(2s)
+  draw(tab)
+  expect List.filled_by(60, k => is_under_sea(tab, k, 2.0)) == are_broke
+  tab.click("Show all")
+  draw(tab)
+  for k, is_broke in are_broke { expect not is_broke or is_under_sea(tab, k, 1.0) }
 }
