@@ -1,10 +1,12 @@
 // The shape of the terrain. Each neighbor's shells make a heap whose volume follows their number,
-// so the land is a flat plain of height 1 while everyone is equal.
+// so the land is a flat plain of height 1 while everyone is equal. The sea doesn't go by height,
+// since a heap spreads, and would hide the broke beside it. It goes by who's broke.
 import gpu
 import graphics as g
 import math { tau }
 import shading {
-  Camera2d, Rgba, Vec2, direction, exp, gray, noise, saturate, smoothstep, transparent, vec2,
+  Camera2d, Rgb, Rgba, Vec2, black, direction, exp, mix, noise, rgb, saturate, smoothstep,
+  transparent, vec2,
 }
 import ./camera { land_size }
 import ../rules/grid
@@ -14,10 +16,17 @@ import ../rules/purses { Shells }
 // rest is piled on top as a peak.
 const ground_limit: F32 = 2
 
+// Only the peak of a fortune that's greater than this can cover a neighbor who's broke.
+const great_fortune: F32 = 10
+
+// A place with less footing than this is under water.
+const least_footing: F32 = 0.55
+
 // Peaks that are just out of sight still cast their shadows into it.
 const margin_cells: F32 = 10
 
-pub data Heap { at: Vec2, fortune: F32 }
+// `dryness` is 0 for someone who's broke, and 1 for anyone else.
+pub data Heap { at: Vec2, fortune: F32, dryness: F32 = 1 }
 
 // The heaps follow the shells a moment behind, so that the land swells and doesn't flicker.
 pub type Relief { pub readonly heaps: g.Grid<Heap> }
@@ -33,14 +42,34 @@ pub fn Relief.follow(edit self, shells: [Shells], seconds: F32) {
   @heaps.cells.each((cell, edit heap) => {
     fortune = F32(counts.items()[cell]) / F32(purses.starting_shells)
     heap.fortune += (fortune - heap.fortune) * catch_up
+    heap.dryness += ((if fortune > 0 { 1 } else { 0 }) - heap.dryness) * catch_up
   })
 }
 
-// The heights in one part of the land, for one frame.
-pub data HeightMap { texture: g.Texture, area: Camera2d }
+// The heights in one part of the land, for one frame. In `texture`, red is the height, and green is
+// how much of it great fortunes have raised. Each pixel of `shores` is a cell's `shore_at`.
+pub data HeightMap { texture: g.Texture, area: Camera2d, shores: g.Texture }
 
-pub fn HeightMap.at(self, place: Vec2) -> F32 {
-  @texture.sample((place - @area.top_left) / @area.size).r
+pub fn HeightMap.at(self, place: Vec2) -> F32 { @sample(place).r }
+
+fn HeightMap.sample(self, place: Vec2) -> Rgba {
+  @texture.sample((place - @area.top_left) / @area.size)
+}
+
+// A place is land if its `freeboard` is above 0, and sea if it's below. `shallowness` runs from 0
+// in the open sea to 1 on a bank, and `firmness` from 0 among islets to 1 on mainland or a peak.
+pub data Shore { freeboard: F32, shallowness: F32, firmness: F32 }
+
+// In the middle of a cell, all that counts is that neighbor's own footing and any great peak. A
+// peak's foot stays under water, or peaks would cover half of a district where nearly all are
+// broke.
+pub fn HeightMap.shore(self, place: Vec2) -> Shore {
+  (cell, peaks) = (@shores.sample(place / land_size), @sample(place).g)
+  Shore {
+    freeboard: cell.r + peaks * 0.27 - least_footing,
+    shallowness: saturate(cell.g + peaks * 0.5),
+    firmness: saturate(cell.b + peaks * 0.7),
+  }
 }
 
 pub fn Relief.draw_heights(
@@ -51,25 +80,35 @@ pub fn Relief.draw_heights(
   height: g.Extent,
 ) -> HeightMap {
   area = Camera2d { top_left: seen.top_left - margin_cells, size: seen.size + margin_cells * 2 }
-  ground = frame.render_to_texture(
+  ground = draw_cells(edit frame, (column, row) => ground_at(@heaps, column, row))
+  shores = draw_cells(edit frame, (column, row) => shore_at(@heaps.at(column, row), ground))
+  texture = frame.render_to_texture(
+    width,
+    height,
+    transparent,
+    format: :rg16_float,
+    (edit pass) => {
+      pass.camera = area
+      pass.fill(pixel => rgb(smoothly(ground, pixel.position_2d()).r, 0, 0))
+      @draw_heaps(
+        edit pass,
+        :sum,
+        heap => heap.peak_radius(),
+        (offset, heap) => (rgb(1, heap.greatness(), 0) * heap.peak_height(offset)).opaque(),
+      )
+    },
+  )
+
+  HeightMap { texture, area, shores }
+}
+
+inline fn draw_cells(edit frame: g.Frame, color_at: pure fn(Size, Size) -> Rgb) -> g.Texture {
+  frame.render_to_texture(
     grid.width,
     grid.height,
     transparent,
-    (edit pass) => pass.fill(pixel => gray(ground_height(@heaps, pixel.column(), pixel.row()))),
+    (edit pass) => pass.fill(pixel => color_at(pixel.column(), pixel.row())),
   )
-
-  texture = frame.render_to_texture(width, height, transparent, format: :r16_float, (edit pass) => {
-    pass.camera = area
-    pass.fill(pixel => gray(smoothly(ground, pixel.position_2d()).r))
-    @draw_heaps(
-      edit pass,
-      :sum,
-      heap => heap.peak_radius(),
-      (offset, heap) => gray(heap.peak_height(offset)).opaque(),
-    )
-  })
-
-  HeightMap { texture, area }
 }
 
 // A point of the circle around a heap. `offset` is from its center, in radii.
@@ -101,13 +140,39 @@ pub inline fn Relief.draw_heaps(
   )
 }
 
-// A weighted average of the modest fortunes around a cell.
-fn ground_height(heaps: g.Grid<Heap>, column: Size, row: Size) -> F32 {
-  var sum: F32 = 0, weights: F32 = 0
+// Weighted averages of the neighbors around a cell. Red is the ground's height, green is their
+// fortunes short of great ones, and blue is the share of them who have any shells.
+fn ground_at(heaps: g.Grid<Heap>, column: Size, row: Size) -> Rgb {
+  average((across, down) => {
+    heap = heaps.at(column + across, row + down)
+    rgb(min(heap.fortune, ground_limit), min(heap.fortune, great_fortune), heap.dryness)
+  })
+}
+
+// Red is a neighbor's footing, which is 0 if they're broke, and otherwise keeps them above water.
+// Green is the shallowness, and blue is the firmness. Islets of one size would look like noise, so
+// where there are more shells nearby they're larger, and stand on a bank in shallower water.
+fn shore_at(heap: Heap, ground: g.Texture) -> Rgb {
+  // Each sample is taken where four cells meet, so that none is skipped.
+  nearby = average((across, down) => {
+    ground.sample((heap.at + vec2(F32(across), F32(down)) * 2 + 0.5) / land_size).rgb()
+  })
+
+  (bank, mainland) = (smoothstep(0.9, 1.08, nearby.g), smoothstep(0.55, 0.85, nearby.b))
+  rgb(
+    heap.dryness * mix(0.75 + bank * bank * 0.65, 0.95, mainland),
+    nearby.b * 0.7 + nearby.g * 0.1 + max(bank, mainland) * 0.5,
+    mainland,
+  )
+}
+
+// A weighted average over five steps each way, in which the middle counts most.
+inline fn average(value_at: pure fn(Int, Int) -> Rgb) -> Rgb {
+  var sum = black, weights: F32 = 0
   for down in -2..3 {
     for across in -2..3 {
       weight = exp(F32(across * across + down * down) * -0.35)
-      sum += min(heaps.at(column + across, row + down).fortune, ground_limit) * weight
+      sum += value_at(across, down) * weight
       weights += weight
     }
   }
@@ -125,6 +190,9 @@ pub fn smoothly(texture: g.Texture, place: Vec2) -> Rgba {
       + texture.sample((place + vec2(0.25, 0.25)) / land_size)
   ) / 4
 }
+
+// This goes from 0 to 1 by degrees, so that no peak jumps out of the water.
+fn Heap.greatness(self) -> F32 { smoothstep(great_fortune, great_fortune * 1.2, @fortune) }
 
 // A peak grows in all three directions at once, so each goes by the cube root of its volume.
 pub fn Heap.peak_size(self) -> F32 { max(@fortune - ground_limit, 1e-6).pow(1.0 / 3.0) }
