@@ -49,8 +49,8 @@ pub view Readout() {
     </p>
   } else {
     <p class="readout key">
-      <span class="sea">"Few shells nearby"</span>
-      <span class="plain-land">"About 100 each"</span>
+      <span class="sea">"Broke"</span>
+      <span class="plain-land">"Has some shells"</span>
       <span class="peak">"A great fortune"</span>
       <em>"Zoom in to see the bets"</em>
     </p>

@@ -13,7 +13,7 @@ test "each district's name lies on it, and pointing says what a neighbor has" {
   expect (name.x + name.width / 2.0 - canvas.x - x).abs() < 50.0
   expect (name.y + name.height / 2.0 - canvas.y - y).abs() < 50.0
 
-  expect tab.has_text(css(".readout"), "A great fortune")
+  expect tab.texts(css(".key span")) == ["Broke", "Has some shells", "A great fortune"]
   point_at(tab, 312.0, 78.0)
   expect tab.texts(css(".readout")) == ["This neighbor in Coral has 100 shells"]
 }

@@ -18,7 +18,10 @@ pub view Help(children: view(), on.close) {
         "Someone who's broke can't bet, so only a pot can bring them back. A pot is shared by its whole district, whatever walls run through it, and its odd shells go to members by lot."
       </li>
       <li>
-        "The more shells there are in a place, the higher it stands. Zoom in, and slow the pace, to watch each bet."
+        "Someone who's broke is sea, and anyone with a shell is land, so green doesn't always mean equal. The more shells there are nearby, the paler the water and the higher the land, from sand through grass to rock."
+      </li>
+      <li>
+        "A great fortune, of over 1,000 shells, rises toward a golden peak, which may cover broke neighbors and spread over a wall. Zoom in, and slow the pace, to see each neighbor's shells and bets."
       </li>
     </ul>
     <details>

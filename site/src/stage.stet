@@ -61,7 +61,7 @@ pub view Stage() {
       tabindex="0"
       class.steered={pointing.is_steered}
       class.movable={drawing.hand.tool == :move}
-      aria-label="The land. It's a green plain where people are equal, sea where they're broke, and golden peaks where they're rich."
+      aria-label="The land. It's sea where people are broke, green where they have some shells, and golden peaks where they have great fortunes."
       on.mount={@screen = element}
       on.pointerdown={pointing.press(event)}
       on.pointermove={pointing.move(event)}
