@@ -60,7 +60,8 @@ canvas:not(.steered:focus) ~ .steering { display: none; }
 .swatches button[aria-pressed=true] { border-color: var(--ink); background: color-mix(in srgb, var(--ink) 16%, transparent); }
 .custom select { width: auto; }
 .toolbar .custom input[type=range] { width: 130px; }
-.custom p { flex: 1 1 260px; margin: 0; }
+/* Two lines are no taller than the row, so the land stays put when the custom changes. */
+.custom p { flex: 1 1 260px; margin: -3px 0; line-height: 1.15; }
 .custom strong { color: var(--ink); }
 
 /* The census */

@@ -134,6 +134,7 @@ test "the rules are there for whoever asks" {
   tab.click("How it works")
   expect tab.has_text(css("dialog"), "A fair coin picks the winner.")
   expect tab.has_text(css("dialog"), "Someone who's broke is sea, and anyone with a shell is land")
+  expect tab.has_text(css("dialog"), "Dues are rounded down to whole shells")
   tab.click("Back to the field")
   expect tab.count(css("dialog")) == 0
 }

@@ -15,7 +15,7 @@ pub view Help(children: view(), on.close) {
         "The stake follows the district's custom, and is never more than the poorer partner has. Across a border, the smaller stake is used. A fair coin picks the winner."
       </li>
       <li>
-        "Someone who's broke can't bet, so only a pot can bring them back. A pot is shared by its whole district, whatever walls run through it, and its odd shells go to members by lot."
+        "Someone who's broke can't bet, so only a pot can bring them back. A pot is shared by its whole district, whatever walls run through it. Dues are rounded down to whole shells, so at 1% someone with 99 pays nothing. A pot's odd shells go to members by lot."
       </li>
       <li>
         "Someone who's broke is sea, and anyone with a shell is land, so green doesn't always mean equal. The more shells there are nearby, the paler the water and the higher the land, from sand through grass to rock."

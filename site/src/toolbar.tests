@@ -18,8 +18,9 @@ test "a painted district joins the game and keeps the custom that it's given, un
 
   tab.type("Custom", "Shared pot")
   tab.type("Amount", "100")
-  expect tab.texts(css(".custom p"))
-    == ["In Azure, they stake 20%, and after each round all pay 100% into a shared pot."]
+  expect tab.texts(css(".custom p")) == [
+    "In Azure, they stake 20%, and after each round pay 100% into a shared pot. Dues are rounded down to whole shells.",
+  ]
   play_rounds(tab, 3)
   expect column(tab, 2)[0] > "0.10" and column(tab, 2)[1] == "0.00"
 
@@ -142,4 +143,19 @@ test "P starts the game just after a custom has been chosen, and leaves that cus
   tab.type("Custom", "Jubilee")
   tab.press_in("Custom", "p")
   expect tab.value("Custom") == "jubilee" and tab.is_visible("Pause")
+}
+
+test "a pot of 1% says that its dues are rounded down, and saying so doesn't move the land" {
+  set_time_limit(2m)
+  tab = open_paused()
+  tab.resize(1200, 700)
+  tab.click("Coral")
+  canvas = tab.bounding_box(css("canvas"))
+  tab.type("Custom", "Shared pot")
+  tab.type("Amount", "1")
+  expect tab.has_text(
+    css(".custom p"),
+    "pay 1% into a shared pot. Dues are rounded down to whole shells.",
+  )
+  expect tab.bounding_box(css("canvas")) == canvas
 }

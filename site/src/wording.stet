@@ -18,7 +18,7 @@ pub fn rule_of(custom: Custom) -> Text {
     :proportional => "partners stake {custom.amount}% of what the poorer one has."
     :fixed => "partners stake {custom.amount.with_noun("shell", "shells")}, or all that the poorer one has left."
     :all_in => "partners stake all that the poorer one has."
-    :pot => "they stake {usual_percent}%, and after each round all pay {custom.amount}% into a shared pot."
+    :pot => "they stake {usual_percent}%, and after each round pay {custom.amount}% into a shared pot. Dues are rounded down to whole shells."
     :jubilee => "they stake {usual_percent}%, and share everything out every {(custom.amount * rounds_in_season).with_commas()} rounds."
   }
 }

@@ -8,7 +8,7 @@ test "each custom is named and explained by its own amount" {
     "partners stake 70% of what the poorer one has.",
     "partners stake 70 shells, or all that the poorer one has left.",
     "partners stake all that the poorer one has.",
-    "they stake 20%, and after each round all pay 70% into a shared pot.",
+    "they stake 20%, and after each round pay 70% into a shared pot. Dues are rounded down to whole shells.",
     "they stake 20%, and share everything out every 1,400 rounds.",
   ]
 }

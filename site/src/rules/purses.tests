@@ -20,6 +20,18 @@ test "a pot that divides evenly gives everyone the same share" {
   expect purses.shells[..5] == [168, 37, 100, 95, 100]
 }
 
+test "in a pot of 1%, a member with 99 shells pays nothing, and one with 250 pays 2" {
+  var purses = Purses(), homes = List.filled(population, District.pearl)
+  purses.settle(Bet { winner: 2, loser: 0, stake: 1 })
+  for loser in 3..6 { purses.settle(Bet { winner: 1, loser, stake: 50 }) }
+  for cell in 0..2 { homes[cell] = :coral }
+  expect purses.shells[..2] == [99, 250]
+
+  // Each gets one of the pot's two shells.
+  purses.share_pot(homes, :coral, 1, 0)
+  expect purses.shells[..2] == [100, 249]
+}
+
 test "the odd shells of an uneven pot go to each member equally often" {
   (purses, homes) = hamlet()
   outcomes = List.filled_by(3, draw => {
