@@ -75,6 +75,8 @@ h2 small { font-weight: 400; font-size: 11.5px; }
 .chart .diagonal { stroke: var(--muted-foreground); stroke-dasharray: 3 4; }
 .chart .curve { stroke: var(--ink); stroke-width: 2; stroke-linejoin: round; }
 .chart .curve.district-pearl { stroke-width: 4.5; opacity: 0.85; }
+@media (pointer: fine) { .over-time [role=tab] { min-height: 0; padding-block: 4px; font-size: 12.5px; } }
+.over-time [role=tabpanel] { margin: 4px 0 0; padding: 0; }
 .standings { --background: var(--panel); --row-background: var(--panel); --card: var(--panel); }
 .standings table { font-size: 13px; font-variant-numeric: tabular-nums; }
 .standings :is(td, th) { padding: 3px 5px; height: auto; white-space: nowrap; }

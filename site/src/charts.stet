@@ -1,7 +1,8 @@
 // The Lorenz curves, and the Gini indexes over time. Each district's line is in its own color.
 import ./rules/census { Standing }
 import ./rules/districts { District }
-import ./world { Record }
+import ./history { History, Period }
+import ./timeline { Point }
 
 // Both charts plot on an area of this width, whose top left corner is the origin.
 const plot_width = 300.0
@@ -40,7 +41,9 @@ fn lorenz_points(curve: [F64]) -> Text {
   List.filled_by(curve.size, k => point(F64(k) / 100.0, curve[k], lorenz_height)).join(" ")
 }
 
-pub view HistoryChart(history: [Record]) {
+pub view HistoryChart(history: History, period: Period) {
+  (first, last) = history.rounds(period)
+
   <svg
     class="chart history"
     viewBox="-46 -8 364 106"
@@ -52,28 +55,30 @@ pub view HistoryChart(history: [Record]) {
       <path class="rule" d="M0 {y}H{plot_width}"/>
       <text x="-6" y={y + 4.0} text-anchor="end">{(F64(half) / 2.0).to_fixed(1)}</text>
     }
-    <text y="95">"Round {(history.first()?.round else 0).with_commas()}"</text>
-    <text x={plot_width} y="95" text-anchor="end">
-      {(history.last()?.round else 0).with_commas()}
-    </text>
+    <text y="95">"Round {first.with_commas()}"</text>
+    <text x={plot_width} y="95" text-anchor="end">{last.with_commas()}</text>
     for district in District.all {
-      <path class="curve district-{district.name}" d={history_path(history, district)}/>
+      <path
+        class="curve district-{district.name}"
+        d={history_path(history.points(period, district), first, last, period)}
+      />
     }
   </svg>
 }
 
 // The line breaks off wherever nobody lived in the district.
-fn history_path(history: [Record], district: District) -> Text {
-  first = history.first()?.round else 0
-  span = max((history.last()?.round else 0) - first, 1)
-  var path = "", is_pen_down = false
-  for record in history {
-    if record.ginis[Int(district)] is some(gini) {
-      path.add(if is_pen_down { "L" } else { "M" })
-      path.add(point(F64(record.round - first) / F64(span), gini, history_height))
-    }
+fn history_path(points: [Point], first: Size, last: Size, period: Period) -> Text {
+  var path = ""
+  for k, count in points {
+    is_joined = k > 0 and points[k - 1].since == count.since
+    path.add(if is_joined { "L" } else { "M" })
+    path.add(
+      point(F64(count.round - first) / F64(max(last - first, 1)), count.gini, history_height)
+    )
 
-    is_pen_down = record.ginis[Int(district)] is not none
+    // Thinning may leave a high or a low alone between two gaps, and it still has to show.
+    is_alone = not is_joined and points.get(k + 1)?.since != count.since
+    if is_alone and period == :whole_game { path.add("h1") }
   }
 
   path
@@ -85,9 +90,13 @@ fn point(across: F64, up: F64, height: F64) -> Text {
 }
 
 test "a district's history has a gap where it was empty" {
-  history = [(10, some(0.0)), (20, some(0.25)), (30, none), (50, some(1.0))].map(
-    ((round, gini)) => Record { round, ginis: [gini] }
-  )
-  expect history_path(history, :pearl) == "M0.0,80.0L75.0,60.0M300.0,0.0"
-  expect history_path([], :pearl) == ""
+  points = [(10, 0.0, 10), (20, 0.25, 10), (50, 1.0, 50)].map(((round, gini, since)) => Point {
+    round,
+    gini,
+    since,
+  })
+
+  expect history_path(points, 10, 50, :recent) == "M0.0,80.0L75.0,60.0M300.0,0.0"
+  expect history_path(points, 0, 100, :whole_game) == "M30.0,80.0L60.0,60.0M150.0,0.0h1"
+  expect history_path([], 0, 0, :recent) == ""
 }

@@ -1,9 +1,11 @@
 // The panel beside the land, which says how evenly each district's shells are spread.
 import fields
 import extra/data_table
+import widgets/tabs
 import ./rules/census { Standing }
 import ./charts { HistoryChart, LorenzChart }
 import ./rules/districts { District }
+import ./history { Period }
 import ./wording
 import ./world
 
@@ -40,13 +42,28 @@ pub view Report() {
       <LorenzChart standings={world.census.standings}/>
     </section>
     <Standings/>
-    <section>
-      <h2>
-        "Gini index" <small class="muted">" 0 is equal, and 1 is one person with everything"</small>
-      </h2>
-      <HistoryChart history={world.history}/>
-    </section>
+    <GiniOverTime/>
   </aside>
+}
+
+view GiniOverTime() {
+  var period = Period.whole_game
+
+  <section class="over-time">
+    <h2>
+      "Gini index" <small class="muted">" 0 is equal, and 1 is one person with everything"</small>
+    </h2>
+    <tabs.Tabs
+      id="periods"
+      aria-label="Rounds to show"
+      items={Period.all}
+      selected={@period}
+      on.select={@period = value}
+    >
+      view label(choice) { {choice.label} }
+    </tabs.Tabs>
+    <tabs.Panel id="periods"><HistoryChart history={world.history} period={@period}/></tabs.Panel>
+  </section>
 }
 
 view Standings() {

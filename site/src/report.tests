@@ -1,4 +1,4 @@
-import test_tabs { BrowserTab, becomes_true, css, open_tab }
+import test_tabs { BrowserTab, becomes_true, css, open_blank_tab, open_tab, wait }
 import ./helpers { column, drag_through, open_paused, play_rounds, round_shown }
 
 with test_tabs
@@ -65,4 +65,85 @@ test "a district's history ends at the index in the table, or stops when it's pa
 
   expect end_of_history(tab, "coral") is some((x, _)) and x <= 150.0
   expect end_of_history(tab, "azure") is none
+}
+
+// The rounds at the two ends of the chart of the Gini index.
+fn rounds_charted(tab: BrowserTab) -> List<Int> {
+  tab.texts(css(".history text[y='95']")).map(
+    text => text.replace("Round ", "").replace(",", "").to_int() else panic("{text} isn't a round")
+  )
+}
+
+// The lines of the districts in "Five customs".
+fn lines(tab: BrowserTab) -> List<Text> {
+  ["pearl", "coral", "jade", "iris", "amber"].map(
+    name => tab.attribute(css(".history .district-{name}"), "d") else panic("no line")
+  )
+}
+
+fn shown_period(tab: BrowserTab) -> List<Text> { tab.texts(css("[role=tab][aria-selected=true]")) }
+
+test "after three minutes the whole game still starts from equality, and the last two are recent" {
+  set_time_limit(15m)
+  tab = open_paused()
+  tab.click("Play")
+  wait(3m)
+  tab.click("Pause")
+  wait(1s)
+  (round, whole, figures) = (round_shown(tab), lines(tab), tab.texts(css(".standings td")))
+  expect shown_period(tab) == ["Whole game"] and round > 3500
+  expect rounds_charted(tab) == [0, round]
+  expect whole.all(line => line.starts_with("M0.0,80.0L") and line.contains("L300.0,"))
+
+  tab.click("Recent")
+  expect rounds_charted(tab) == [round - 479 * 5, round]
+  expect lines(tab)[0].starts_with("M0.0,0.") and lines(tab)[0].split('L').list().size == 480
+
+  tab.click("Whole game")
+  wait(1s)
+  expect rounds_charted(tab) == [0, round] and lines(tab) == whole
+  expect tab.texts(css(".standings td")) == figures and tab.is_visible("Play")
+}
+
+test "whatever starts everyone equal clears both views, whichever is showing" {
+  set_time_limit(4m)
+  tab = open_paused()
+  for start in ["Start equal", "Lesson", "Reset the land"] {
+    for (showing, other) in [("Whole game", "Recent"), ("Recent", "Whole game")] {
+      tab.type("Reach", if showing == "Recent" { "8" } else { "9" })
+      tab.click(showing)
+      play_rounds(tab, 2)
+      if start == "Lesson" {
+        tab.type("Lesson", "An open field")
+        tab.type("Lesson", "Five customs")
+      } else {
+        tab.click(start)
+        if start == "Reset the land" { tab.click("Reset") }
+      }
+
+      wait(1s)
+      expect shown_period(tab) == [showing]
+      for period in [showing, other] {
+        tab.click(period)
+        expect rounds_charted(tab) == [0, 0]
+        expect lines(tab).all(line => line.replace("h1", "") == "M0.0,80.0")
+      }
+    }
+  }
+}
+
+test "the keyboard and a finger switch views too, and the land stays where it is" {
+  set_time_limit(2m)
+  tab = open_blank_tab()
+  tab.add_touch_screen()
+  tab.set_frame_rate(4)
+  tab.visit("/")
+  tab.click("Zoom in")
+  name = tab.bounding_box(css(".caption.district-jade"))
+  tab.press_in("Whole game", "arrowright")
+  expect shown_period(tab) == ["Recent"] and tab.bounding_box(css(".caption.district-jade")) == name
+  tab.press("arrowleft")
+  expect shown_period(tab) == ["Whole game"]
+  tab.tap("Recent")
+  expect shown_period(tab) == ["Recent"]
 }

@@ -4,10 +4,10 @@ import storage
 import worker
 import widgets/dialog
 import ./rules/census { Census }
-import ./rules/districts { District }
 import ./drawing
 import ./engine { Engine, Outcome }
 import ./rules/grid { Area }
+import ./history { History }
 import ./rules/land { Land }
 import ./rules/lessons { Lesson }
 import ./pace { Metronome, Pace }
@@ -15,12 +15,6 @@ import ./rules/purses { Purses }
 import ./rules/sketch { Sketch }
 
 const ms_between_censuses = 250.0
-
-// That's two minutes' worth.
-const most_censuses = 480
-
-// What's remembered of an earlier census: the Gini index of each district that anyone lived in.
-pub data Record { round: Size, ginis: List<F64?> }
 
 // What the browser keeps between visits: the land of each lesson that the class has changed, and
 // the lesson that was opened last.
@@ -40,7 +34,7 @@ pub live is_land_changed = @shelf.value.lands.has(@lesson)
 pub var revision = 0
 pub var latest = opening()
 pub var census = Census { round: 0, standings: [] }
-pub var history = List<Record>()
+pub var history = History()
 pub var pace = Pace.steady
 pub var is_paused = false
 pub var has_failed = false
@@ -68,7 +62,7 @@ pub fn step() {
 // Everyone gets their first hundred shells again, and the land stays as it is.
 pub fn start_over() {
   @games_started += 1
-  (@latest, @history, @steps_due) = (opening(), [], 0)
+  (@latest, @history, @steps_due) = (opening(), History(), 0)
   file(Census.of(@latest.shells, @land.homes, 0))
 }
 
@@ -172,11 +166,6 @@ fn play_game(edit engine: worker.Kept<Engine>) {
 }
 
 fn file(take latest: Census) {
-  ginis = District.all.map(
-    district => latest.standings.first_where(found => found.district == district)?.gini
-  )
-  @history.retain(record => record.round < latest.round)
-  @history.push(Record { round: latest.round, ginis })
-  if @history.size > most_censuses { _ = @history.remove(0) }
+  @history.add(latest)
   @census = latest
 }

@@ -1,0 +1,66 @@
+// What's remembered of a game's censuses, for the two views of the Gini chart.
+import ./rules/census { Census }
+import ./rules/districts { District, district_count }
+import ./timeline { Point, Timeline }
+
+// That's two minutes' worth.
+const most_recent_counts = 480
+
+pub table Period | label: Str {
+  whole_game     | "Whole game"
+  recent         | "Recent"
+}
+
+// The Gini index of each district that anyone lived in.
+data Count { round: Size, ginis: List<F64?> } where ginis.size == district_count
+
+// The latest count goes into the timelines only once a later round has been counted, since a paused
+// game is counted again and again, and may be painted meanwhile.
+pub type History { latest: Count, earlier: List<Count>, timelines: List<Timeline> }
+
+pub fn History.new() -> History {
+  History {
+    latest: Count { round: 0, ginis: List.filled(district_count, none) },
+    earlier: [],
+    timelines: List.filled(district_count, Timeline()),
+  }
+}
+
+pub fn History.add(edit self, census: Census) {
+  require census.round >= @latest.round
+
+  if census.round > @latest.round {
+    for district, gini in @latest.ginis { @timelines[district].add(@latest.round, gini) }
+    @earlier.push(@latest)
+    if @earlier.size >= most_recent_counts { _ = @earlier.remove(0) }
+  }
+
+  ginis = District.all.map(
+    district => census.standings.first_where(found => found.district == district)?.gini
+  )
+  @latest = Count { round: census.round, ginis }
+}
+
+// The first and last rounds of a period.
+pub fn History.rounds(self, period: Period) -> (Size, Size) {
+  match period {
+    :whole_game => (0, @latest.round)
+    :recent => (@earlier.first()?.round else @latest.round, @latest.round)
+  }
+}
+
+pub fn History.points(self, period: Period, district: District) -> List<Point> {
+  match period {
+    :whole_game => {
+      var whole = copy @timelines[Int(district)]
+      whole.add(@latest.round, @latest.ginis[Int(district)])
+      whole.points()
+    }
+    :recent => {
+      var since: Size? = none
+      (@earlier + [@latest]).filter_map(
+        count => timeline.next_point(edit since, count.round, count.ginis[Int(district)])
+      )
+    }
+  }
+}
