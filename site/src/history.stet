@@ -17,8 +17,19 @@ data Count { round: Size, ginis: List<F64?> } where ginis.size == district_count
 // The latest count goes into the timelines only once a later round has been counted, since a paused
 // game is counted again and again, and may be painted meanwhile.
 pub type History { latest: Count, earlier: List<Count>, timelines: List<Timeline> }
+  claim @earlier.size < most_recent_counts and @timelines.size == district_count
+  claim every line in @timelines {
+    every count in line.counts { count.0 < @latest.round }
+  }
+
+// Every count of a district in this game, though most of them are no longer kept.
+spec fn History.counts_of(self, district: District) -> [(Size, F64?)] {
+  @timelines[Int(district)].counts + [(@latest.round, @latest.ginis[Int(district)])]
+}
 
 pub fn History.new() -> History {
+  claim every district: District { identical(result.counts_of(district), [(0, none)]) }
+
   History {
     latest: Count { round: 0, ginis: List.filled(district_count, none) },
     earlier: [],
@@ -28,6 +39,13 @@ pub fn History.new() -> History {
 
 pub fn History.add(edit self, census: Census) {
   require census.round >= @latest.round
+  claim every district: District {
+    identical(
+      @counts_of(district),
+      (old self).counts_of(district).filter(count => count.0 < census.round)
+        + [(census.round, census.standings.first_where(found => found.district == district)?.gini)],
+    )
+  }
 
   if census.round > @latest.round {
     for district, gini in @latest.ginis { @timelines[district].add(@latest.round, gini) }
@@ -43,6 +61,8 @@ pub fn History.add(edit self, census: Census) {
 
 // The first and last rounds of a period.
 pub fn History.rounds(self, period: Period) -> (Size, Size) {
+  claim result.1 == @latest.round and (period == :recent or result.0 == 0)
+
   match period {
     :whole_game => (0, @latest.round)
     :recent => (@earlier.first()?.round else @latest.round, @latest.round)
@@ -50,6 +70,11 @@ pub fn History.rounds(self, period: Period) -> (Size, Size) {
 }
 
 pub fn History.points(self, period: Period, district: District) -> List<Point> {
+  claim result.size <= 512
+  claim if period == :whole_game {
+    every point in result { timeline.is_true_to(@counts_of(district), point) }
+  }
+
   match period {
     :whole_game => {
       var whole = copy @timelines[Int(district)]
