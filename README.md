@@ -32,7 +32,7 @@ The brief left these open, so they're decided here. The owner has settled the re
 - Tabs of one browser share their lands, and a change from another tab clears Undo.
 
 ## What the land and the chart show
-- **The land never looks equal where most people are broke.** Someone who's broke is sea, and anyone else is land, even if it's only an islet.
+- **The land never looks equal where most people are broke.** Someone who's broke is sea, and anyone else is land, even if it's only an islet. An islet can be smaller than its owner's cell, so a district that's 68% broke is nearly 80% water.
 - Only the peak of a great fortune, which is over 1,000 shells, can cover the broke. Its volume follows its owner's shells, and it may spread over a wall. Such peaks cover about a fifth of a district where nearly everyone is broke.
 - The land is higher, and the water paler, where there are more shells nearby. Land with few shells nearby is sand. The close-up shows who owns them.
 - **"Whole game" always runs from round 0 to the latest count, and shows only counts that were really taken.** It's the view at first. It thins a long game to a fixed number of points, and keeps the highs, the lows and the gaps where a district was empty.
@@ -41,7 +41,7 @@ The brief left these open, so they're decided here. The owner has settled the re
 - Switching views changes nothing else. Whatever starts everyone equal clears both, and leaves the same one chosen.
 
 ## The rules that it keeps
-These are proved, for any fortunes, customs, walls and reach. The files are in site/src/rules.
+These are proved, for any fortunes, customs, walls and reach. The files are in site/src/rules, unless a path is given.
 
 - **There are always 10,000,000 shells,** everyone starts with 100, and nobody has fewer than none. Only `Purses` can move a shell (purses.stet, game.stet).
 - **A round is its bets and then its pots, and nothing else.** Everyone has one turn, every bet is paid as it fell, and each pot that's due is shared once. The claim gives each purse exactly, from the coins, dice and lots that the round drew (game.stet).
@@ -54,12 +54,13 @@ These are proved, for any fortunes, customs, walls and reach. The files are in s
 - **A wall from one corner to another has no gaps,** and building it pulls nothing down. Making a gate or erasing never changes open ground (walls.stet).
 - **Dragging a tool changes only what it's for.** Once a drag has begun, only Paint changes who lives in which district, only Wall, Gate and Erase change the walls, and none changes a custom or the reach (site/src/tools.stet).
 - **A land that's packed for saving unpacks just as it was** (sketch.stet). Writing it to the browser and reading it back are only tested.
+- **The whole game's chart is given only real counts,** each at its own round, and at most 512 for a district. Its rounds run from 0 to the latest count's. Points on the two sides of a count that found the district empty are never marked as one line (site/src/history.stet, site/src/timeline.stet). Which counts it keeps, and drawing them, are only tested.
 - **A round can't crash** by an overflow or a bad index, short of 2^56 rounds.
 
 The proofs stop in three places.
 
 - **At chance.** They take the coins, dice and lots as given, and say nothing of how likely each is. A toss is proved fair from given fortunes, but in play the earlier coins have made those fortunes, so it also rests on the coins' being independent. A lot is a 32-bit number's remainder, so one outcome can be likelier than another by up to 1 part in 42,000. The proofs also share with the code the functions that give each cell its coin, its dice and its route.
-- **At the engine.** It's proved to play as many rounds as it's asked for, on the land that it was last given, and to hand back the game's own shells (site/src/engine.stet). Nothing on the page beyond it is proved.
+- **At the engine.** It's proved to play as many rounds as it's asked for, on the land that it was last given, and to hand back the game's own shells (site/src/engine.stet). Beyond it, the page's claims are only about the tools and the chart's history, and not about how the page calls them.
 - **At the pointer.** Which cells and corners a stroke touches is worked out in floats, and isn't proved.
 
 These are only tested.
@@ -69,13 +70,14 @@ These are only tested.
 - That the brush paints what it covers, which is compared with a plain formula. That a fill stops where it should, that gates are made and walls erased under the pointer, that a wall keeps close to its line and stands nowhere else, even if the pointer leaves the land, and that the lessons make the land that they should.
 - That the stakes which fly in the close-up are the bets that were made.
 - The census, whose counts, Lorenz curve and Gini index are compared with slow, plain versions, and the words, figures and charts on the page.
-- The picture. site/src/app.tests looks for the plain, the sea, peaks, stars, borders, walls, gates, shells and flying stakes. It uses a GPU that's drawn in software, and nobody has timed the page on a real one.
+- That thinning keeps a line's two ends, and a high and a low within a 64th of the chart of every count. That "Recent" has the last 480 counts, that mouse, touch and keyboard switch views, and that each start clears both.
+- The picture. site/src/stage.tests compares the sea with who's broke, both person by person and district by district. site/src/app.tests looks for the plain, peaks, stars, borders, walls, gates, shells and flying stakes. They use a GPU that's drawn in software, and nobody has timed the page on a real one.
 
-Two rules are checked at run time: that the land has a home for every cell, after Undo has put them back, and that a saved land is well formed. If one isn't, every lesson starts from its own land again.
+Three rules are checked at run time: that a game's counts never go back to an earlier round, that the land has a home for every cell, after Undo has put them back, and that a saved land is well formed. If a saved land isn't, every lesson starts from its own land again.
 
 ## The code
 - site/src/rules has the game, with nothing of the page in it. Start with game.stet.
 - site/src/picture has the shaders. Start with scene.stet.
-- The rest of site/src is the page. world.stet has its state, saves the lands, and plays the rounds as Wasm in a worker.
+- The rest of site/src is the page. world.stet has its state, saves the lands, and plays the rounds as Wasm in a worker. history.stet keeps the counts for the Gini chart.
 
-The page uses Stet's look, icons, data table, dialog, tooltips, shortcuts, gestures, storage, undo and zoom buttons. It leaves out `Zoomable` itself, which enlarges a finished picture and pans at every drag, since here the GPU draws the land afresh at each scale and a drag paints. It leaves out extra/panes, since the report has a natural width and has to go below the land on a phone. Stet has no part for charts, so those are plain SVG.
+The page uses Stet's look, icons, data table, dialog, tabs, tooltips, shortcuts, gestures, storage, undo and zoom buttons. It leaves out `Zoomable` itself, which enlarges a finished picture and pans at every drag, since here the GPU draws the land afresh at each scale and a drag paints. It leaves out extra/panes, since the report has a natural width and has to go below the land on a phone. Stet has no part for charts, so those are plain SVG.
