@@ -11,6 +11,8 @@ A hundred thousand neighbors start with 100 shells each, and bet them on fair to
 - **Paint** six districts, and give each a custom: fixed stakes, proportional stakes, all in, a shared pot, or a jubilee that shares everything out now and then. Paint a pot over the peaks, and they melt.
 - **Draw walls,** make gates in them, and open or shut the gates.
 - **Zoom in** until each neighbor is a shell, and watch the stakes fly from the losers to the winners. Point at anyone to see what they have.
+- **Follow up to six neighbors,** with the Follow tool, a district's "Richest" figure or "Follow anyone". Each gets a pin, a card with their account, and a line on a chart of fortunes.
+- **Check the tosses.** "Were the tosses fair?" says how often the poorer partner has won.
 - **Pause,** play one round, change the pace, or start everyone equal again on the same land.
 - **Look back.** The chart of the Gini index shows the whole game, or only what's recent.
 - **Choose a lesson.** There are five lands to start from, and each asks a question.
@@ -36,9 +38,24 @@ The brief left these open, so they're decided here. The owner has settled the re
 - Only the peak of a great fortune, which is over 1,000 shells, can cover the broke. Its volume follows its owner's shells, and it may spread over a wall. Such peaks cover about a fifth of a district where nearly everyone is broke.
 - The land is higher, and the water paler, where there are more shells nearby. Land with few shells nearby is sand. The close-up shows who owns them.
 - **"Whole game" always runs from round 0 to the latest count, and shows only counts that were really taken.** It's the view at first. It thins a long game to a fixed number of points, and keeps the highs, the lows and the gaps where a district was empty.
-- "Recent" shows the last 480 counts, which is two minutes of play.
+- "Recent" shows the last 480 counts. That's two minutes of play, or less if jubilees add many counts.
+- **The chart has the count of each jubilee's own round,** at any pace, if anyone lives in its district.
 - A round that's counted again, as after painting a paused game, keeps only its last count.
 - Switching views changes nothing else. Whatever starts everyone equal clears both, and leaves the same one chosen.
+- The key says to zoom in only until the bets show plainly.
+
+## Accounts, following and the tosses
+- **Everyone has an account from round 0,** whether followed or not: tosses won and lost, shells won and lost in bets, dues paid, shares received with their odd shells, and their best fortune at the end of a round, with the first round at which they had it. Painting never changes one.
+- **Every account balances.** 100, plus shells won, less shells lost, plus shares, less dues, is exactly what that person has.
+- **Every toss is recorded once as a win and once as a loss,** for the two who really bet.
+- **Following changes nothing.** From the same seed and land, the game is just as it was. Following isn't saved, and Undo ignores it.
+- The Follow tool picks whoever the readout names as the pointer lifts, or at Enter, so a finger can slide to the right person. A pinch picks nobody.
+- "Richest" picks whoever had the figure that it shows, and of several the first, row by row. "Follow anyone" draws among all who aren't followed, broke or not.
+- A newcomer gets the first free letter from A to F, and keeps it until they're dropped. Picking them again shows their card. A seventh is refused, with a reason.
+- A card's figures are all from the round that it names. Its district is where the person lives now.
+- The fortune chart has each person from the round when following began. It shows only fortunes that they had at the end of a round, and thins a long line as "Whole game" does. Each step up is ten times the last, and being broke has a line of its own below 1.
+- "Were the tosses fair?" counts the tosses between partners who were unequal just before the toss, under the district where the caller then lived. All six districts always have a row, so the rows add up. A share of no tosses is a dash.
+- Whatever starts everyone equal clears the accounts, the fortune chart and these tallies. The same people stay followed, under the same letters.
 
 ## The rules that it keeps
 These are proved, for any fortunes, customs, walls and reach. The files are in site/src/rules, unless a path is given.
