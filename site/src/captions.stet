@@ -1,4 +1,5 @@
 // The words that lie over the land: the districts' names, a key, and who's under the pointer.
+import ./picture/close_up
 import ./drawing
 import ./rules/grid { Cell }
 import ./landmarks
@@ -52,7 +53,9 @@ pub view Readout() {
       <span class="sea">"Broke"</span>
       <span class="plain-land">"Has some shells"</span>
       <span class="peak">"A great fortune"</span>
-      <em>"Zoom in to see the bets"</em>
+      if close_up.closeness(pointing.camera.pixels_per_cell()) < 1 {
+        <em>"Zoom in to see the bets"</em>
+      }
     </p>
   }
 }

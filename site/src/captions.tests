@@ -26,3 +26,13 @@ test "once bets have been made, pointing picks out a winner and says what they h
   shells = tab.texts(css(".readout strong"))[0].cut(' ').0.replace(",", "").to_int() else 0
   expect 100 < shells <= (column(tab, 5)[1].replace(",", "").to_int() else 0)
 }
+
+test "the key says to zoom in only until the bets can be seen" {
+  set_time_limit(2m)
+  tab = open_paused()
+  expect tab.texts(css(".key em")) == ["Zoom in to see the bets"]
+  while tab.is_enabled("Zoom in") { tab.click("Zoom in") }
+  expect tab.count(css(".key span")) == 3 and not tab.has_text(css(".key"), "Zoom")
+  tab.click("Show all")
+  expect tab.texts(css(".key em")) == ["Zoom in to see the bets"]
+}
