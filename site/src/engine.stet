@@ -22,7 +22,9 @@ export fn Engine.set_land(edit self, take land: Land) {
 }
 
 // Everyone's shells after a round, and those of its bets that were lost in the watched area.
-pub data Outcome { round: Size, shells: List<Shells>, bets: List<Bet> }
+// `jubilees` has a census for each round on the way that ended in one, since the equality that it
+// makes is gone within a few rounds.
+pub data Outcome { round: Size, shells: List<Shells>, bets: List<Bet>, jubilees: List<Census> = [] }
 
 export fn Engine.play(edit self, rounds: Size, watched: Area?) -> Outcome {
   claim result.round == @game.rounds == old @game.rounds + rounds
@@ -30,15 +32,17 @@ export fn Engine.play(edit self, rounds: Size, watched: Area?) -> Outcome {
   claim before Game.play_round(_, land, _) { identical(land, old @land) }
   claim identical(@land, old @land)
 
-  var bets = List<Bet>()
+  var bets = List<Bet>(), jubilees = List<Census>()
   for _ in 0..rounds {
     bets.clear()
     @game.play_round(@land, bet => if watched is some(area) and area.has(bet.loser) {
       bets.push(bet)
     })
+
+    if @land.has_jubilee_after(@game.rounds) { jubilees.push(@take_census()) }
   }
 
-  Outcome { round: @game.rounds, shells: @game.purses.shells, bets }
+  Outcome { round: @game.rounds, shells: @game.purses.shells, bets, jubilees }
 }
 
 export fn Engine.take_census(self) -> Census {

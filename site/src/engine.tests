@@ -1,3 +1,4 @@
+import ./rules/customs { Custom }
 import ./rules/lessons { Lesson }
 
 test "only the last round's bets are reported, and only those in the watched area" {
@@ -21,4 +22,23 @@ test "the engine plays its seed's game, and a new land changes only the rounds t
   outcome = engine.play(3, none)
   expect outcome.round == 5 and outcome.shells == game.purses.shells
   expect engine.take_census() == Census.of(game.purses.shells, strips.homes, 5)
+}
+
+test "each jubilee's own round is counted, even in the middle of a run of rounds" {
+  var land = Lesson.five_customs.land()
+  land.set_custom(:iris, Custom { kind: :jubilee, amount: 1 })
+  var engine = Engine(1, land), twin = Engine(1, land)
+  expect engine.play(19, none).jubilees.is_empty()
+  expect engine.play(30, none).jubilees == List.filled_by(2, _ => {
+    _ = twin.play(20, none)
+    twin.take_census()
+  })
+}
+
+test "a pot adds no count, and nor does a jubilee where nobody lives" {
+  var land = Land()
+  land.set_custom(:pearl, Custom { kind: :pot, amount: 100 })
+  land.set_custom(:iris, Custom { kind: :jubilee, amount: 1 })
+  var engine = Engine(1, land)
+  expect engine.play(21, none).jubilees.is_empty()
 }

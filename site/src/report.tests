@@ -147,3 +147,22 @@ test "the keyboard and a finger switch views too, and the land stays where it is
   tab.tap("Recent")
   expect shown_period(tab) == ["Recent"]
 }
+
+test "at the fast pace, Iris's line falls to nothing at each jubilee's own round" {
+  set_time_limit(5m)
+  tab = open_paused()
+
+  // From round 1, no frame ends on a multiple of 600.
+  play_rounds(tab, 1)
+  tab.click("Fast")
+  expect becomes_true(60s, () => round_shown(tab) > 1_810)
+  tab.click("Pause")
+  wait(1s)
+  last = F64(round_shown(tab))
+  for jubilee in [600.0, 1_200.0, 1_800.0] {
+    place = "L{(jubilee / last * 300.0).to_fixed(1)},"
+    after = lines(tab)[3].cut_text(place).1 else panic("round {jubilee} isn't charted")
+    y = after.cut('L').0.to_float() else panic("no height")
+    expect 1.0 - y / 80.0 < 0.01
+  }
+}

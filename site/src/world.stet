@@ -153,6 +153,7 @@ fn play_game(edit engine: worker.Kept<Engine>) {
     if rounds > 0 {
       outcome = await engine.run((edit it) => it.play(rounds, area))
       if @games_started != game { return }
+      for jubilee in outcome.jubilees { @history.add(jubilee) }
       @latest = outcome
     }
 

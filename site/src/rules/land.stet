@@ -37,6 +37,14 @@ pub fn Land.custom_of(self, district: District) -> Custom { @customs[Int(distric
 
 pub fn Land.custom_at(self, cell: Cell) -> Custom { @custom_of(@homes[cell]) }
 
+// Whether anyone lives in a district whose jubilee falls due after this round.
+pub fn Land.has_jubilee_after(self, round: Size) -> Bool {
+  District.all.any(district => {
+    custom = @custom_of(district)
+    custom.kind == :jubilee and custom.dues_after(round) is not none and @homes.has(district)
+  })
+}
+
 pub fn Land.set_custom(edit self, district: District, custom: Custom) {
   claim every other: District {
     @customs[Int(other)] == if other == district { custom } else { (old @customs)[Int(other)] }
