@@ -11,7 +11,7 @@ import ./history { History }
 import ./rules/land { Land }
 import ./rules/lessons { Lesson }
 import ./pace { Metronome, Pace }
-import ./rules/purses { Purses }
+import ./rules/purses { starting_shells }
 import ./rules/sketch { Sketch }
 
 const ms_between_censuses = 250.0
@@ -46,7 +46,9 @@ var games_started = 0
 // The part of the land whose bets are wanted, if the camera is close enough to show them.
 var watched: Area? = none
 
-fn opening() -> Outcome { Outcome { round: 0, shells: Purses().shells, bets: [] } }
+fn opening() -> Outcome {
+  Outcome { round: 0, shells: List.filled(grid.population, starting_shells), bets: [] }
+}
 
 pub fn watch(area: Area?) { @watched = area }
 

@@ -1,6 +1,8 @@
 import shading { vec2 }
+import ./accounts { Account }
 import ./customs { Custom }
 import ./grid { Corner, Stroke }
+import ./lessons { Lesson }
 
 fn play(edit game: Game, land: Land, rounds: Int) {
   for _ in 0..rounds {
@@ -95,9 +97,9 @@ test "a jubilee makes everyone equal again when it falls due" {
   var game = Game(1)
   land = land_of(Custom { kind: :jubilee, amount: 1 })
   play(edit game, land, 19)
-  expect game.purses != Purses()
+  expect game.purses.shells != Purses().shells
   play(edit game, land, 1)
-  expect game.purses == Purses()
+  expect game.purses.shells == Purses().shells
 }
 
 test "each district shares its own pot" {
@@ -204,4 +206,105 @@ test "in play, neither wealth nor where someone lives makes them likelier to win
   for k in 0..4 {
     expect counts[k] > 800_000 and leads[k] * leads[k] < 16 * counts[k]
   }
+}
+
+test "a seed's game is just as it was before anyone had an account" {
+  set_time_limit(2m)
+  var game = Game(7)
+  play(edit game, Lesson.five_customs.land(), 620)
+  expect List.filled_by(population, cell => (cell % 1009 + 1) * game.purses.shells[cell]).sum()
+    == 5_202_443_852
+}
+
+// Walls off the first cells of the top row, from one column up to another.
+fn wall_in(edit land: Land, left: Int, right: Int) {
+  land.walls.build(Corner { x: left, y: 0 }, Corner { x: left, y: 1 })
+  land.walls.build(Corner { x: left, y: 1 }, Corner { x: right, y: 1 })
+  land.walls.build(Corner { x: right, y: 1 }, Corner { x: right, y: 0 })
+}
+
+test "of two who are walled in together, each one's wins are the other's losses" {
+  set_time_limit(2m)
+  var game = Game(1), land = land_of(Custom.of(:all_in)), has_won_12_and_lost_9 = false
+  for cell in 0..2 { land.homes[cell] = :amber }
+  wall_in(edit land, 0, 2)
+  for _ in 0..80 {
+    play(edit game, land, 1)
+    (won, lost) = (game.purses.accounts.at(0).tosses_won, game.purses.accounts.at(0).tosses_lost)
+    for (cell, wins, losses) in [(0, won, lost), (1, lost, won)] {
+      account = game.purses.accounts.at(cell)
+      expect account == Account {
+        tosses_won: wins,
+        tosses_lost: losses,
+        shells_won: wins * 5,
+        shells_lost: losses * 5,
+      }
+
+      if (wins, losses) != (12, 9) { continue }
+      expect account.shells_won == 60
+        and account.shells_lost == 45
+        and game.purses.shells[cell] == 115
+      has_won_12_and_lost_9 = true
+    }
+  }
+
+  // The seed was chosen so that the game passes through that score.
+  expect has_won_12_and_lost_9
+}
+
+test "a pot and a jubilee put each member's dues and share in their account, odd shell and all" {
+  var land = Land(), purses = Purses()
+  for cell in 0..3 {
+    land.homes[cell] = :coral
+    wall_in(edit land, cell, cell + 1)
+  }
+
+  for (winner, loser, stake) in [(0, 2, 100), (0, 9, 49), (0, 1, 1)] {
+    purses.settle(Bet { winner, loser, stake: Shells(stake) })
+  }
+
+  expect purses.shells[..3] == [250, 99, 0]
+  (custom, dues, shares) = each(
+    (Custom { kind: :pot, amount: 10 }, [25, 9, 0], [11, 11, 12]),
+    (Custom { kind: :jubilee, amount: 1 }, [250, 99, 0], [116, 116, 117]),
+  )
+
+  land.set_custom(:coral, custom)
+  var game = Game { ..Game(1), purses, rounds: 19 }
+  play(edit game, land, 1)
+  after = List.filled_by(3, cell => game.purses.accounts.at(cell))
+  expect after.map(account => Int(account.dues)) == dues
+  expect after.map(account => Int(account.shares)).sorted() == shares
+  for cell, account in after {
+    expect Account { ..account, dues: 0, shares: 0 } == purses.accounts.at(cell)
+  }
+}
+
+// A plain model, which is told only of the bets, and of what everyone has at the end of a round.
+test "everyone's account agrees with one that's kept by hand, through pots, a jubilee and painting" {
+  set_time_limit(2m)
+  var game = Game(3), land = Lesson.five_customs.land()
+  var kept = List.filled(population, Account {}), shells = List.filled(population, 100)
+  land.set_custom(:iris, Custom { kind: :jubilee, amount: 1 })
+  for round in 1..=25 {
+    if round == 12 { land.paint(Stroke.dab(vec2(280, 110), 60), :jade) }
+    game.play_round(land, bet => {
+      kept[bet.winner].tosses_won += 1
+      kept[bet.loser].tosses_lost += 1
+      kept[bet.winner].shells_won += bet.stake
+      kept[bet.loser].shells_lost += bet.stake
+      shells[bet.winner] += bet.stake
+      shells[bet.loser] -= bet.stake
+    })
+
+    for cell, home in land.homes {
+      percent = if home == :jade { 3 } else if home == :iris and round == 20 { 100 } else { 0 }
+      (dues, now) = (shells[cell] * percent / 100, Int(game.purses.shells[cell]))
+      kept[cell].dues += dues
+      kept[cell].shares += now - (shells[cell] - dues)
+      shells[cell] = now
+    }
+  }
+
+  for cell in 0..population { expect game.purses.accounts.at(cell) == kept[cell] }
 }

@@ -1,7 +1,8 @@
-// Everyone's shells. Other modules can only move them by the methods here, so the rules in this
-// file hold whatever those modules do.
+// Everyone's shells and accounts. Other modules can only change them by the methods here, so the
+// rules in this file hold whatever those modules do.
 must only panic explicitly
 
+import ./accounts { Account, Accounts }
 import ./districts { District }
 import ./grid { Cell, population }
 
@@ -16,14 +17,24 @@ pub type Percent = Int where 1 <= it <= 100
 // A bet whose coin has been tossed.
 pub data Bet { winner: Cell, loser: Cell, stake: Shells }
 
-// No shell is ever made or lost.
-pub type Purses { pub readonly shells: List<Shells> } where shells.size == population
+pub type Purses { pub readonly shells: List<Shells>, pub readonly accounts: Accounts }
+  where shells.size == population
+  // No shell is ever made or lost.
   claim @shells.sum() == total_shells
+  // Every account balances.
+  claim every cell in 0..population { @shells[cell] == balance(@accounts.at(cell)) }
+  // There are as many wins on record as losses.
+  claim @accounts.tosses_won.total() == @accounts.tosses_lost.total()
+
+pub spec fn balance(account: Account) -> Int {
+  100 + account.shells_won - account.shells_lost + account.shares - account.dues
+}
 
 pub fn Purses.new() -> Purses {
   claim every shells in result.shells { shells == starting_shells }
+  claim every cell in 0..population { result.accounts.at(cell) == Account {} }
 
-  Purses { shells: List.filled(population, starting_shells) }
+  Purses { shells: List.filled(population, starting_shells), accounts: Accounts {} }
 }
 
 // Everyone's shells once the loser of a bet has paid its winner. The `+%` only spares a proof from
@@ -51,6 +62,10 @@ pub fn Purses.settle(edit self, bet: Bet) {
 
   @shells[bet.loser] -= bet.stake
   @shells[bet.winner] += bet.stake
+  @accounts.tosses_lost.add(bet.loser, 1)
+  @accounts.shells_lost.add(bet.loser, bet.stake)
+  @accounts.tosses_won.add(bet.winner, 1)
+  @accounts.shells_won.add(bet.winner, bet.stake)
 }
 
 // What someone pays into a pot. It's rounded down, so nobody pays more than the custom asks.
@@ -158,7 +173,10 @@ pub fn Purses.share_pot(
     carry += left_over
     odd_shell = if carry >= members { 1 } else { 0 }
     carry -= odd_shell * members
-    @shells[cell] = Shells(Int(@shells[cell] - dues_of(@shells[cell], rate)) + share + odd_shell)
+    (paid, received) = (dues_of(@shells[cell], rate), Shells(share + odd_shell))
+    @shells[cell] = @shells[cell] - paid + received
+    @accounts.dues.add(cell, paid)
+    @accounts.shares.add(cell, received)
     spec served += 1
     spec odd_shells += odd_shell
   }

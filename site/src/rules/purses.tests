@@ -48,3 +48,32 @@ test "a district where nobody lives has no pot" {
   purses.share_pot(homes, :jade, 50, 7)
   expect purses == hamlet().0
 }
+
+test "a bet is a win for one and a loss for the other, and is in nobody else's account" {
+  (purses, _) = hamlet()
+  expect List.filled_by(4, cell => purses.accounts.at(cell)) == [
+    Account { tosses_won: 2, shells_won: 75 },
+    Account { tosses_lost: 1, shells_lost: 70 },
+    Account {},
+    Account { tosses_lost: 1, shells_lost: 5 },
+  ]
+}
+
+test "accounts stay exact when millions of shells change hands again and again" {
+  var purses = Purses()
+  for cell in 2..population { purses.settle(Bet { winner: cell % 2, loser: cell, stake: 100 }) }
+  expect purses.shells[..2] == [5_000_000, 5_000_000]
+
+  // That's a bet in each round of a day at the fast pace.
+  for _ in 0..10_368_000 {
+    purses.settle(Bet { winner: 0, loser: 1, stake: 2_000_001 })
+    purses.settle(Bet { winner: 1, loser: 0, stake: 2_000_001 })
+  }
+
+  expect purses.accounts.at(0) == Account {
+    tosses_won: 49_999 + 10_368_000,
+    tosses_lost: 10_368_000,
+    shells_won: 4_999_900 + 20_736_010_368_000,
+    shells_lost: 20_736_010_368_000,
+  }
+}
