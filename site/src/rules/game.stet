@@ -3,14 +3,22 @@
 must only panic explicitly
 
 import random
+import ./bests { Bests }
 import ./bets
-import ./districts { District }
+import ./districts { District, district_count }
 import ./grid { Cell, population }
 import ./land { Land }
 import ./luck { Luck, Lots, draw_lots }
 import ./purses { Bet, Purses, Shells }
+import ./tallies { Tallies, Tally }
 
-pub type Game { pub readonly purses: Purses, pub readonly rounds: Size = 0, rng: random.Rng }
+pub type Game {
+  pub readonly purses: Purses,
+  pub readonly bests: Bests = Bests(),
+  pub readonly tallies: Tallies = [Tally {}; district_count],
+  pub readonly rounds: Size = 0,
+  rng: random.Rng,
+}
 
 pub fn Game.new(seed: Int) -> Game {
   claim result.rounds == 0 and every shells in result.purses.shells { shells == 100 }
@@ -36,8 +44,9 @@ pub fn Game.play_round(edit self, land: Land, watch: fn(Bet)) {
     }
 
   @rounds += 1
-  place_bets(edit @purses, land, Luck.draw(edit @rng), watch)
+  place_bets(edit @purses, edit @tallies, land, Luck.draw(edit @rng), watch)
   share_pots(edit @purses, land, @rounds, draw_lots(edit @rng))
+  @bests.note(@purses.shells, @rounds)
 }
 
 // What someone has once their district has shared its pot, if one is due after this round.
@@ -82,7 +91,7 @@ spec fn after_turns(callers: Int, first: [Shells], land: Land, luck: Luck) -> [S
   purses.after_bet(shells, bet)
 }
 
-fn place_bets(edit purses: Purses, land: Land, luck: Luck, watch: fn(Bet)) {
+fn place_bets(edit purses: Purses, edit tallies: Tallies, land: Land, luck: Luck, watch: fn(Bet)) {
   claim purses.shells == after_turns(population, old purses.shells, land, luck)
 
   // Nobody who's broke gets a shell by betting.
@@ -102,6 +111,7 @@ fn place_bets(edit purses: Purses, land: Land, luck: Luck, watch: fn(Bet)) {
     invariant purses.shells == after_turns(caller, old purses.shells, land, luck)
 
     bet = bets.arrange(caller, purses, land, luck) else continue
+    tallies[Int(land.homes[caller])].add(purses.shells[bet.winner], purses.shells[bet.loser])
     spec before = purses.shells
     purses.settle(bet)
     prove every inside: List<Bool> {

@@ -1,5 +1,6 @@
 import shading { vec2 }
 import ./accounts { Account }
+import ./bests { Best }
 import ./customs { Custom }
 import ./grid { Corner, Stroke }
 import ./lessons { Lesson }
@@ -67,8 +68,8 @@ test "a great fortune loses to a poor neighbor just as it would have won" {
 
   seed = u32(each(0..4))
   records = [false, true].map(is_flipped => {
-    var after = copy unequal, wins = 0, losses = 0, gain = 0
-    place_bets(edit after, Land(), Luck { seed, is_flipped }, bet => {
+    var after = copy unequal, tallies = [Tally {}; 6], wins = 0, losses = 0, gain = 0
+    place_bets(edit after, edit tallies, Land(), Luck { seed, is_flipped }, bet => {
       if bet.winner == magnate { (wins, gain) = (wins + 1, gain + bet.stake) }
       if bet.loser == magnate { (losses, gain) = (losses + 1, gain - bet.stake) }
     })
@@ -285,10 +286,13 @@ test "everyone's account agrees with one that's kept by hand, through pots, a ju
   set_time_limit(2m)
   var game = Game(3), land = Lesson.five_customs.land()
   var kept = List.filled(population, Account {}), shells = List.filled(population, 100)
+  var fortunes = List.filled(population, List.filled(1, 100)), unequal = 0, upsets = 0
   land.set_custom(:iris, Custom { kind: :jubilee, amount: 1 })
   for round in 1..=25 {
     if round == 12 { land.paint(Stroke.dab(vec2(280, 110), 60), :jade) }
     game.play_round(land, bet => {
+      if shells[bet.winner] != shells[bet.loser] { unequal += 1 }
+      if shells[bet.winner] < shells[bet.loser] { upsets += 1 }
       kept[bet.winner].tosses_won += 1
       kept[bet.loser].tosses_lost += 1
       kept[bet.winner].shells_won += bet.stake
@@ -303,8 +307,48 @@ test "everyone's account agrees with one that's kept by hand, through pots, a ju
       kept[cell].dues += dues
       kept[cell].shares += now - (shells[cell] - dues)
       shells[cell] = now
+      fortunes[cell].push(now)
     }
   }
 
-  for cell in 0..population { expect game.purses.accounts.at(cell) == kept[cell] }
+  for cell in 0..population {
+    expect game.purses.accounts.at(cell) == kept[cell]
+    Best { shells: most, round } = game.bests.at(cell)
+    expect fortunes[cell].max() == Int(most) and fortunes[cell].find(most) == round
+  }
+
+  expect game.tallies.sum(tally => tally.tosses) == unequal
+  expect game.tallies.sum(tally => tally.won_by_poorer) == upsets
+}
+
+// Only two people have company: one in Jade, with 100 shells, and one in Pearl. This plays the
+// first luck under which their only bet is one that Jade calls and wins.
+fn jade_beats_pearl(partner_has: Shells) -> (Purses, Tallies) {
+  var land = Land { ..Land(), reach: 1 }, purses = Purses()
+  land.homes[0] = :jade
+  land.walls.east.fill(:wall)
+  land.walls.south.fill(:wall)
+  land.walls.east[0] = :open
+  purses.settle(Bet { winner: 1, loser: 9, stake: partner_has - 100 })
+  for seed in 0..100 {
+    luck = Luck { seed: u32(seed), is_flipped: false }
+    calls = [0, 1].map(caller => bets.arrange(caller, purses, land, luck))
+    if calls != [some(Bet { winner: 0, loser: 1, stake: 20 }), none] { continue }
+    var tallies = [Tally {}; 6]
+    place_bets(edit purses, edit tallies, land, luck, _ => {})
+    return (purses, tallies)
+  }
+
+  panic("no such luck")
+}
+
+test "a toss is tallied in its caller's district, by who was poorer before it, unless neither was" {
+  (partner_has, tally) = each((101, Tally { tosses: 1, won_by_poorer: 1 }), (100, Tally {}))
+  (purses, tallies) = jade_beats_pearl(Shells(partner_has))
+  for district in District.all {
+    expect tallies[Int(district)] == if district == :jade { tally } else { Tally {} }
+  }
+
+  expect purses.accounts.at(0) == Account { tosses_won: 1, shells_won: 20 }
+  expect purses.accounts.at(1).tosses_lost == 1 and purses.accounts.at(1).shells_lost == 20
 }

@@ -61,7 +61,10 @@ test "a bet is a win for one and a loss for the other, and is in nobody else's a
 
 test "accounts stay exact when millions of shells change hands again and again" {
   var purses = Purses()
-  for cell in 2..population { purses.settle(Bet { winner: cell % 2, loser: cell, stake: 100 }) }
+  for cell in 2..population {
+    purses.settle(Bet { winner: cell % 2, loser: cell, stake: 100 })
+  }
+
   expect purses.shells[..2] == [5_000_000, 5_000_000]
 
   // That's a bet in each round of a day at the fast pace.
