@@ -65,8 +65,10 @@ canvas:not(.steered:focus) ~ .steering { display: none; }
 .custom strong { color: var(--ink); }
 
 /* The census */
-aside { display: flex; flex-direction: column; gap: 12px; padding: 12px 14px; overflow-y: auto; background: var(--panel); border-left: 1px solid var(--line); }
-aside > * { flex: none; }
+aside { padding: 4px 14px 8px; overflow-y: auto; background: var(--panel); border-left: 1px solid var(--line); }
+aside > header { display: flex; align-items: center; gap: 8px; }
+aside > header [role=tablist] { flex: 1; }
+.side-of-report { display: grid; grid-template-columns: minmax(0, 1fr); gap: 10px; margin: 8px 0 0; padding: 0; }
 h2 { margin: 0 0 4px; font-size: 14px; }
 h2 small { font-weight: 400; font-size: 11.5px; }
 .chart { display: block; width: 100%; max-width: 480px; fill: none; }
@@ -75,11 +77,13 @@ h2 small { font-weight: 400; font-size: 11.5px; }
 .chart .diagonal { stroke: var(--muted-foreground); stroke-dasharray: 3 4; }
 .chart .curve { stroke: var(--ink); stroke-width: 2; stroke-linejoin: round; }
 .chart .curve.district-pearl { stroke-width: 4.5; opacity: 0.85; }
-@media (pointer: fine) { .over-time [role=tab] { min-height: 0; padding-block: 4px; font-size: 12.5px; } }
+@media (pointer: fine) { aside [role=tab] { min-height: 0; padding-block: 4px; font-size: 12.5px; } }
 .over-time [role=tabpanel] { margin: 4px 0 0; padding: 0; }
-.standings { --background: var(--panel); --row-background: var(--panel); --card: var(--panel); }
-.standings table { font-size: 13px; font-variant-numeric: tabular-nums; }
-.standings :is(td, th) { padding: 3px 5px; height: auto; white-space: nowrap; }
+.standings, .fairness { --background: var(--panel); --row-background: var(--panel); --card: var(--panel); }
+:is(.standings, .fairness) table { font-size: 13px; font-variant-numeric: tabular-nums; }
+:is(.standings, .fairness) :is(td, th) { padding: 3px 5px; height: auto; white-space: nowrap; }
+.fairness td { padding-block: 1px; }
+.fairness strong { color: var(--ink); }
 .name { display: grid; line-height: 1.2; }
 .name strong { color: var(--ink); }
 .name small { color: var(--muted-foreground); font-size: 11.5px; }

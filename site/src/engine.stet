@@ -5,6 +5,7 @@ import ./rules/game { Game }
 import ./rules/grid { Area }
 import ./rules/land { Land }
 import ./rules/purses { Bet, Shells }
+import ./rules/tallies { Tallies }
 
 pub unique type Engine { game: Game, land: Land }
 
@@ -47,4 +48,13 @@ export fn Engine.play(edit self, rounds: Size, watched: Area?) -> Outcome {
 
 export fn Engine.take_census(self) -> Census {
   Census.of(@game.purses.shells, @land.homes, @game.rounds)
+}
+
+// What the game's records said at the end of one round.
+pub data Audit { round: Size, tallies: Tallies }
+
+export fn Engine.audit(self) -> Audit {
+  claim result.round == @game.rounds and result.tallies == @game.tallies
+
+  Audit { round: @game.rounds, tallies: @game.tallies }
 }

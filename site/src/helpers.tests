@@ -86,6 +86,15 @@ pub fn column(tab: BrowserTab, number: Int) -> List<Text> {
   tab.texts(css(".standings tbody td:nth-child({number})"))
 }
 
+// A column of "Were the tosses fair?", whose last row is the whole land's.
+pub fn fairness(tab: BrowserTab, number: Int) -> List<Text> {
+  tab.texts(css(".fairness tbody td:nth-child({number})"))
+}
+
+pub fn number_in(text: Str) -> Int {
+  text.replace(",", "").to_int() else panic("{text} isn't a number")
+}
+
 // What the table says that each of these districts holds, such as "900 shells among 9 neighbors".
 pub fn holdings(tab: BrowserTab, districts: [Text]) -> List<Text> {
   districts.map(

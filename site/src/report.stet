@@ -1,10 +1,12 @@
-// The panel beside the land, which says how evenly each district's shells are spread.
+// The panel beside the land. One side says how evenly each district's shells are spread, and the
+// other how the tosses fell.
 import fields
 import extra/data_table
 import widgets/tabs
 import ./rules/census { Standing }
 import ./charts { HistoryChart, LorenzChart }
 import ./rules/districts { District }
+import ./fairness { Fairness }
 import ./history { Period }
 import ./wording
 import ./world
@@ -35,20 +37,40 @@ fn line_of(standing: Standing, custom: Text) -> Line {
   }
 }
 
+table Side | label: Str {
+  districts | "Districts"
+  people | "People and tosses"
+}
+
+var side = Side.districts
+var period = Period.whole_game
+
 pub view Report() {
   <aside>
-    <section>
-      <h2>"How evenly are the shells spread?"</h2>
-      <LorenzChart standings={world.census.standings}/>
-    </section>
-    <Standings/>
-    <GiniOverTime/>
+    <header>
+      <tabs.Tabs id="sides" aria-label="Report" items={Side.all} selected={@side} on.select={@side = value}>
+        view label(choice) { {choice.label} }
+      </tabs.Tabs>
+    </header>
+    <tabs.Panel id="sides" class="side-of-report">
+      match @side {
+        :districts => <Districts/>
+        :people => <Fairness/>
+      }
+    </tabs.Panel>
   </aside>
 }
 
-view GiniOverTime() {
-  var period = Period.whole_game
+view Districts() {
+  <section>
+    <h2>"How evenly are the shells spread?"</h2>
+    <LorenzChart standings={world.census.standings}/>
+  </section>
+  <Standings/>
+  <GiniOverTime/>
+}
 
+view GiniOverTime() {
   <section class="over-time">
     <h2>
       "Gini index" <small class="muted">" 0 is equal, and 1 is one person with everything"</small>

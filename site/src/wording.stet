@@ -40,3 +40,13 @@ pub fn gini(index: F64) -> Text {
 }
 
 expect [0.0, 0.456, 0.997].map(gini) == ["0.00", "0.46", ">0.99"]
+
+// The share of some tosses that were won, to one decimal.
+pub fn share_won(won: i128, tosses: i128) -> Text {
+  if tosses == 0 { return "—" }
+  tenths = (won * 2000 + tosses) / (tosses * 2)
+  "{tenths / 10}.{tenths % 10}%"
+}
+
+expect [share_won(0, 0), share_won(0, 3), share_won(12, 21), share_won(1, 16), share_won(1, 1)]
+  == ["—", "0.0%", "57.1%", "6.3%", "100.0%"]

@@ -5,7 +5,7 @@ import worker
 import widgets/dialog
 import ./rules/census { Census }
 import ./drawing
-import ./engine { Engine, Outcome }
+import ./engine { Audit, Engine, Outcome }
 import ./rules/grid { Area }
 import ./history { History }
 import ./rules/land { Land }
@@ -13,6 +13,7 @@ import ./rules/lessons { Lesson }
 import ./pace { Metronome, Pace }
 import ./rules/purses { starting_shells }
 import ./rules/sketch { Sketch }
+import ./rules/tallies { no_tosses }
 
 const ms_between_censuses = 250.0
 
@@ -34,6 +35,7 @@ pub live is_land_changed = @shelf.value.lands.has(@lesson)
 pub var revision = 0
 pub var latest = opening()
 pub var census = Census { round: 0, standings: [] }
+pub var audit = Audit { round: 0, tallies: no_tosses }
 pub var history = History()
 pub var pace = Pace.steady
 pub var is_paused = false
@@ -65,6 +67,7 @@ pub fn step() {
 pub fn start_over() {
   @games_started += 1
   (@latest, @history, @steps_due) = (opening(), History(), 0)
+  @audit = Audit { round: 0, tallies: no_tosses }
   file(Census.of(@latest.shells, @land.homes, 0))
 }
 
@@ -160,9 +163,10 @@ fn play_game(edit engine: worker.Kept<Engine>) {
     }
 
     if now >= next_census {
-      counted = await engine.run((edit it) => it.take_census())
+      (counted, audited) = await engine.run((edit it) => (it.take_census(), it.audit()))
       if @games_started != game { return }
       file(counted)
+      @audit = audited
       next_census = now + ms_between_censuses
     }
   }

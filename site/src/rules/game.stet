@@ -5,17 +5,17 @@ must only panic explicitly
 import random
 import ./bests { Bests }
 import ./bets
-import ./districts { District, district_count }
+import ./districts { District }
 import ./grid { Cell, population }
 import ./land { Land }
 import ./luck { Luck, Lots, draw_lots }
 import ./purses { Bet, Purses, Shells }
-import ./tallies { Tallies, Tally }
+import ./tallies { Tallies, no_tosses }
 
 pub type Game {
   pub readonly purses: Purses,
   pub readonly bests: Bests = Bests(),
-  pub readonly tallies: Tallies = [Tally {}; district_count],
+  pub readonly tallies: Tallies = no_tosses,
   pub readonly rounds: Size = 0,
   rng: random.Rng,
 }

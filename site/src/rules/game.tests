@@ -4,6 +4,7 @@ import ./bests { Best }
 import ./customs { Custom }
 import ./grid { Corner, Stroke }
 import ./lessons { Lesson }
+import ./tallies { Tally }
 
 fn play(edit game: Game, land: Land, rounds: Int) {
   for _ in 0..rounds {
@@ -68,7 +69,7 @@ test "a great fortune loses to a poor neighbor just as it would have won" {
 
   seed = u32(each(0..4))
   records = [false, true].map(is_flipped => {
-    var after = copy unequal, tallies = [Tally {}; 6], wins = 0, losses = 0, gain = 0
+    var after = copy unequal, tallies = no_tosses, wins = 0, losses = 0, gain = 0
     place_bets(edit after, edit tallies, Land(), Luck { seed, is_flipped }, bet => {
       if bet.winner == magnate { (wins, gain) = (wins + 1, gain + bet.stake) }
       if bet.loser == magnate { (losses, gain) = (losses + 1, gain - bet.stake) }
@@ -334,7 +335,7 @@ fn jade_beats_pearl(partner_has: Shells) -> (Purses, Tallies) {
     luck = Luck { seed: u32(seed), is_flipped: false }
     calls = [0, 1].map(caller => bets.arrange(caller, purses, land, luck))
     if calls != [some(Bet { winner: 0, loser: 1, stake: 20 }), none] { continue }
-    var tallies = [Tally {}; 6]
+    var tallies = no_tosses
     place_bets(edit purses, edit tallies, land, luck, _ => {})
     return (purses, tallies)
   }

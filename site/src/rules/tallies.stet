@@ -9,6 +9,8 @@ pub data Tally { tosses: Size = 0, won_by_poorer: Size = 0 } where won_by_poorer
 
 pub type Tallies = [Tally; district_count]
 
+pub const no_tosses: Tallies = [Tally {}; district_count]
+
 // These are what the two had just before the toss.
 pub fn Tally.add(edit self, winner_had: Shells, loser_had: Shells) {
   if winner_had == loser_had { return }
