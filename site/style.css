@@ -88,6 +88,22 @@ h2 small { font-weight: 400; font-size: 11.5px; }
 .name strong { color: var(--ink); }
 .name small { color: var(--muted-foreground); font-size: 11.5px; }
 
+/* The people who are followed */
+.letter-a { --mark: #ff7ab8; }
+.letter-b { --mark: #5ce6e6; }
+.letter-c { --mark: #f7f05a; }
+.letter-d { --mark: #ff9c4a; }
+.letter-e { --mark: #a9b8ff; }
+.letter-f { --mark: #b0f06e; }
+.letter { display: inline-grid; place-content: center; width: 20px; height: 20px; border-radius: 50%; background: var(--mark); color: var(--night); font-size: 12px; font-weight: 700; }
+.cards [role=tabpanel] { min-height: 128px; margin: 6px 0 0; padding: 0; font-size: 13px; line-height: 1.45; font-variant-numeric: tabular-nums; }
+.cards header { display: flex; align-items: center; justify-content: space-between; gap: 8px; }
+.cards h2 { margin: 0; }
+.cards h2 strong { color: var(--ink); }
+.cards p { margin: 0; }
+.cards .fortune strong { font-size: 17px; color: var(--mark); }
+.nobody { margin: 4px 0; }
+
 .help { width: min(36rem, 92vw); }
 .help h2 { font-size: 18px; }
 .help li + li { margin-top: 6px; }

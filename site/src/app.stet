@@ -2,6 +2,7 @@
 import site
 import widgets/dialog
 import widgets/shortcuts { Command }
+import widgets/toasts
 import widgets/tooltips
 import ./rules/districts { District }
 import ./drawing
@@ -75,6 +76,7 @@ view Page() {
       <Help on.close={@shows_help = false}><shortcuts.Sheet commands={commands}/></Help>
     }
     <dialog.ConfirmDialog/>
+    <toasts.ToastList/>
     <tooltips.Tooltips/>
   </div>
 }

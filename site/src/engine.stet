@@ -1,11 +1,13 @@
 // The game as it's kept in Wasm, which plays a round several times as fast as JavaScript does. The
 // page holds a handle to it, and gets copies of what it needs to show.
+import ./rules/accounts { Account }
+import ./rules/bests { Best }
 import ./rules/census { Census }
 import ./rules/game { Game }
-import ./rules/grid { Area }
+import ./rules/grid { Area, Cell }
 import ./rules/land { Land }
-import ./rules/purses { Bet, Shells }
-import ./rules/tallies { Tallies }
+import ./rules/purses { Bet, Shells, starting_shells }
+import ./rules/tallies { Tallies, no_tosses }
 
 pub unique type Engine { game: Game, land: Land }
 
@@ -50,11 +52,37 @@ export fn Engine.take_census(self) -> Census {
   Census.of(@game.purses.shells, @land.homes, @game.rounds)
 }
 
-// What the game's records said at the end of one round.
-pub data Audit { round: Size, tallies: Tallies }
+// One person's shells and account.
+pub data Statement { cell: Cell, shells: Shells, account: Account, best: Best }
 
-export fn Engine.audit(self) -> Audit {
+// What the game's records said at the end of one round.
+pub data Audit { round: Size, tallies: Tallies, statements: List<Statement> }
+
+export fn Engine.audit(self, followed: [Cell]) -> Audit {
   claim result.round == @game.rounds and result.tallies == @game.tallies
 
-  Audit { round: @game.rounds, tallies: @game.tallies }
+  statements = followed.map(cell => Statement {
+    cell,
+    shells: @game.purses.shells[cell],
+    account: @game.purses.accounts.read(cell),
+    best: @game.bests.at(cell),
+  })
+
+  Audit { round: @game.rounds, tallies: @game.tallies, statements }
+}
+
+// The audit of any game at round 0, which the page can show before the engine has begun it.
+pub fn Audit.opening(followed: [Cell]) -> Audit {
+  statements = followed.map(cell => Statement {
+    cell,
+    shells: starting_shells,
+    account: Account {},
+    best: Best { shells: starting_shells, round: 0 },
+  })
+
+  Audit { round: 0, tallies: no_tosses, statements }
+}
+
+pub fn Audit.statement_of(self, cell: Cell) -> Statement? {
+  @statements.first_where(statement => statement.cell == cell)
 }

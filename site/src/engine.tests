@@ -42,3 +42,26 @@ test "a pot adds no count, and nor does a jubilee where nobody lives" {
   var engine = Engine(1, land)
   expect engine.play(21, none).jubilees.is_empty()
 }
+
+test "an audit has each person's own figures, and begins as the page supposes" {
+  land = Lesson.five_customs.land()
+  var engine = Engine(1, land), game = Game(1)
+  followed: List<Cell> = [grid.cell_at(82, 72), 99_999, 0]
+  expect engine.audit(followed) == Audit.opening(followed)
+
+  _ = engine.play(9, none)
+  for _ in 0..9 {
+    game.play_round(land, _ => {})
+  }
+
+  audit = engine.audit(followed)
+  expect audit.round == 9 and audit.tallies == game.tallies and audit.statement_of(1) is none
+  for cell in followed {
+    expect audit.statement_of(cell) == Statement {
+      cell,
+      shells: game.purses.shells[cell],
+      account: game.purses.accounts.read(cell),
+      best: game.bests.at(cell),
+    }
+  }
+}

@@ -1,12 +1,14 @@
 // The panel beside the land. One side says how evenly each district's shells are spread, and the
-// other how the tosses fell.
+// other how the tosses fell, for the people who are followed and for everyone.
 import fields
 import extra/data_table
 import widgets/tabs
 import ./rules/census { Standing }
+import ./cards { Cards }
 import ./charts { HistoryChart, LorenzChart }
 import ./rules/districts { District }
 import ./fairness { Fairness }
+import ./following { Side }
 import ./history { Period }
 import ./wording
 import ./world
@@ -37,25 +39,31 @@ fn line_of(standing: Standing, custom: Text) -> Line {
   }
 }
 
-table Side | label: Str {
-  districts | "Districts"
-  people | "People and tosses"
-}
-
-var side = Side.districts
 var period = Period.whole_game
 
 pub view Report() {
   <aside>
     <header>
-      <tabs.Tabs id="sides" aria-label="Report" items={Side.all} selected={@side} on.select={@side = value}>
+      <tabs.Tabs
+        id="sides"
+        aria-label="Report"
+        items={Side.all}
+        selected={following.side}
+        on.select={following.turn_to(value)}
+      >
         view label(choice) { {choice.label} }
       </tabs.Tabs>
+      <button class="small" data-tip="Pick a neighbor by lot" on.click={following.follow_anyone()}>
+        "Follow anyone"
+      </button>
     </header>
     <tabs.Panel id="sides" class="side-of-report">
-      match @side {
+      match following.side {
         :districts => <Districts/>
-        :people => <Fairness/>
+        :people => {
+          <Cards/>
+          <Fairness/>
+        }
       }
     </tabs.Panel>
   </aside>

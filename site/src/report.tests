@@ -81,7 +81,9 @@ fn lines(tab: BrowserTab) -> List<Text> {
   )
 }
 
-fn shown_period(tab: BrowserTab) -> List<Text> { tab.texts(css(".over-time [role=tab][aria-selected=true]")) }
+fn shown_period(tab: BrowserTab) -> List<Text> {
+  tab.texts(css(".over-time [role=tab][aria-selected=true]"))
+}
 
 test "after three minutes the whole game still starts from equality, and the last two are recent" {
   set_time_limit(15m)

@@ -1,4 +1,6 @@
 // The words and figures that the page shows.
+import ./rules/accounts { Account }
+import ./rules/bests { Best }
 import ./rules/customs { Custom, rounds_in_season, usual_percent }
 
 // A custom in a few words.
@@ -42,7 +44,7 @@ pub fn gini(index: F64) -> Text {
 expect [0.0, 0.456, 0.997].map(gini) == ["0.00", "0.46", ">0.99"]
 
 // The share of some tosses that were won, to one decimal.
-pub fn share_won(won: i128, tosses: i128) -> Text {
+pub fn share_won(won: Int, tosses: Int) -> Text {
   if tosses == 0 { return "—" }
   tenths = (won * 2000 + tosses) / (tosses * 2)
   "{tenths / 10}.{tenths % 10}%"
@@ -50,3 +52,15 @@ pub fn share_won(won: i128, tosses: i128) -> Text {
 
 expect [share_won(0, 0), share_won(0, 3), share_won(12, 21), share_won(1, 16), share_won(1, 1)]
   == ["—", "0.0%", "57.1%", "6.3%", "100.0%"]
+
+// An account in plain words, a sentence to a line.
+pub fn story_of(account: Account, best: Best) -> List<Text> {
+  Account { tosses_won, tosses_lost, shells_won, shells_lost, dues, shares } = account
+  share = share_won(tosses_won, tosses_won + tosses_lost)
+  [
+    "Won {tosses_won.with_noun("toss", "tosses")} and lost {tosses_lost.with_commas()}. Share won: {share}",
+    "Won {shells_won.with_noun("shell", "shells")} in bets and lost {shells_lost.with_commas()}.",
+    "Paid {dues.with_commas()} in dues and received {shares.with_commas()} in shares.",
+    "Best fortune: {Int(best.shells).with_noun("shell", "shells")}, first at round {best.round.with_commas()}.",
+  ]
+}

@@ -12,3 +12,21 @@ test "each custom is named and explained by its own amount" {
     "they stake 20%, and share everything out every 1,400 rounds.",
   ]
 }
+
+test "an account's story gives each figure in its place, and exactly" {
+  account = Account {
+    tosses_won: 1,
+    tosses_lost: 2,
+    shells_won: 9_007_199_254_740_993,
+    shells_lost: 4,
+    dues: 5_000,
+    shares: 6,
+  }
+
+  expect story_of(account, Best { shells: 7_000, round: 8_000 }) == [
+    "Won 1 toss and lost 2. Share won: 33.3%",
+    "Won 9,007,199,254,740,993 shells in bets and lost 4.",
+    "Paid 5,000 in dues and received 6 in shares.",
+    "Best fortune: 7,000 shells, first at round 8,000.",
+  ]
+}

@@ -6,6 +6,7 @@ import widgets/dialog
 import ./rules/census { Census }
 import ./drawing
 import ./engine { Audit, Engine, Outcome }
+import ./following
 import ./rules/grid { Area }
 import ./history { History }
 import ./rules/land { Land }
@@ -13,7 +14,6 @@ import ./rules/lessons { Lesson }
 import ./pace { Metronome, Pace }
 import ./rules/purses { starting_shells }
 import ./rules/sketch { Sketch }
-import ./rules/tallies { no_tosses }
 
 const ms_between_censuses = 250.0
 
@@ -35,7 +35,7 @@ pub live is_land_changed = @shelf.value.lands.has(@lesson)
 pub var revision = 0
 pub var latest = opening()
 pub var census = Census { round: 0, standings: [] }
-pub var audit = Audit { round: 0, tallies: no_tosses }
+pub var audit = Audit.opening([])
 pub var history = History()
 pub var pace = Pace.steady
 pub var is_paused = false
@@ -67,7 +67,7 @@ pub fn step() {
 pub fn start_over() {
   @games_started += 1
   (@latest, @history, @steps_due) = (opening(), History(), 0)
-  @audit = Audit { round: 0, tallies: no_tosses }
+  @audit = Audit.opening(following.party.cells())
   file(Census.of(@latest.shells, @land.homes, 0))
 }
 
@@ -162,11 +162,18 @@ fn play_game(edit engine: worker.Kept<Engine>) {
       @latest = outcome
     }
 
+    // Someone who has just been picked doesn't wait for a census to get their card.
+    followed = following.party.cells()
+    if now >= next_census or followed.any(cell => @audit.statement_of(cell) is none) {
+      audited = await engine.run((edit it) => it.audit(followed))
+      if @games_started != game { return }
+      @audit = audited
+    }
+
     if now >= next_census {
-      (counted, audited) = await engine.run((edit it) => (it.take_census(), it.audit()))
+      counted = await engine.run((edit it) => it.take_census())
       if @games_started != game { return }
       file(counted)
-      @audit = audited
       next_census = now + ms_between_censuses
     }
   }

@@ -6,12 +6,12 @@ import ./grid { Cell }
 
 // One person's account. `shares` includes their odd shells.
 pub data Account {
-  tosses_won: i128 = 0,
-  tosses_lost: i128 = 0,
-  shells_won: i128 = 0,
-  shells_lost: i128 = 0,
-  dues: i128 = 0,
-  shares: i128 = 0,
+  tosses_won: WideInt = 0,
+  tosses_lost: WideInt = 0,
+  shells_won: WideInt = 0,
+  shells_lost: WideInt = 0,
+  dues: WideInt = 0,
+  shares: WideInt = 0,
 }
 
 // Everyone's.
@@ -24,13 +24,27 @@ pub data Accounts {
   shares: Counters = Counters(),
 }
 
-pub fn Accounts.at(self, cell: Cell) -> Account {
+pub fn Accounts.read(self, cell: Cell) -> Account {
   Account {
-    tosses_won: @tosses_won.at(cell),
-    tosses_lost: @tosses_lost.at(cell),
-    shells_won: @shells_won.at(cell),
-    shells_lost: @shells_lost.at(cell),
-    dues: @dues.at(cell),
-    shares: @shares.at(cell),
+    tosses_won: @tosses_won.read(cell),
+    tosses_lost: @tosses_lost.read(cell),
+    shells_won: @shells_won.read(cell),
+    shells_lost: @shells_lost.read(cell),
+    dues: @dues.read(cell),
+    shares: @shares.read(cell),
   }
+}
+
+// The shells that someone's account says they have.
+pub spec fn Accounts.balance(self, cell: Cell) -> Int {
+  100 + @shells_won.at(cell) - @shells_lost.at(cell) + @shares.at(cell) - @dues.at(cell)
+}
+
+pub spec fn Accounts.is_empty(self, cell: Cell) -> Bool {
+  @tosses_won.at(cell) == 0
+    and @tosses_lost.at(cell) == 0
+    and @shells_won.at(cell) == 0
+    and @shells_lost.at(cell) == 0
+    and @dues.at(cell) == 0
+    and @shares.at(cell) == 0
 }

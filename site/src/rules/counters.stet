@@ -16,7 +16,15 @@ pub fn Counters.new() -> Counters {
   Counters { recent: List.filled(population, 0), earlier: List.filled(population, 0) }
 }
 
-pub fn Counters.at(self, cell: Cell) -> i128 { @earlier[cell] + @recent[cell] }
+pub spec fn Counters.at(self, cell: Cell) -> Int { @earlier[cell] + @recent[cell] }
+
+// An i128 can't be passed out of Wasm. Even 10,000,000 shells in each round would take a century at
+// the fast pace to outgrow an Int.
+pub fn Counters.read(self, cell: Cell) -> Int {
+  claim result == @at(cell)
+
+  Int.of(@earlier[cell] + @recent[cell]) else panic("a total is too large to show")
+}
 
 pub spec fn Counters.total(self) -> Int { @earlier.sum() + @recent.sum() }
 
@@ -34,6 +42,6 @@ pub fn Counters.add(edit self, cell: Cell, amount: u32) {
 test "a total is the plain sum of what was added, however large" (amounts: List<u32>) {
   var counters = Counters()
   for amount in amounts + [u32.max_value(), 1] { counters.add(7, amount) }
-  expect counters.at(7) == amounts.sum(amount => Int(amount)) + (1 << 32)
-  expect counters.at(6) == 0 and counters.at(8) == 0
+  expect counters.read(7) == amounts.sum(amount => Int(amount)) + (1 << 32)
+  expect counters.read(6) == 0 and counters.read(8) == 0
 }

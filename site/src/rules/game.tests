@@ -232,9 +232,10 @@ test "of two who are walled in together, each one's wins are the other's losses"
   wall_in(edit land, 0, 2)
   for _ in 0..80 {
     play(edit game, land, 1)
-    (won, lost) = (game.purses.accounts.at(0).tosses_won, game.purses.accounts.at(0).tosses_lost)
+    (won, lost) =
+      (game.purses.accounts.read(0).tosses_won, game.purses.accounts.read(0).tosses_lost)
     for (cell, wins, losses) in [(0, won, lost), (1, lost, won)] {
-      account = game.purses.accounts.at(cell)
+      account = game.purses.accounts.read(cell)
       expect account == Account {
         tosses_won: wins,
         tosses_lost: losses,
@@ -274,11 +275,11 @@ test "a pot and a jubilee put each member's dues and share in their account, odd
   land.set_custom(:coral, custom)
   var game = Game { ..Game(1), purses, rounds: 19 }
   play(edit game, land, 1)
-  after = List.filled_by(3, cell => game.purses.accounts.at(cell))
-  expect after.map(account => Int(account.dues)) == dues
-  expect after.map(account => Int(account.shares)).sorted() == shares
+  after = List.filled_by(3, cell => game.purses.accounts.read(cell))
+  expect after.map(account => account.dues) == dues
+  expect after.map(account => account.shares).sorted() == shares
   for cell, account in after {
-    expect Account { ..account, dues: 0, shares: 0 } == purses.accounts.at(cell)
+    expect Account { ..account, dues: 0, shares: 0 } == purses.accounts.read(cell)
   }
 }
 
@@ -313,7 +314,7 @@ test "everyone's account agrees with one that's kept by hand, through pots, a ju
   }
 
   for cell in 0..population {
-    expect game.purses.accounts.at(cell) == kept[cell]
+    expect game.purses.accounts.read(cell) == kept[cell]
     Best { shells: most, round } = game.bests.at(cell)
     expect fortunes[cell].max() == Int(most) and fortunes[cell].find(most) == round
   }
@@ -350,6 +351,6 @@ test "a toss is tallied in its caller's district, by who was poorer before it, u
     expect tallies[Int(district)] == if district == :jade { tally } else { Tally {} }
   }
 
-  expect purses.accounts.at(0) == Account { tosses_won: 1, shells_won: 20 }
-  expect purses.accounts.at(1).tosses_lost == 1 and purses.accounts.at(1).shells_lost == 20
+  expect purses.accounts.read(0) == Account { tosses_won: 1, shells_won: 20 }
+  expect purses.accounts.read(1).tosses_lost == 1 and purses.accounts.read(1).shells_lost == 20
 }

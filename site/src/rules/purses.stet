@@ -2,7 +2,7 @@
 // rules in this file hold whatever those modules do.
 must only panic explicitly
 
-import ./accounts { Account, Accounts }
+import ./accounts { Accounts }
 import ./districts { District }
 import ./grid { Cell, population }
 
@@ -22,17 +22,13 @@ pub type Purses { pub readonly shells: List<Shells>, pub readonly accounts: Acco
   // No shell is ever made or lost.
   claim @shells.sum() == total_shells
   // Every account balances.
-  claim every cell in 0..population { @shells[cell] == balance(@accounts.at(cell)) }
+  claim every cell in 0..population { @shells[cell] == @accounts.balance(cell) }
   // There are as many wins on record as losses.
   claim @accounts.tosses_won.total() == @accounts.tosses_lost.total()
 
-pub spec fn balance(account: Account) -> Int {
-  100 + account.shells_won - account.shells_lost + account.shares - account.dues
-}
-
 pub fn Purses.new() -> Purses {
   claim every shells in result.shells { shells == starting_shells }
-  claim every cell in 0..population { result.accounts.at(cell) == Account {} }
+  claim every cell in 0..population { result.accounts.is_empty(cell) }
 
   Purses { shells: List.filled(population, starting_shells), accounts: Accounts {} }
 }

@@ -1,3 +1,5 @@
+import ./accounts { Account }
+
 // The first three cells are in Coral, and hold 175, 30 and 100 shells.
 fn hamlet() -> (Purses, List<District>) {
   var purses = Purses(), homes = List.filled(population, District.pearl)
@@ -51,7 +53,7 @@ test "a district where nobody lives has no pot" {
 
 test "a bet is a win for one and a loss for the other, and is in nobody else's account" {
   (purses, _) = hamlet()
-  expect List.filled_by(4, cell => purses.accounts.at(cell)) == [
+  expect List.filled_by(4, cell => purses.accounts.read(cell)) == [
     Account { tosses_won: 2, shells_won: 75 },
     Account { tosses_lost: 1, shells_lost: 70 },
     Account {},
@@ -73,7 +75,7 @@ test "accounts stay exact when millions of shells change hands again and again" 
     purses.settle(Bet { winner: 1, loser: 0, stake: 2_000_001 })
   }
 
-  expect purses.accounts.at(0) == Account {
+  expect purses.accounts.read(0) == Account {
     tosses_won: 49_999 + 10_368_000,
     tosses_lost: 10_368_000,
     shells_won: 4_999_900 + 20_736_010_368_000,

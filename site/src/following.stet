@@ -1,0 +1,39 @@
+// Whom the class follows, and whose card is showing. None of it is saved, and Undo doesn't see it.
+import widgets/toasts
+import ./rules/grid { Cell }
+import ./party { Letter, Party }
+
+// The two sides of the report.
+pub table Side | label: Str {
+  districts    | "Districts"
+  people       | "People and tosses"
+}
+
+pub var party = Party()
+pub var side = Side.districts
+
+var chosen = Letter.a
+
+// If the chosen person has been dropped, the first of the others takes their place.
+pub live shown =
+  @party.people().first_where(person => person.letter == @chosen) else @party.people().first()
+
+pub fn turn_to(other: Side) { @side = other }
+
+pub fn show(letter: Letter) { (@chosen, @side) = (letter, :people) }
+
+pub fn follow(cell: Cell) {
+  letter = @party.pick(cell) else return toasts.show(
+    "You can follow six people at most. Drop one to make room.",
+    kind: :warning,
+  )
+
+  show(letter)
+
+  // On a phone the card is below the land.
+  Window.scroll_into_view("cards")
+}
+
+pub fn follow_anyone() { follow(@party.stranger(() => Random.below(grid.population))) }
+
+pub fn drop(letter: Letter) { @party.drop(letter) }
