@@ -82,6 +82,7 @@ h2 small { font-weight: 400; font-size: 11.5px; }
 .standings, .fairness { --background: var(--panel); --row-background: var(--panel); --card: var(--panel); }
 :is(.standings, .fairness) table { font-size: 13px; font-variant-numeric: tabular-nums; }
 :is(.standings, .fairness) :is(td, th) { padding: 3px 5px; height: auto; white-space: nowrap; }
+.standings button { font: inherit; }
 .fairness td { padding-block: 1px; }
 .fairness strong { color: var(--ink); }
 .name { display: grid; line-height: 1.2; }

@@ -1,6 +1,7 @@
-import test_tabs { BrowserTab, css, wait }
+import test_tabs { BrowserTab, becomes_true, css, wait }
 import ./helpers {
-  balanced_figures, card, drag_through, letters, new_account, open_paused, play_rounds,
+  balanced_figures, card, column, fairness, follow_richest, number_in, round_shown, drag_through,
+  letters, new_account, open_paused, play_rounds,
 }
 
 with test_tabs
@@ -89,4 +90,46 @@ test "six stay followed through a seventh, an Undo and a start, and none through
   tab.reload()
   tab.click("People and tosses")
   expect letters(tab).is_empty()
+}
+
+test "where all are equal, Richest picks the top left corner, and picking them again shows their card" {
+  set_time_limit(2m)
+  tab = open_paused()
+  tab.type("Lesson", "An open field")
+  follow_richest(tab, "pearl")
+  expect card(tab) == ["A lives in Pearl row 1, column 1"] + new_account
+    and tab.is_focused(css(".cards"))
+  tab.click("Follow anyone")
+  expect card(tab)[0].starts_with("B lives")
+  follow_richest(tab, "pearl")
+  expect card(tab)[0] == "A lives in Pearl row 1, column 1" and letters(tab) == ["A", "B"]
+}
+
+test "each district's Richest picks the person there who has that figure" {
+  set_time_limit(2m)
+  tab = open_paused()
+  play_rounds(tab, 6)
+  richest = column(tab, 5)
+  for row, district in ["Pearl", "Coral", "Jade", "Iris", "Amber"] {
+    follow_richest(tab, district.lower_ascii())
+    expect card(tab)[0].contains("lives in {district}")
+    expect balanced_figures(tab).shells == number_in(richest[row])
+  }
+}
+
+test "the richest of the open field won about half of their tosses, and so did the poorer partners" {
+  set_time_limit(5m)
+  tab = open_paused()
+  tab.type("Lesson", "An open field")
+  tab.click("Fast")
+  expect becomes_true(60s, () => round_shown(tab) >= 1_000)
+  tab.click("Pause")
+  wait(1s)
+  (richest, round) = (number_in(column(tab, 5)[0]), round_shown(tab))
+  follow_richest(tab, "pearl")
+  share = card(tab)[2].cut_text("Share won: ").1 else panic("no share")
+  figures = balanced_figures(tab)
+  expect figures.shells == richest and figures.round == round and figures.won + figures.lost > 500
+  expect share == "{(F64(figures.won) * 100.0 / F64(figures.won + figures.lost)).to_fixed(1)}%"
+  expect "45.0%" <= share <= "60.0%" and fairness(tab, 3)[6] is "49.9%" | "50.0%" | "50.1%"
 }

@@ -34,6 +34,12 @@ pub fn follow(cell: Cell) {
   Window.scroll_into_view("cards")
 }
 
+// The card takes the place of the figure that was pressed, so it takes the focus too.
+pub fn follow_richest(cell: Cell) {
+  follow(cell)
+  if @side == :people { Window.focus("cards") }
+}
+
 pub fn follow_anyone() { follow(@party.stranger(() => Random.below(grid.population))) }
 
 pub fn drop(letter: Letter) { @party.drop(letter) }

@@ -95,11 +95,16 @@ pub fn number_in(text: Str) -> Int {
   text.replace(",", "").to_int() else panic("{text} isn't a number")
 }
 
+pub fn follow_richest(tab: BrowserTab, district: Str) {
+  tab.click("Districts")
+  tab.click(css(".standings tr:has(.district-{district}) button"))
+}
+
 pub fn letters(tab: BrowserTab) -> List<Text> { tab.texts(css(".cards [role=tab]")) }
 
 // The lines of the card that's showing, once its figures have come.
 pub fn card(tab: BrowserTab) -> List<Text> {
-  wait(500ms)
+  expect becomes_true(2s, () => not tab.has_text(css(".cards"), "Counting"))
   tab.texts(css(".cards h2, .cards [role=tabpanel] p"))
 }
 

@@ -9,6 +9,7 @@ fn jade_at(round: Size, gini: F64?) -> Census {
     shells: 100,
     broke: 0,
     richest: 100,
+    richest_cell: 0,
     gini: found,
     curve: [],
   }

@@ -22,6 +22,7 @@ data Line {
   broke: F64,
   top: F64,
   richest: Int,
+  richest_cell: Int,
 }
 
 Line is fields.Fields
@@ -36,6 +37,7 @@ fn line_of(standing: Standing, custom: Text) -> Line {
     broke: F64(standing.broke) / F64(standing.people),
     top: standing.share_of_richest_percent(),
     richest: standing.richest,
+    richest_cell: standing.richest_cell,
   }
 }
 
@@ -122,7 +124,7 @@ view Standings() {
         "gini" => "{wording.gini(line.gini)}"
         "broke" => "{wording.percent(line.broke)}"
         "top" => "{wording.percent(line.top)}"
-        else => "{line.richest.with_commas()}"
+        else => <Richest line={line}/>
       }
     }
   </data_table.Table>
@@ -140,4 +142,17 @@ view Name(line: Line) {
     " "
     <small>{line.custom}</small>
   </span>
+}
+
+view Richest(line: Line) {
+  district = District.from_name(line.district) else return
+
+  <button
+    class="link"
+    aria-label="Follow the richest in {district.label}, who has {line.richest.with_commas()}"
+    data-tip="Follow this neighbor"
+    on.click={following.follow_richest(line.richest_cell)}
+  >
+    "{line.richest.with_commas()}"
+  </button>
 }

@@ -55,6 +55,10 @@ test "the census agrees with a plain count, however the districts are mixed" (
 
     expect (row.people, row.shells, row.broke, Int(row.richest))
       == (fortunes.size, fortunes.sum(), fortunes.count(held => held == 0), fortunes.max() else 0)
+    expect List
+        .filled_by(homes.size, cell => (homes[cell], shells[cell]))
+        .find((row.district, row.richest))
+      == row.richest_cell
     if row.shells == 0 { continue }
 
     // With a hundred copies of everyone, each percent is a whole number of people.
@@ -64,4 +68,9 @@ test "the census agrees with a plain count, however the districts are mixed" (
       expect (row.curve[percent] - share).abs() < 1e-9
     }
   }
+}
+
+test "of several who are richest in a district, the first is named, even if they're all broke" {
+  census = standings([9, 0, 5, 7, 7, 0], [:pearl, :jade, :iris, :iris, :iris, :jade])
+  expect census.map(found => Int(found.richest_cell)) == [0, 1, 3]
 }
