@@ -97,6 +97,11 @@ h2 small { font-weight: 400; font-size: 11.5px; }
 .letter-e { --mark: #a9b8ff; }
 .letter-f { --mark: #b0f06e; }
 .letter { display: inline-grid; place-content: center; width: 20px; height: 20px; border-radius: 50%; background: var(--mark); color: var(--night); font-size: 12px; font-weight: 700; }
+.pins { position: absolute; z-index: 2; inset: 0; width: 100%; height: 100%; pointer-events: none; }
+.pin { fill: var(--mark); filter: drop-shadow(0 0 1px #000) drop-shadow(0 0 1px #000); }
+.pin line { stroke: var(--mark); stroke-width: 2; }
+.pin.shown .head { stroke: white; stroke-width: 2; }
+.pin text { fill: var(--night); font-size: 12px; font-weight: 700; }
 .cards [role=tabpanel] { min-height: 128px; margin: 6px 0 0; padding: 0; font-size: 13px; line-height: 1.45; font-variant-numeric: tabular-nums; }
 .cards header { display: flex; align-items: center; justify-content: space-between; gap: 8px; }
 .cards h2 { margin: 0; }

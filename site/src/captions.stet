@@ -1,14 +1,11 @@
 // The words that lie over the land: the districts' names, a key, and who's under the pointer.
 import ./picture/close_up
 import ./drawing
-import ./rules/grid { Cell }
+import ./rules/grid
 import ./landmarks
 import ./pointing
 import ./wording
 import ./world
-
-// The pointer picks out the richest neighbor within this many pixels, since a cell is hard to hit.
-const pick_pixels: F32 = 9
 
 pub view DistrictNames() {
   live hearts = landmarks.hearts(world.land.homes)
@@ -29,14 +26,8 @@ pub view DistrictNames() {
   }
 }
 
-fn picked_cell() -> Cell? {
-  camera = pointing.camera
-  place = camera.place_under(try pointing.pointer)
-  landmarks.richest_near(place, pick_pixels / camera.pixels_per_cell(), world.latest.shells)
-}
-
 pub view Readout() {
-  if picked_cell() is some(cell) {
+  if pointing.picked_cell() is some(cell) {
     point = pointing.camera.point_of(grid.center_of(cell))
     <div
       class="ring picked"

@@ -32,7 +32,7 @@ pub fn hearts(homes: [District]) -> List<Heart> {
 }
 
 // Eight ways to look, which are an eighth of a turn apart.
-const compass: List<Vec2> = List.filled_by(8, k => direction(F32(k) * 0.7854))
+pub const compass: List<Vec2> = List.filled_by(8, k => direction(F32(k) * 0.7854))
 
 fn room_at(cell: Cell, homes: [District]) -> Int {
   for room in 4..most_room by 4 {

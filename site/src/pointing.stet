@@ -4,9 +4,16 @@ import shading { Vec2, vec2 }
 import extra/gestures
 import ./picture/camera { Camera }
 import ./drawing
+import ./following
+import ./rules/grid { Cell }
+import ./landmarks
+import ./world
 
 // How far an arrow key moves the pointer.
 const step_pixels: F32 = 8
+
+// The pointer picks out the richest neighbor within this many pixels, since a cell is hard to hit.
+const pick_pixels: F32 = 9
 
 pub var camera = Camera()
 
@@ -17,6 +24,17 @@ pub var pointer: Vec2? = none
 pub var is_steered = true
 
 var pressed = gestures.Pointers.new()
+
+// The Follow tool waits for its pointer to lift, since a press may be the start of a pinch.
+var is_picking = false
+
+// The neighbor whom the readout names.
+pub fn picked_cell() -> Cell? {
+  place = @camera.place_under(try @pointer)
+  landmarks.richest_near(place, pick_pixels / @camera.pixels_per_cell(), world.latest.shells)
+}
+
+fn follow_picked() { following.follow(picked_cell() else return) }
 
 pub fn resize(canvas_size: Vec2) {
   if canvas_size != @camera.canvas_size { @camera.resize(canvas_size) }
@@ -35,9 +53,10 @@ pub fn press(event: PointerEvent) {
   @is_steered = false
   place = track(event)
   @pressed.press(event)
+  @is_picking = @pressed.count() == 1 and event.button == 0 and drawing.hand.tool == :follow
   if @pressed.count() > 1 {
     drawing.interrupt()
-  } else if event.button == 0 and drawing.hand.tool != :move {
+  } else if event.button == 0 and drawing.hand.tool is not :move | :follow {
     drawing.begin(place, @camera.pixels_per_cell())
   }
 }
@@ -47,18 +66,20 @@ pub fn move(event: PointerEvent) {
   (place, motion) = (track(event), @pressed.move(event))
   if drawing.is_in_stroke {
     drawing.extend(place, @camera.pixels_per_cell())
-  } else if motion is some(moved) {
+  } else if not @is_picking and motion is some(moved) {
     follow(moved)
   }
 }
 
 pub fn lift(event: PointerEvent) {
   @pressed.lift(event)
+  if replace(edit @is_picking, false) { follow_picked() }
   drawing.finish()
 }
 
 pub fn cancel(event: PointerEvent) {
   @pressed.cancel(event)
+  @is_picking = false
   drawing.interrupt()
 }
 
@@ -90,11 +111,16 @@ pub fn steer(event: KeyEvent) {
   } else {
     drawing.finish()
     if event.key is not "Enter" | " " { return press_key(event) }
-    drawing.begin(@camera.place_under(show_pointer()), @camera.pixels_per_cell())
-    drawing.finish()
+    click(@camera.place_under(show_pointer()))
   }
 
   event.prevent_default()
+}
+
+fn click(place: Vec2) {
+  if drawing.hand.tool == :follow { return follow_picked() }
+  drawing.begin(place, @camera.pixels_per_cell())
+  drawing.finish()
 }
 
 // The camera follows a pointer that's pushed against the edge of the canvas.

@@ -1,5 +1,8 @@
 import test_tabs { BrowserTab, becomes_true, css, role, wait }
-import ./helpers { drag_through, holdings, open_paused, point_of }
+import ./helpers {
+  balanced_figures, card, drag_through, holdings, letters, numbers_in, open_paused, play_rounds,
+  point_at, point_of,
+}
 import ./tools { Tool }
 
 with test_tabs
@@ -175,4 +178,61 @@ test "after a click on the land, the arrows move the camera and Enter draws noth
   for key in ["b", "left", "enter"] { tab.press(key) }
   expect tab.bounding_box(css(".caption.district-jade")).x > before + 40.0
     and tab.is_disabled("Undo")
+}
+
+type Device = mouse | finger | keyboard
+
+test "the Follow tool picks the neighbor whom the readout names, and leaves the land alone" {
+  set_time_limit(2m)
+  tab = open_paused()
+  play_rounds(tab, 5)
+  tab.click("Follow")
+  (x, y) = point_of(tab, 312.0, 78.0)
+  device = each(Device.mouse, :finger, :keyboard)
+  match device {
+    :mouse => {
+      point_at(tab, 312.0, 78.0)
+      tab.pointer_down()
+    }
+    :finger => {
+      tab.finger_down(css("canvas"), x - 150.0, y)
+      tab.finger_move(css("canvas"), x, y)
+    }
+    :keyboard => tab_to_land(tab)
+  }
+
+  (readout, ring) = (tab.texts(css(".readout"))[0], tab.bounding_box(css(".ring.picked")))
+  match device {
+    :mouse => tab.pointer_up()
+    :finger => tab.finger_up()
+    :keyboard => tab.press("enter")
+  }
+
+  home = if device == :keyboard { "in Pearl" } else { "in Coral" }
+  expect card(tab)[0].contains(home) and readout.contains(home)
+  expect [balanced_figures(tab).shells] == numbers_in(readout)
+  point = tab.bounding_box(css(".pin .point"))
+  expect (point.x + point.width / 2.0 - ring.x - ring.width / 2.0).abs() < 0.5
+  expect (point.y + point.height / 2.0 - ring.y - ring.height / 2.0).abs() < 0.5
+  expect tab.is_disabled("Undo") and tab.is_disabled("Reset the land")
+  if device == :keyboard { expect tab.is_focused(css("canvas")) }
+}
+
+test "with the Follow tool, a pinch, a canceled touch or a click off the land picks nobody" {
+  set_time_limit(2m)
+  tab = open_paused()
+  tab.click("People and tosses")
+  tab.click("Follow")
+  drag_through(tab, [(200.0, 125.0), (200.0, -10.0)])
+  (x, y) = point_of(tab, 200.0, 125.0)
+  tab.finger_down(css("canvas"), x, y)
+  tab.cancel_touch()
+  tab.finger_down(css("canvas"), x, y)
+  tab.finger_down(css("canvas"), x + 40.0, y, finger: 2)
+  tab.finger_move(css("canvas"), x + 160.0, y, finger: 2)
+  tab.finger_up(2)
+  tab.finger_up()
+  expect tab.is_enabled("Zoom out") and letters(tab).is_empty()
+  drag_through(tab, [(200.0, 125.0)])
+  expect letters(tab) == ["A"]
 }

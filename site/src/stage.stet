@@ -8,6 +8,7 @@ import ./picture/camera
 import ./captions { DistrictNames, Readout }
 import ./picture/close_up
 import ./drawing
+import ./pins { Pins }
 import ./pointing
 import ./picture/scene { Scene }
 import ./world
@@ -83,6 +84,7 @@ pub view Stage() {
       can_zoom_out={pointing.camera.zoom > 1}
       on.zoom={pointing.zoom_by(value)}
     />
+    <Pins/>
     if world.has_failed {
       <p class="notice">"The game couldn't be loaded. Please reload the page."</p>
     } else if @has_gpu == false {

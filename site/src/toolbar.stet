@@ -75,6 +75,7 @@ view ToolIcon(tool: Tool) {
     :gate => <Icon name={icons.door_open}/>
     :erase => <Icon name={icons.eraser}/>
     :move => <Icon name={icons.hand}/>
+    :follow => <Icon name={icons.map_pin}/>
   }
 }
 

@@ -11,6 +11,7 @@ pub table Tool | label: Str | shortcut: Str | hint: Str {
   gate         | "Gate"     | "g"           | "Click on a wall to make a gate"
   erase        | "Erase"    | "e"           | "Drag to pull down walls and gates"
   move         | "Move"     | "m"           | "Drag to move the land, and scroll or pinch to zoom"
+  follow       | "Follow"   | "o"           | "Click on a neighbor to follow them"
 }
 
 // Sizes on the screen stay the same as the camera zooms in, so that it allows finer work.
@@ -21,7 +22,7 @@ pub fn Hand.radius(self) -> F32 {
   match @tool {
     :paint => F32(@brush_pixels)
     :gate | :erase => 14
-    :fill | :wall | :move => 0
+    :fill | :wall | :move | :follow => 0
   }
 }
 
@@ -44,6 +45,6 @@ pub fn Hand.drag(self, edit land: Land, from: Vec2, to: Vec2, pixels_per_cell: F
     :wall => land.walls.build(grid.first_corner(from, to), grid.first_corner(to, from))
     :gate => land.walls.replace(stroke, :gate)
     :erase => land.walls.replace(stroke, :open)
-    :fill | :move => {}
+    :fill | :move | :follow => {}
   }
 }
