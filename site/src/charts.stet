@@ -73,7 +73,7 @@ fn history_path(points: [Point], first: Size, last: Size, period: Period) -> Tex
     is_joined = k > 0 and points[k - 1].since == count.since
     path.add(if is_joined { "L" } else { "M" })
     path.add(
-      point(F64(count.round - first) / F64(max(last - first, 1)), count.gini, history_height)
+      point(F64(count.round - first) / F64(max(last - first, 1)), count.value, history_height)
     )
 
     // Thinning may leave a high or a low alone between two gaps, and it still has to show.
@@ -90,9 +90,9 @@ fn point(across: F64, up: F64, height: F64) -> Text {
 }
 
 test "a district's history has a gap where it was empty" {
-  points = [(10, 0.0, 10), (20, 0.25, 10), (50, 1.0, 50)].map(((round, gini, since)) => Point {
+  points = [(10, 0.0, 10), (20, 0.25, 10), (50, 1.0, 50)].map(((round, value, since)) => Point {
     round,
-    gini,
+    value,
     since,
   })
 

@@ -19,7 +19,7 @@ data Count { round: Size, ginis: List<F64?> } where ginis.size == district_count
 pub type History { latest: Count, earlier: List<Count>, timelines: List<Timeline> }
   claim @earlier.size < most_recent_counts and @timelines.size == district_count
   claim every line in @timelines {
-    every count in line.counts { count.0 < @latest.round }
+    line.first_round == 0 and every count in line.counts { count.0 < @latest.round }
   }
 
 // Every count of a district in this game, though most of them are no longer kept.

@@ -1,12 +1,13 @@
-// One district's Gini index over a whole game, in a fixed amount of memory.
+// One figure over a whole game, in a fixed amount of memory. It's a district's Gini index, or
+// someone's fortune.
 
 const stretch_count = 128
 
 const most_points = stretch_count * 4
 
-// A count of a district that someone lived in. `since` is the first count after it was last empty,
-// so two points may be joined by a line just if they have the same one.
-pub data Point { round: Size, gini: F64, since: Size }
+// A count that found a value. `since` is the first count after the last that found none, so two
+// points may be joined by a line just if they have the same one.
+pub data Point { round: Size, value: F64, since: Size }
 
 // What's kept of the counts in some rounds. The low and the high keep a jubilee's rise and fall.
 data Stretch { first: Point, low: Point, high: Point, last: Point }
@@ -20,16 +21,18 @@ fn joined(earlier: Stretch?, later: Stretch?) -> Stretch? {
   b = later else return earlier
   Stretch {
     first: a.first,
-    low: if b.low.gini < a.low.gini { b.low } else { a.low },
-    high: if b.high.gini > a.high.gini { b.high } else { a.high },
+    low: if b.low.value < a.low.value { b.low } else { a.low },
+    high: if b.high.value > a.high.value { b.high } else { a.high },
     last: b.last,
   }
 }
 
-// The game is cut into stretches of `span` rounds, which double in length whenever it outgrows
-// them. They go by rounds, as the chart does, so a change of pace leaves no part of it coarser.
-// `counts` has every round and index that was added. It's only for the claims, and is never built.
+// From `first_round` on, the game is cut into stretches of `span` rounds, which double in length
+// whenever it outgrows them. They go by rounds, as the chart does, so a change of pace leaves no
+// part of it coarser. `counts` has every round and value that was added. It's only for the claims,
+// and is never built.
 pub type Timeline {
+  pub readonly first_round: Size,
   stretches: List<Stretch?> = List.filled(stretch_count, none),
   span: Size = 1,
   since: Size? = none,
@@ -49,25 +52,27 @@ pub type Timeline {
       and every count in @counts { count.0 < since or count.1 is not none }
   }
 
-// The point is one of the counts, and the district was never empty from its `since` up to it.
+// The point is one of the counts, and none was without a value from its `since` up to it.
 pub spec fn is_true_to(counts: [(Size, F64?)], point: Point) -> Bool {
-  (any count in counts { identical(count, (point.round, some(point.gini))) })
+  (any count in counts { identical(count, (point.round, some(point.value))) })
     and point.since <= point.round
     and every count in counts {
       if point.since <= count.0 <= point.round { count.1 is not none }
     }
 }
 
-pub fn Timeline.new() -> Timeline { Timeline {} }
+pub fn Timeline.new(first_round: Size = 0) -> Timeline { Timeline { first_round } }
 
-// The counts have to come in order. `gini` is none if nobody lived in the district.
-pub fn Timeline.add(edit self, round: Size, gini: F64?) {
+// The counts have to come in order. `value` is none for a district where nobody lived.
+pub fn Timeline.add(edit self, round: Size, value: F64?) {
+  proved require round >= @first_round
   proved require every count in @counts { count.0 < round }
-  claim identical(@counts, old @counts + [(round, gini)])
+  claim identical(@counts, old @counts + [(round, value)])
 
-  @counts = proof_only(@counts + [(round, gini)])
-  point = next_point(edit @since, round, gini) else return
-  while round / @span >= stretch_count {
+  @counts = proof_only(@counts + [(round, value)])
+  point = next_point(edit @since, round, value) else return
+  age = round - @first_round
+  while age / @span >= stretch_count {
     @stretches = List.filled_by(stretch_count, k => if k < stretch_count / 2 {
       joined(@stretches[k * 2], @stretches[k * 2 + 1])
     } else {
@@ -77,13 +82,13 @@ pub fn Timeline.add(edit self, round: Size, gini: F64?) {
     @span *= 2
   }
 
-  @stretches[round / @span] = joined(@stretches[round / @span], Stretch.of(point))
+  @stretches[age / @span] = joined(@stretches[age / @span], Stretch.of(point))
 }
 
-// The point for a line's next count. `since` is none while the district is empty.
-pub fn next_point(edit since: Size?, round: Size, gini: F64?) -> Point? {
-  since = if gini is none { none } else { since else round }
-  Point { round, gini: try gini, since: try since }
+// The point for a line's next count. `since` is none while the counts find no value.
+pub fn next_point(edit since: Size?, round: Size, value: F64?) -> Point? {
+  since = if value is none { none } else { since else round }
+  Point { round, value: try value, since: try since }
 }
 
 // The points that have been kept, in order.

@@ -8,7 +8,7 @@ fn points_after(counts: Size, gini_at: fn(Size) -> F64?) -> List<Point> {
 test "a short game keeps every count" {
   points = points_after(100, count => F64(count % 7) / 10.0)
   expect points
-    == List.filled_by(100, k => Point { round: k * 5, gini: F64(k % 7) / 10.0, since: 0 })
+    == List.filled_by(100, k => Point { round: k * 5, value: F64(k % 7) / 10.0, since: 0 })
 }
 
 test "100,000 counts fit the limit, and every part of them keeps a jubilee's rise and fall" {
@@ -16,7 +16,7 @@ test "100,000 counts fit the limit, and every part of them keeps a jubilee's ris
   points = points_after(100_000, count => F64(count % period) / F64(period - 1) * 0.9)
   expect points.size <= 512 and points[0].round == 0 and points.last()?.round == 499_995
   for part in 0..50 {
-    ginis = points.filter(point => point.round / 10_000 == part).map(point => point.gini)
+    ginis = points.filter(point => point.round / 10_000 == part).map(point => point.value)
     expect ginis.has(0.0) and ginis.has(0.9)
   }
 }
@@ -52,7 +52,7 @@ test "any game's points are its own counts, with its ends, its extremes and its 
   // Where each point comes among the counts.
   places = points.map(point => counts.partition_point(count => count.0 < point.round))
   for k, point in points {
-    expect counts[places[k]] == (point.round, some(point.gini))
+    expect counts[places[k]] == (point.round, some(point.value))
     if k == 0 { continue }
     expect places[k - 1] < places[k]
     was_empty = counts[places[k - 1]..places[k]].any(count => count.1 is none)
@@ -64,7 +64,14 @@ test "any game's points are its own counts, with its ends, its extremes and its 
     gini = counted else continue
     from = points.partition_point(point => point.round < round - next_round / 64)
     to = points.partition_point(point => point.round <= round + next_round / 64)
-    expect points[from..to].any(point => point.gini >= gini)
-    expect points[from..to].any(point => point.gini <= gini)
+    expect points[from..to].any(point => point.value >= gini)
+    expect points[from..to].any(point => point.value <= gini)
   }
+}
+
+test "a line that begins late in a long game is as fine as one that begins at round 0" {
+  var timeline = Timeline(first_round: 20_000_000)
+  for k in 0..500 { timeline.add(20_000_000 + k, F64(k % 3)) }
+  points = timeline.points()
+  expect points[0].round == 20_000_000 and points.last()?.round == 20_000_499 and points.size > 400
 }
