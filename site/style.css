@@ -108,6 +108,10 @@ h2 small { font-weight: 400; font-size: 11.5px; }
 .cards h2 strong { color: var(--ink); }
 .cards p { margin: 0; }
 .cards .fortune strong { font-size: 17px; color: var(--mark); }
+.chart .rule.sea { stroke: #2f78b8; stroke-width: 2; }
+.life polyline { stroke: var(--mark); stroke-width: 1.25; stroke-linejoin: round; opacity: 0.75; }
+.life.shown polyline { stroke-width: 2.25; opacity: 1; }
+.chart .life :is(circle, text) { fill: var(--mark); font-weight: 700; }
 .nobody { margin: 4px 0; }
 
 .help { width: min(36rem, 92vw); }

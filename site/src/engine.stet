@@ -24,18 +24,28 @@ export fn Engine.set_land(edit self, take land: Land) {
   @land = land
 }
 
+// What someone had at the end of a round.
+pub data Fortune { cell: Cell, round: Size, shells: Shells }
+
 // Everyone's shells after a round, and those of its bets that were lost in the watched area.
 // `jubilees` has a census for each round on the way that ended in one, since the equality that it
-// makes is gone within a few rounds.
-pub data Outcome { round: Size, shells: List<Shells>, bets: List<Bet>, jubilees: List<Census> = [] }
+// makes is gone within a few rounds. `fortunes` has those of the followed, at every round on the
+// way.
+pub data Outcome {
+  round: Size,
+  shells: List<Shells>,
+  bets: List<Bet>,
+  jubilees: List<Census> = [],
+  fortunes: List<Fortune> = [],
+}
 
-export fn Engine.play(edit self, rounds: Size, watched: Area?) -> Outcome {
+export fn Engine.play(edit self, rounds: Size, watched: Area?, followed: [Cell] = []) -> Outcome {
   claim result.round == @game.rounds == old @game.rounds + rounds
   claim result.shells == @game.purses.shells
   claim before Game.play_round(_, land, _) { identical(land, old @land) }
   claim identical(@land, old @land)
 
-  var bets = List<Bet>(), jubilees = List<Census>()
+  var bets = List<Bet>(), jubilees = List<Census>(), fortunes = List<Fortune>()
   for _ in 0..rounds {
     bets.clear()
     @game.play_round(@land, bet => if watched is some(area) and area.has(bet.loser) {
@@ -43,9 +53,12 @@ export fn Engine.play(edit self, rounds: Size, watched: Area?) -> Outcome {
     })
 
     if @land.has_jubilee_after(@game.rounds) { jubilees.push(@take_census()) }
+    for cell in followed {
+      fortunes.push(Fortune { cell, round: @game.rounds, shells: @game.purses.shells[cell] })
+    }
   }
 
-  Outcome { round: @game.rounds, shells: @game.purses.shells, bets, jubilees }
+  Outcome { round: @game.rounds, shells: @game.purses.shells, bets, jubilees, fortunes }
 }
 
 export fn Engine.take_census(self) -> Census {
@@ -85,4 +98,12 @@ pub fn Audit.opening(followed: [Cell]) -> Audit {
 
 pub fn Audit.statement_of(self, cell: Cell) -> Statement? {
   @statements.first_where(statement => statement.cell == cell)
+}
+
+pub fn Audit.fortunes(self) -> List<Fortune> {
+  @statements.map(statement => Fortune {
+    cell: statement.cell,
+    round: @round,
+    shells: statement.shells,
+  })
 }

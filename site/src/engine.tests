@@ -1,5 +1,8 @@
+import random
+import ./party { Letter, Party }
 import ./rules/customs { Custom }
 import ./rules/lessons { Lesson }
+import ./landmarks
 
 test "only the last round's bets are reported, and only those in the watched area" {
   var engine = Engine(1, Land())
@@ -64,4 +67,39 @@ test "an audit has each person's own figures, and begins as the page supposes" {
       best: game.bests.at(cell),
     }
   }
+}
+
+test "600 rounds are the same one at a time, with people followed, as 60 at a time with nobody" {
+  set_time_limit(3m)
+  land = Lesson.five_customs.land()
+  var watched = Engine(5, land), alone = Engine(5, land), party = Party(), lot = random.new(1)
+  for round in 1..=600 {
+    outcome = watched.play(1, Area { left: 0, top: 0, right: 9, bottom: 9 }, party.cells())
+    expect outcome.fortunes == watched.audit(party.cells()).fortunes()
+    for fortune in outcome.fortunes { party.note(fortune) }
+    if round % 7 == 0 { party.drop(Letter.all[lot.below(6)]) }
+    cell = match round % 15 {
+      0 => landmarks.richest_near(grid.center_of(lot.below(100_000)), 4, outcome.shells)
+        else continue
+      5 => watched.take_census().standings[lot.below(5)].richest_cell
+      10 => party.stranger(() => lot.below(100_000))
+      else => continue
+    }
+
+    _ = party.pick(Fortune { cell, round, shells: outcome.shells[cell] })
+  }
+
+  for _ in 0..10 { _ = alone.play(60, none) }
+  everyone = List.filled_by(100_000, cell => Cell(cell))
+  expect party.cells().size > 0 and watched.audit(everyone) == alone.audit(everyone)
+}
+
+test "a run of rounds gives each followed person's fortune at every round of it" {
+  var engine = Engine(1, Land()), twin = Engine(1, Land()), expected = List<Fortune>()
+  for round in 1..=12 {
+    shells = twin.play(1, none).shells
+    for cell in [900, 7] { expected.push(Fortune { cell, round, shells: shells[cell] }) }
+  }
+
+  expect engine.play(12, none, [900, 7]).fortunes == expected
 }

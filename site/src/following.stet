@@ -1,7 +1,9 @@
 // Whom the class follows, and whose card is showing. None of it is saved, and Undo doesn't see it.
 import widgets/toasts
+import ./engine { Fortune }
 import ./rules/grid { Cell }
 import ./party { Letter, Party }
+import ./world
 
 // The two sides of the report.
 pub table Side | label: Str {
@@ -23,7 +25,8 @@ pub fn turn_to(other: Side) { @side = other }
 pub fn show(letter: Letter) { (@chosen, @side) = (letter, :people) }
 
 pub fn follow(cell: Cell) {
-  letter = @party.pick(cell) else return toasts.show(
+  now = Fortune { cell, round: world.latest.round, shells: world.latest.shells[cell] }
+  letter = @party.pick(now) else return toasts.show(
     "You can follow six people at most. Drop one to make room.",
     kind: :warning,
   )
@@ -43,3 +46,9 @@ pub fn follow_richest(cell: Cell) {
 pub fn follow_anyone() { follow(@party.stranger(() => Random.below(grid.population))) }
 
 pub fn drop(letter: Letter) { @party.drop(letter) }
+
+pub fn note(fortunes: [Fortune]) {
+  for fortune in fortunes { @party.note(fortune) }
+}
+
+pub fn start_over() { @party.start_over() }

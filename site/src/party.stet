@@ -1,5 +1,8 @@
 // The people whom the class follows. The game knows nothing of them.
+import ./engine { Fortune }
 import ./rules/grid { Cell }
+import ./rules/purses { starting_shells }
+import ./trail { Trail }
 
 pub table Letter | label: Str {
   a              | "A"
@@ -14,8 +17,10 @@ pub const most_followed = 6
 
 pub data Person { key letter: Letter, cell: Cell }
 
+data Place { cell: Cell, trail: Trail }
+
 // There's a place for each letter, so nobody's letter changes when someone else is dropped.
-pub type Party { places: List<Person?> } where places.size == most_followed
+pub type Party { places: List<Place?> } where places.size == most_followed
   // Nobody is followed twice.
   claim every one: Letter {
     every other: Letter {
@@ -28,15 +33,19 @@ pub fn Party.new() -> Party { Party { places: List.filled(most_followed, none) }
 pub fn Party.cell_of(self, letter: Letter) -> Cell? { @places[Int(letter)]?.cell }
 
 // They're in the order of their letters.
-pub fn Party.people(self) -> List<Person> { @places.filter_map(place => place) }
+pub fn Party.people(self) -> List<Person> {
+  Letter.all.filter_map(letter => Person { letter, cell: try @cell_of(letter) })
+}
 
 pub fn Party.cells(self) -> List<Cell> { @places.filter_map(place => place?.cell) }
 
-// Returns the person's letter, or none if they'd be a seventh.
-pub fn Party.pick(edit self, cell: Cell) -> Letter? {
-  if @letter_of(cell) is some(known) { return known }
+pub fn Party.trail_of(self, letter: Letter) -> read Trail? { @places[Int(letter)]?.trail }
+
+// Follows someone from this fortune on. Returns their letter, or none if they'd be a seventh.
+pub fn Party.pick(edit self, now: Fortune) -> Letter? {
+  if @letter_of(now.cell) is some(known) { return known }
   letter = try @letter_of(none)
-  @places[Int(letter)] = Person { letter, cell }
+  @places[Int(letter)] = Place { cell: now.cell, trail: Trail(now.round, now.shells) }
   letter
 }
 
@@ -46,6 +55,21 @@ fn Party.letter_of(self, cell: Cell?) -> Letter? {
 }
 
 pub fn Party.drop(edit self, letter: Letter) { @places[Int(letter)] = none }
+
+pub fn Party.note(edit self, fortune: Fortune) {
+  for edit place in @places {
+    if edit place is some(taken) and taken.cell == fortune.cell {
+      taken.trail.add(fortune.round, fortune.shells)
+    }
+  }
+}
+
+// The same people are followed through a new game.
+pub fn Party.start_over(edit self) {
+  for edit place in @places {
+    if edit place is some(taken) { taken.trail = Trail(0, starting_shells) }
+  }
+}
 
 // Draws again until it's someone who isn't followed, so that a fair draw favors none of those.
 pub fn Party.stranger(self, draw: fn() -> Cell) -> Cell {

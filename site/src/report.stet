@@ -9,6 +9,7 @@ import ./charts { HistoryChart, LorenzChart }
 import ./rules/districts { District }
 import ./fairness { Fairness }
 import ./following { Side }
+import ./fortune_chart { FortuneChart }
 import ./history { Period }
 import ./wording
 import ./world
@@ -64,6 +65,7 @@ pub view Report() {
         :districts => <Districts/>
         :people => {
           <Cards/>
+          <FortuneChart followed={following.party} shown={following.shown?.letter}/>
           <Fairness/>
         }
       }

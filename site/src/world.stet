@@ -5,7 +5,7 @@ import worker
 import widgets/dialog
 import ./rules/census { Census }
 import ./drawing
-import ./engine { Audit, Engine, Outcome }
+import ./engine { Audit, Engine, Fortune, Outcome }
 import ./following
 import ./rules/grid { Area }
 import ./history { History }
@@ -67,6 +67,7 @@ pub fn step() {
 pub fn start_over() {
   @games_started += 1
   (@latest, @history, @steps_due) = (opening(), History(), 0)
+  following.start_over()
   @audit = Audit.opening(following.party.cells())
   file(Census.of(@latest.shells, @land.homes, 0))
 }
@@ -140,6 +141,9 @@ fn play_game(edit engine: worker.Kept<Engine>) {
   await engine.run((edit it) => { it = Engine(seed, first_land) })
 
   var metronome = Metronome(), last_frame = await Window.next_frame(), next_census = 0.0
+
+  // These wait for the next audit, so that the fortune chart isn't drawn again on every frame.
+  var fortunes = List<Fortune>()
   loop {
     now = await Window.next_frame()
     if @games_started != game { return }
@@ -154,19 +158,20 @@ fn play_game(edit engine: worker.Kept<Engine>) {
       await engine.run((edit it) => it.set_land(changed))
     }
 
-    area = @watched
+    (area, followed) = (@watched, following.party.cells())
     if rounds > 0 {
-      outcome = await engine.run((edit it) => it.play(rounds, area))
+      outcome = await engine.run((edit it) => it.play(rounds, area, followed))
       if @games_started != game { return }
       for jubilee in outcome.jubilees { @history.add(jubilee) }
+      fortunes.extend(outcome.fortunes)
       @latest = outcome
     }
 
     // Someone who has just been picked doesn't wait for a census to get their card.
-    followed = following.party.cells()
     if now >= next_census or followed.any(cell => @audit.statement_of(cell) is none) {
       audited = await engine.run((edit it) => it.audit(followed))
       if @games_started != game { return }
+      following.note(replace(edit fortunes, []) + audited.fortunes())
       @audit = audited
     }
 

@@ -1,0 +1,64 @@
+import test_tabs { BrowserTab, css, wait }
+import ./helpers { balanced_figures, card, follow_richest, open_paused, play_rounds }
+
+fn points_of(fortunes: [Int]) -> List<Point> {
+  List.filled_by(fortunes.size, k => Point { round: 40 + k, value: F64(fortunes[k]), since: 40 })
+}
+
+test "being broke, 1 shell, 10 shells and 100,000 are each at a rung of their own" {
+  points = points_of([0, 1, 10, 100_000, 100, 0])
+  frame = Frame.around(points) else panic("there are points")
+  expect frame.polyline(points)
+    == "0.0,140.0 50.0,116.7 100.0,93.3 150.0,0.0 200.0,70.0 250.0,140.0"
+}
+
+test "the chart grows to hold any fortune" {
+  (fortune, top) =
+    each((0, "100,000"), (100_000, "100,000"), (100_001, "1 million"), (10_000_000, "10 million"))
+  frame = Frame.around(points_of([fortune])) else panic("there's a point")
+  expect rungs[frame.top_rung] == top and frame.x_of(40) == 0.0
+}
+
+fn rounds_charted(tab: BrowserTab) -> List<Text> { tab.texts(css(".fortunes .round")) }
+
+// A person's line, as how far across each point is, and the shells that its height stands for.
+fn line_of(tab: BrowserTab, letter: Str) -> List<(F64, F64)> {
+  points = tab.attribute(css(".life.letter-{letter} polyline"), "points") else panic("no line")
+  points.split(' ').list().filter_map(point => {
+    (x, y) = point.cut(',')
+    rung = (140.0 - try (try y).to_float()) / 140.0 * 6.0
+    (try x.to_float(), if rung == 0.0 { 0.0 } else { F64(10).pow(rung - 1.0).round() })
+  })
+}
+
+test "each line begins when its person was picked, has what their card said, and starts again with the game"
+    with test_tabs {
+  set_time_limit(2m)
+  tab = open_paused()
+  tab.type("Lesson", "An open field")
+  play_rounds(tab, 3)
+  follow_richest(tab, "pearl")
+  expect rounds_charted(tab) == ["Round 3", "3"] and card(tab)[0].starts_with("A")
+  var said = [balanced_figures(tab).shells].map(shells => F64(shells))
+  for _ in 0..4 {
+    play_rounds(tab, 1)
+    said.push(F64(balanced_figures(tab).shells))
+  }
+
+  tab.click("Follow anyone")
+  play_rounds(tab, 6)
+  expect rounds_charted(tab) == ["Round 3", "13"] and tab.texts(css(".life text")) == ["A", "B"]
+  (a, b) = (line_of(tab, "a"), line_of(tab, "b"))
+  expect a.map(point => point.0) == List.filled_by(11, k => F64(k * 25))
+  expect b.map(point => point.0) == List.filled_by(7, k => F64(100 + k * 25))
+
+  // A height is drawn to a tenth of a pixel, which is half a percent.
+  for k, shells in said { expect (a[k].1 - shells).abs() <= shells * 0.01 }
+  expect (b[6].1 - F64(balanced_figures(tab).shells)).abs() <= b[6].1 * 0.01
+
+  tab.click("Drop B")
+  tab.click("Start equal")
+  wait(1s)
+  expect rounds_charted(tab) == ["Round 0", "0"] and tab.texts(css(".life text")) == ["A"]
+  expect line_of(tab, "a") == [(0.0, 100.0)]
+}
