@@ -52,7 +52,7 @@ canvas:not(.steered:focus) ~ .steering { display: none; }
 .toolbar label { display: flex; align-items: center; align-self: center; gap: 7px; margin: 0; white-space: nowrap; }
 .toolbar input[type=range] { width: 64px; }
 .toolbar input[role=switch] { margin: 0; align-self: center; translate: none; }
-.toolbar .segmented button { padding-inline: 8px; }
+.toolbar .segmented button { padding-inline: 6px; }
 .toolbar .undo { --gap: 0; }
 .reach { min-width: 4.4em; font-variant-numeric: tabular-nums; }
 .swatches { display: grid; grid-template-columns: repeat(auto-fit, minmax(112px, 1fr)); gap: 6px; }
@@ -65,10 +65,10 @@ canvas:not(.steered:focus) ~ .steering { display: none; }
 .custom strong { color: var(--ink); }
 
 /* The census */
-aside { padding: 4px 14px 8px; overflow-y: auto; background: var(--panel); border-left: 1px solid var(--line); }
+aside { padding: 4px 14px 2px; overflow-y: auto; background: var(--panel); border-left: 1px solid var(--line); }
 aside > header { display: flex; align-items: center; gap: 8px; }
 aside > header [role=tablist] { flex: 1; }
-.side-of-report { display: grid; grid-template-columns: minmax(0, 1fr); gap: 10px; margin: 8px 0 0; padding: 0; }
+.side-of-report { display: grid; grid-template-columns: minmax(0, 1fr); gap: 6px; margin: 4px 0 0; padding: 0; }
 h2 { margin: 0 0 4px; font-size: 14px; }
 h2 small { font-weight: 400; font-size: 11.5px; }
 .chart { display: block; width: 100%; max-width: 480px; fill: none; }
@@ -102,11 +102,13 @@ h2 small { font-weight: 400; font-size: 11.5px; }
 .pin line { stroke: var(--mark); stroke-width: 2; }
 .pin.shown .head { stroke: white; stroke-width: 2; }
 .pin text { fill: var(--night); font-size: 12px; font-weight: 700; }
-.cards [role=tabpanel] { min-height: 128px; margin: 6px 0 0; padding: 0; font-size: 13px; line-height: 1.45; font-variant-numeric: tabular-nums; }
+.cards [role=tabpanel] { margin: 6px 0 0; padding: 0; font-size: 13px; line-height: 1.45; font-variant-numeric: tabular-nums; }
 .cards header { display: flex; align-items: center; justify-content: space-between; gap: 8px; }
 .cards h2 { margin: 0; }
 .cards h2 strong { color: var(--ink); }
 .cards p { margin: 0; }
+/* It's as tall as the figures that will take its place. */
+.cards .counting { height: 101px; }
 .cards .fortune strong { font-size: 17px; color: var(--mark); }
 .chart .rule.sea { stroke: #2f78b8; stroke-width: 2; }
 .life polyline { stroke: var(--mark); stroke-width: 1.25; stroke-linejoin: round; opacity: 0.75; }
@@ -116,7 +118,14 @@ h2 small { font-weight: 400; font-size: 11.5px; }
 
 .help { width: min(36rem, 92vw); }
 .help h2 { font-size: 18px; }
+.help h3 { font-size: 15px; }
 .help li + li { margin-top: 6px; }
+
+/* The tools keep to one row on a projector that's 1280 wide. */
+@media (860px < width < 1340px) {
+  .toolbar .segmented button { padding-inline: 4px; }
+  .toolbar input[type=range] { width: 54px; }
+}
 
 @media (max-width: 860px) {
   .page { display: block; height: auto; }
@@ -127,5 +136,6 @@ h2 small { font-weight: 400; font-size: 11.5px; }
   aside { border-left: 0; }
   .caption { font-size: 11px; padding: 1px 5px; }
   .caption small, .key { display: none; }
+  .toolbar .segmented button { padding-inline: 8px; }
   .toolbar .segmented span { position: absolute; clip-path: inset(50%); }
 }

@@ -88,9 +88,10 @@ def use_control(tab, number):
     }}""")
 
 
-def resume(tab):
-    tab.evaluate("""document.querySelector("dialog .primary, dialog .danger")?.click()
-        document.querySelector("[aria-label=Play]")?.click()""")
+def resume(tab, side):
+    tab.evaluate(f"""document.querySelector("dialog .primary, dialog .danger")?.click()
+        document.querySelector("[aria-label=Play]")?.click()
+        document.querySelectorAll("aside > header [role=tab]")[{side}].click()""")
 
 
 def round_shown(tab):
@@ -109,14 +110,17 @@ def expect_play(tab, when):
 def check(tab):
     expect_play(tab, "as the page opens")
     Site.is_reachable = False
-    used = []
-    while (name := use_control(tab, len(used))) is not None:
-        used.append(name)
-        resume(tab)
-        expect_play(tab, f"after {name}")
-        assert not Site.missed, f"{name} asked the server for {Site.missed}"
 
-    assert {"Start equal", "An open field", "Jubilee"} <= set(used), used
+    # Each of the report's two sides has controls of its own.
+    for side, own in enumerate(["Recent", "A"]):
+        used = []
+        while (name := use_control(tab, len(used))) is not None:
+            used.append(name)
+            resume(tab, side)
+            expect_play(tab, f"after {name}")
+            assert not Site.missed, f"{name} asked the server for {Site.missed}"
+
+        assert {"Start equal", "An open field", "Jubilee", "Follow anyone", own} <= set(used), used
 
 
 server = http.server.ThreadingHTTPServer(("127.0.0.1", 0), Site)

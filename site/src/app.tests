@@ -135,6 +135,15 @@ test "the rules are there for whoever asks" {
   expect tab.has_text(css("dialog"), "A fair coin picks the winner.")
   expect tab.has_text(css("dialog"), "Someone who's broke is sea, and anyone with a shell is land")
   expect tab.has_text(css("dialog"), "Dues are rounded down to whole shells")
+  for topic in [
+    "It always balances",
+    "follow up to six people",
+    "Were the tosses fair?",
+    "another life",
+  ] {
+    expect tab.has_text(css("dialog"), topic)
+  }
+
   tab.click("Back to the field")
   expect tab.count(css("dialog")) == 0
 }

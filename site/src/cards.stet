@@ -41,7 +41,7 @@ view Card(person: Person) {
         " row {grid.row_of(person.cell) + 1}, column {grid.column_of(person.cell) + 1}"
       </small>
     </h2>
-    <button class="small ghost" on.click={following.drop(person.letter)}>
+    <button class="small" on.click={following.drop(person.letter)}>
       "Drop {person.letter.label}"
     </button>
   </header>
@@ -54,6 +54,6 @@ view Card(person: Person) {
       <p>{sentence}</p>
     }
   } else {
-    <p class="muted">"Counting…"</p>
+    <p class="counting muted">"Counting…"</p>
   }
 }

@@ -1,4 +1,4 @@
-import test_tabs { BrowserTab, becomes_true, css, wait }
+import test_tabs { BrowserTab, becomes_true, css, open_blank_tab, wait }
 import ./helpers {
   balanced_figures, card, column, fairness, follow_richest, number_in, round_shown, drag_through,
   letters, new_account, open_paused, play_rounds,
@@ -132,4 +132,47 @@ test "the richest of the open field won about half of their tosses, and so did t
   expect figures.shells == richest and figures.round == round and figures.won + figures.lost > 500
   expect share == "{(F64(figures.won) * 100.0 / F64(figures.won + figures.lost)).to_fixed(1)}%"
   expect "45.0%" <= share <= "60.0%" and fairness(tab, 3)[6] is "49.9%" | "50.0%" | "50.1%"
+}
+
+fn is_on_screen(tab: BrowserTab, selector: Str, width: F64, height: F64) -> Bool {
+  box = tab.bounding_box(css(selector))
+  box.x >= 0.0
+    and box.y >= 0.0
+    and box.x + box.width <= width
+    and box.y + box.height <= height + 1.0
+}
+
+test "on a laptop, a card and the fortune chart are beside the land, which keeps its size" {
+  set_time_limit(2m)
+  tab = open_paused()
+  tab.resize(1366, 768)
+  tab.click("Azure")
+  drag_through(tab, [(200.0, 125.0)])
+  play_rounds(tab, 2)
+  expect column(tab, 1).size == 6 and is_on_screen(tab, ".history", 1366.0, 768.0)
+  for _ in 0..6 { tab.click("Follow anyone") }
+  expect card(tab).size == 6
+  land = tab.bounding_box(css("canvas"))
+  expect land.width == 976.0 and land.height > 551.0
+  for part in [".cards", ".fortunes", ".fairness"] {
+    expect is_on_screen(tab, part, 1366.0, 768.0) and tab.bounding_box(css(part)).x >= 976.0
+  }
+}
+
+test "on a phone, a tap on the land brings the card into view, and another drops it" {
+  set_time_limit(2m)
+  tab = open_blank_tab()
+  tab.add_touch_screen()
+  tab.resize(360, 740)
+  tab.set_frame_rate(4)
+  tab.visit("/")
+  tab.tap("Follow")
+  tab.tap(css("canvas"))
+  expect card(tab)[0].starts_with("A lives in Pearl") and is_on_screen(tab, ".cards", 360.0, 740.0)
+  for _ in 0..5 { tab.tap("Follow anyone") }
+  expect letters(tab).size == 6 and not tab.overflows_horizontally(css("html"))
+  expect not tab.overflows_horizontally(css(".fairness"))
+    and not tab.overflows_horizontally(css("aside"))
+  tab.tap("Drop F")
+  expect letters(tab).size == 5
 }

@@ -29,13 +29,13 @@ fn lines_of(tallies: Tallies) -> List<Line> {
 
 pub view Fairness() {
   live columns = [
-    data_table.column("place", "Caller's district", sortable: false, width: 106),
-    data_table.column("tosses", "Unequal tosses", sortable: false, width: 130, numeric: true),
+    data_table.column("place", "District", sortable: false, width: 86),
+    data_table.column("tosses", "Unequal tosses", sortable: false, width: 134, numeric: true),
     data_table.column(
       "won_by_poorer",
       "The poorer won",
       sortable: false,
-      width: 112,
+      width: 110,
       numeric: true,
     ),
   ]

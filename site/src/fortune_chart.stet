@@ -3,7 +3,7 @@ import ./party { Letter, Party }
 import ./timeline { Point }
 
 const plot_width = 250.0
-const plot_height = 140.0
+const plot_height = 210.0
 
 // Each rung is ten times the last, but for the lowest, since no such scale ever reaches nothing.
 const rungs: List<Text> = [
@@ -56,7 +56,7 @@ pub view FortuneChart(followed: Party, shown: Letter?) {
     </h2>
     <svg
       class="chart fortunes"
-      viewBox="-54 -8 364 166"
+      viewBox="-54 -8 364 236"
       role="img"
       aria-label="The fortunes of the people who are followed, over time"
     >
@@ -65,8 +65,8 @@ pub view FortuneChart(followed: Party, shown: Letter?) {
         <path class="rule" class.sea={rung == 0} d="M0 {y}H{plot_width}"/>
         <text class="rung" x="-6" y={y + 4.0} text-anchor="end">{rungs[rung]}</text>
       }
-      <text class="round" y="155">"Round {frame.first_round.with_commas()}"</text>
-      <text class="round" x={plot_width} y="155" text-anchor="end">
+      <text class="round" y="225">"Round {frame.first_round.with_commas()}"</text>
+      <text class="round" x={plot_width} y="225" text-anchor="end">
         {frame.last_round.with_commas()}
       </text>
       for k, line in lines {

@@ -9,7 +9,7 @@ test "being broke, 1 shell, 10 shells and 100,000 are each at a rung of their ow
   points = points_of([0, 1, 10, 100_000, 100, 0])
   frame = Frame.around(points) else panic("there are points")
   expect frame.polyline(points)
-    == "0.0,140.0 50.0,116.7 100.0,93.3 150.0,0.0 200.0,70.0 250.0,140.0"
+    == "0.0,210.0 50.0,175.0 100.0,140.0 150.0,0.0 200.0,105.0 250.0,210.0"
 }
 
 test "the chart grows to hold any fortune" {
@@ -26,7 +26,7 @@ fn line_of(tab: BrowserTab, letter: Str) -> List<(F64, F64)> {
   points = tab.attribute(css(".life.letter-{letter} polyline"), "points") else panic("no line")
   points.split(' ').list().filter_map(point => {
     (x, y) = point.cut(',')
-    rung = (140.0 - try (try y).to_float()) / 140.0 * 6.0
+    rung = (210.0 - try (try y).to_float()) / 210.0 * 6.0
     (try x.to_float(), if rung == 0.0 { 0.0 } else { F64(10).pow(rung - 1.0).round() })
   })
 }
@@ -52,7 +52,7 @@ test "each line begins when its person was picked, has what their card said, and
   expect a.map(point => point.0) == List.filled_by(11, k => F64(k * 25))
   expect b.map(point => point.0) == List.filled_by(7, k => F64(100 + k * 25))
 
-  // A height is drawn to a tenth of a pixel, which is half a percent.
+  // A height is drawn to a tenth of a pixel, which is less than one percent.
   for k, shells in said { expect (a[k].1 - shells).abs() <= shells * 0.01 }
   expect (b[6].1 - F64(balanced_figures(tab).shells)).abs() <= b[6].1 * 0.01
 

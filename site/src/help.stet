@@ -24,6 +24,24 @@ pub view Help(children: view(), on.close) {
         "A great fortune, of over 1,000 shells, rises toward a golden peak, which may cover broke neighbors and spread over a wall. Zoom in, and slow the pace, to see each neighbor's shells and bets."
       </li>
     </ul>
+    <h3>"Following people"</h3>
+    <ul>
+      <li>
+        "Everyone has an account from round 0, whether they're followed or not. It always balances: 100, plus shells won, less shells lost, plus shares from pots and jubilees, less dues, is just what they have. Painting never changes it."
+      </li>
+      <li>
+        "You can follow up to six people. Use the Follow tool on the land, press a district's Richest figure, or press Follow anyone to pick by lot. Each has a lettered pin until you drop them. Following changes nothing in the game, and isn't saved. Undo ignores it."
+      </li>
+      <li>
+        "Under People and tosses, press a letter for that person's card. It has their account, the share of tosses they won, and their best fortune at the end of a round. The chart has each fortune from the round when you began to follow it. Each step up is ten times as many shells, and the lowest line is being broke."
+      </li>
+      <li>
+        "“Were the tosses fair?” counts the tosses between unequal partners, and how often the one who was poorer just before the toss won it. A toss counts in the district where its caller, the one who walked, then lived. Fair tosses come near 50%, and the nearer the more there are."
+      </li>
+      <li>
+        "Starting equal clears the accounts, the chart and those counts. The same people stay followed, so you can watch them live another life."
+      </li>
+    </ul>
     <details>
       <summary>"Keys"</summary>
       <p>
