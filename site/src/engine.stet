@@ -45,6 +45,13 @@ export fn Engine.play(edit self, rounds: Size, watched: Area?, followed: [Cell] 
   claim before Game.play_round(_, land, _) { identical(land, old @land) }
   claim identical(@land, old @land)
 
+  // No jubilee's round is passed over.
+  claim every round in old @game.rounds + 1..=@game.rounds {
+    if @land.has_jubilee_after(round) {
+      any census in result.jubilees { census.round == round }
+    }
+  }
+
   var bets = List<Bet>(), jubilees = List<Census>(), fortunes = List<Fortune>()
   for _ in 0..rounds {
     bets.clear()
@@ -73,6 +80,22 @@ pub data Audit { round: Size, tallies: Tallies, statements: List<Statement> }
 
 export fn Engine.audit(self, followed: [Cell]) -> Audit {
   claim result.round == @game.rounds and result.tallies == @game.tallies
+  claim result.statements.size == followed.size and every k, statement in result.statements {
+    statement.cell == followed[k]
+      and statement.shells == @game.purses.shells[followed[k]]
+      and statement.account == @game.purses.accounts.read(followed[k])
+      and statement.best == @game.bests.at(followed[k])
+  }
+
+  // Whatever is handed to a card balances.
+  claim every statement in result.statements {
+    statement.shells
+      == 100
+        + statement.account.shells_won
+        - statement.account.shells_lost
+        + statement.account.shares
+        - statement.account.dues
+  }
 
   statements = followed.map(cell => Statement {
     cell,

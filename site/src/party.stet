@@ -43,6 +43,18 @@ pub fn Party.trail_of(self, letter: Letter) -> read Trail? { @places[Int(letter)
 
 // Follows someone from this fortune on. Returns their letter, or none if they'd be a seventh.
 pub fn Party.pick(edit self, now: Fortune) -> Letter? {
+  spec was_followed = any letter: Letter { (old self).cell_of(letter) == now.cell }
+  spec was_full = every letter: Letter { (old self).cell_of(letter) is not none }
+  claim (result is none) == (was_full and not was_followed)
+  claim if was_full or was_followed { identical(self, old self) }
+  claim if result is some(letter) { @cell_of(letter) == now.cell }
+
+  // Nobody is pushed out, and nobody else comes in.
+  claim every letter: Letter {
+    @cell_of(letter) == (old self).cell_of(letter)
+      or (result == letter and (old self).cell_of(letter) is none)
+  }
+
   if @letter_of(now.cell) is some(known) { return known }
   letter = try @letter_of(none)
   @places[Int(letter)] = Place { cell: now.cell, trail: Trail(now.round, now.shells) }
@@ -54,9 +66,17 @@ fn Party.letter_of(self, cell: Cell?) -> Letter? {
   Letter.all.first_where(letter => @cell_of(letter) == cell)
 }
 
-pub fn Party.drop(edit self, letter: Letter) { @places[Int(letter)] = none }
+pub fn Party.drop(edit self, letter: Letter) {
+  claim every other: Letter {
+    @cell_of(other) == if other == letter { none } else { (old self).cell_of(other) }
+  }
+
+  @places[Int(letter)] = none
+}
 
 pub fn Party.note(edit self, fortune: Fortune) {
+  claim every letter: Letter { @cell_of(letter) == (old self).cell_of(letter) }
+
   for edit place in @places {
     if edit place is some(taken) and taken.cell == fortune.cell {
       taken.trail.add(fortune.round, fortune.shells)
@@ -66,6 +86,8 @@ pub fn Party.note(edit self, fortune: Fortune) {
 
 // The same people are followed through a new game.
 pub fn Party.start_over(edit self) {
+  claim every letter: Letter { @cell_of(letter) == (old self).cell_of(letter) }
+
   for edit place in @places {
     if edit place is some(taken) { taken.trail = Trail(0, starting_shells) }
   }
@@ -73,6 +95,8 @@ pub fn Party.start_over(edit self) {
 
 // Draws again until it's someone who isn't followed, so that a fair draw favors none of those.
 pub fn Party.stranger(self, draw: fn() -> Cell) -> Cell {
+  claim every letter: Letter { @cell_of(letter) != result }
+
   loop {
     cell = draw()
     if @letter_of(cell) is none { return cell }

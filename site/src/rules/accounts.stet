@@ -25,6 +25,10 @@ pub data Accounts {
 }
 
 pub fn Accounts.read(self, cell: Cell) -> Account {
+  claim result.tosses_won == @tosses_won.at(cell) and result.tosses_lost == @tosses_lost.at(cell)
+  claim result.shells_won == @shells_won.at(cell) and result.shells_lost == @shells_lost.at(cell)
+  claim result.dues == @dues.at(cell) and result.shares == @shares.at(cell)
+
   Account {
     tosses_won: @tosses_won.read(cell),
     tosses_lost: @tosses_lost.read(cell),

@@ -3,14 +3,15 @@
 must only panic explicitly
 
 import random
-import ./bests { Bests }
+import ./accounts { Accounts }
+import ./bests { Best, Bests }
 import ./bets
 import ./districts { District }
 import ./grid { Cell, population }
 import ./land { Land }
 import ./luck { Luck, Lots, draw_lots }
 import ./purses { Bet, Purses, Shells }
-import ./tallies { Tallies, no_tosses }
+import ./tallies { Tallies, Tally, no_tosses }
 
 pub type Game {
   pub readonly purses: Purses,
@@ -22,6 +23,12 @@ pub type Game {
 
 pub fn Game.new(seed: Int) -> Game {
   claim result.rounds == 0 and every shells in result.purses.shells { shells == 100 }
+  claim every cell in 0..population {
+    result.purses.accounts.is_empty(cell)
+      and result.bests.at(cell) == Best { shells: 100, round: 0 }
+  }
+
+  claim every tally in result.tallies { tally == Tally {} }
 
   Game { purses: Purses(), rng: random.new(seed) }
 }
@@ -43,6 +50,36 @@ pub fn Game.play_round(edit self, land: Land, watch: fn(Bet)) {
       )
     }
 
+  // Each toss is recorded once for its winner, once for its loser, and in its caller's district.
+  claim last Luck.draw returned coins
+    and are_recorded(
+      tosses_made(population, old @purses.shells, land, coins),
+      old @purses.accounts,
+      @purses.accounts,
+    )
+    and are_tallied(
+      tosses_made(population, old @purses.shells, land, coins),
+      old @tallies,
+      @tallies,
+    )
+
+  // So are everyone's dues. Their shares are what's left, since every account balances.
+  claim last Luck.draw returned coins and every cell in 0..population {
+    @purses.accounts.dues.at(cell)
+      == (old @purses.accounts).dues.at(cell)
+        + dues_owed(cell, after_turns(population, old @purses.shells, land, coins), land, @rounds)
+  }
+
+  // A best fortune is one at the end of a round, and only a greater one takes its place.
+  claim every cell in 0..population {
+    @bests.at(cell)
+      == if @purses.shells[cell] > (old @bests).at(cell).shells {
+        Best { shells: @purses.shells[cell], round: @rounds }
+      } else {
+        (old @bests).at(cell)
+      }
+  }
+
   @rounds += 1
   place_bets(edit @purses, edit @tallies, land, Luck.draw(edit @rng), watch)
   share_pots(edit @purses, land, @rounds, draw_lots(edit @rng))
@@ -58,12 +95,41 @@ spec fn after_pots(cell: Cell, shells: [Shells], land: Land, round: Size, lots: 
   purses.after_pot(cell, shells, land.homes, rate, lots[home])
 }
 
+spec fn dues_owed(cell: Cell, shells: [Shells], land: Land, round: Size) -> Int {
+  require shells.size == population
+
+  rate = land.customs[Int(land.homes[cell])].dues_after(round) else return 0
+  purses.dues_of(shells[cell], rate)
+}
+
 fn share_pots(edit purses: Purses, land: Land, round: Size, lots: Lots) {
   claim every cell in 0..population {
     purses.shells[cell] == after_pots(cell, old purses.shells, land, round, lots)
   }
 
+  spec before = old purses.accounts
+  claim identical(purses.accounts, Accounts {
+    ..before,
+    dues: purses.accounts.dues,
+    shares: purses.accounts.shares,
+  })
+
+  claim every cell in 0..population {
+    purses.accounts.dues.at(cell)
+      == before.dues.at(cell) + dues_owed(cell, old purses.shells, land, round)
+  }
+
   for done, district in District.all {
+    invariant every cell in 0..population {
+      purses.accounts.dues.at(cell)
+        == before.dues.at(cell)
+          + (if Int(land.homes[cell]) < done {
+            dues_owed(cell, old purses.shells, land, round)
+          } else {
+            0
+          })
+    }
+
     invariant every cell in 0..population {
       purses.shells[cell]
         == if Int(land.homes[cell]) < done {
@@ -91,8 +157,63 @@ spec fn after_turns(callers: Int, first: [Shells], land: Land, luck: Luck) -> [S
   purses.after_bet(shells, bet)
 }
 
+// A bet, with its caller's district, and what the two had just before it.
+spec data Toss { bet: Bet, home: District, winner_had: Shells, loser_had: Shells }
+
+// The tosses that this many callers make.
+spec fn tosses_made(callers: Int, first: [Shells], land: Land, luck: Luck) -> [Toss] {
+  require 0 <= callers <= first.size == population
+  decreases callers
+
+  if callers == 0 { return [] }
+  earlier = tosses_made(callers - 1, first, land, luck)
+  shells = after_turns(callers - 1, first, land, luck)
+  bet = bets.bet_due(callers - 1, shells, land, luck) else return earlier
+  earlier + [
+    Toss {
+      bet,
+      home: land.homes[callers - 1],
+      winner_had: shells[bet.winner],
+      loser_had: shells[bet.loser],
+    },
+  ]
+}
+
+spec fn are_recorded(tosses: [Toss], before: Accounts, after: Accounts) -> Bool {
+  every cell in 0..population {
+    after.tosses_won.at(cell)
+        == before.tosses_won.at(cell) + tosses.count(toss => toss.bet.winner == cell)
+      and after.tosses_lost.at(cell)
+        == before.tosses_lost.at(cell) + tosses.count(toss => toss.bet.loser == cell)
+      and after.shells_won.at(cell)
+        == before.shells_won.at(cell)
+          + tosses.sum(toss => if toss.bet.winner == cell { Int(toss.bet.stake) } else { 0 })
+      and after.shells_lost.at(cell)
+        == before.shells_lost.at(cell)
+          + tosses.sum(toss => if toss.bet.loser == cell { Int(toss.bet.stake) } else { 0 })
+  }
+}
+
+spec fn are_tallied(tosses: [Toss], before: Tallies, after: Tallies) -> Bool {
+  every home: District {
+    after[Int(home)].tosses
+        == before[Int(home)].tosses
+          + tosses.count(toss => toss.home == home and toss.winner_had != toss.loser_had)
+      and after[Int(home)].won_by_poorer
+        == before[Int(home)].won_by_poorer
+          + tosses.count(toss => toss.home == home and toss.winner_had < toss.loser_had)
+  }
+}
+
 fn place_bets(edit purses: Purses, edit tallies: Tallies, land: Land, luck: Luck, watch: fn(Bet)) {
   claim purses.shells == after_turns(population, old purses.shells, land, luck)
+  claim are_recorded(
+    tosses_made(population, old purses.shells, land, luck),
+    old purses.accounts,
+    purses.accounts,
+  )
+  claim are_tallied(tosses_made(population, old purses.shells, land, luck), old tallies, tallies)
+  claim identical(purses.accounts.dues, old purses.accounts.dues)
 
   // Nobody who's broke gets a shell by betting.
   claim every cell in 0..population {
@@ -109,6 +230,12 @@ fn place_bets(edit purses: Purses, edit tallies: Tallies, land: Land, luck: Luck
   for caller in 0..population {
     // Every caller before this one has had their turn.
     invariant purses.shells == after_turns(caller, old purses.shells, land, luck)
+    invariant are_recorded(
+      tosses_made(caller, old purses.shells, land, luck),
+      old purses.accounts,
+      purses.accounts,
+    )
+    invariant are_tallied(tosses_made(caller, old purses.shells, land, luck), old tallies, tallies)
 
     bet = bets.arrange(caller, purses, land, luck) else continue
     tallies[Int(land.homes[caller])].add(purses.shells[bet.winner], purses.shells[bet.loser])

@@ -39,6 +39,10 @@ pub fn Land.custom_at(self, cell: Cell) -> Custom { @custom_of(@homes[cell]) }
 
 // Whether anyone lives in a district whose jubilee falls due after this round.
 pub fn Land.has_jubilee_after(self, round: Size) -> Bool {
+  claim result == any home in @homes {
+    @customs[Int(home)].kind == :jubilee and round % (@customs[Int(home)].amount * 20) == 0
+  }
+
   District.all.any(district => {
     custom = @custom_of(district)
     custom.kind == :jubilee and custom.dues_after(round) is not none and @homes.has(district)

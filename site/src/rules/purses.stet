@@ -56,6 +56,19 @@ pub fn Purses.settle(edit self, bet: Bet) {
     cell == bet.winner or cell == bet.loser or @shells[cell] == (old @shells)[cell]
   }
 
+  // It's a win for the one and a loss for the other, and is in nobody else's account.
+  spec before = old @accounts
+  claim every cell in 0..population {
+    @accounts.tosses_won.at(cell) == before.tosses_won.at(cell) + Int(cell == bet.winner)
+      and @accounts.tosses_lost.at(cell) == before.tosses_lost.at(cell) + Int(cell == bet.loser)
+      and @accounts.shells_won.at(cell)
+        == before.shells_won.at(cell) + (if cell == bet.winner { bet.stake } else { 0 })
+      and @accounts.shells_lost.at(cell)
+        == before.shells_lost.at(cell) + (if cell == bet.loser { bet.stake } else { 0 })
+  }
+
+  claim identical(@accounts.dues, before.dues) and identical(@accounts.shares, before.shares)
+
   @shells[bet.loser] -= bet.stake
   @shells[bet.winner] += bet.stake
   @accounts.tosses_lost.add(bet.loser, 1)
@@ -140,6 +153,19 @@ pub fn Purses.share_pot(
     if homes[cell] == district { @shells[cell] == after_pot(cell, before, homes, rate, draw) }
   }
 
+  // Only dues and shares are recorded. Given the dues, the balance leaves no choice of shares.
+  claim identical(@accounts, Accounts {
+    ..old @accounts,
+    dues: @accounts.dues,
+    shares: @accounts.shares,
+  })
+
+  claim every cell in 0..population {
+    @accounts.dues.at(cell)
+      == (old @accounts).dues.at(cell)
+        + (if homes[cell] == district { dues_of(before[cell], rate) } else { 0 })
+  }
+
   (pot, members) = @count_pot(homes, district, rate)
   if members == 0 { return }
   (share, left_over) = (pot / members, pot % members)
@@ -164,15 +190,25 @@ pub fn Purses.share_pot(
     }
 
     invariant carry == (draw + served * left_over) % members
+    invariant every other in 0..population {
+      @shells[other] == @accounts.balance(other)
+        and @accounts.dues.at(other)
+          == (old @accounts).dues.at(other)
+            + (if other < cell and homes[other] == district {
+              dues_of(before[other], rate)
+            } else {
+              0
+            })
+    }
 
     if homes[cell] != district { continue }
     carry += left_over
     odd_shell = if carry >= members { 1 } else { 0 }
     carry -= odd_shell * members
-    (paid, received) = (dues_of(@shells[cell], rate), Shells(share + odd_shell))
-    @shells[cell] = @shells[cell] - paid + received
+    paid = dues_of(@shells[cell], rate)
+    @shells[cell] = Shells(Int(@shells[cell] - paid) + share + odd_shell)
     @accounts.dues.add(cell, paid)
-    @accounts.shares.add(cell, received)
+    @accounts.shares.add(cell, Shells(share + odd_shell))
     spec served += 1
     spec odd_shells += odd_shell
   }
