@@ -1,5 +1,7 @@
 import test_tabs { BrowserTab, css, wait }
-import ./helpers { balanced_figures, card, follow_richest, open_paused, play_rounds }
+import ./helpers {
+  balanced_figures, card, fairness, follow_richest, new_account, open_paused, play_rounds,
+}
 
 fn points_of(fortunes: [Int]) -> List<Point> {
   List.filled_by(fortunes.size, k => Point { round: 40 + k, value: F64(fortunes[k]), since: 40 })
@@ -61,4 +63,28 @@ test "each line begins when its person was picked, has what their card said, and
   wait(1s)
   expect rounds_charted(tab) == ["Round 0", "0"] and tab.texts(css(".life text")) == ["A"]
   expect line_of(tab, "a") == [(0.0, 100.0)]
+}
+
+test "picking, dropping and starting again in full flight leave nothing of the last game"
+    with test_tabs {
+  set_time_limit(2m)
+  tab = open_paused()
+  tab.set_frame_rate(20)
+  tab.click("Fast")
+  for _ in 0..3 {
+    wait(150ms)
+    tab.click("Follow anyone")
+  }
+
+  // Some rounds have been played since the chart was last drawn.
+  wait(100ms)
+  tab.click("Drop C")
+  tab.click("Play one round")
+  tab.click("Start equal")
+  wait(1s)
+  expect card(tab)[1..] == new_account and fairness(tab, 2) == List.filled(7, "0")
+  play_rounds(tab, 2)
+  for letter in ["a", "b"] {
+    expect line_of(tab, letter).map(point => point.0) == [0.0, 125.0, 250.0]
+  }
 }
