@@ -117,7 +117,7 @@ h2 small { font-weight: 400; font-size: 11.5px; }
 .nobody { margin: 4px 0; }
 
 .help { width: min(36rem, 92vw); }
-.help h2 { font-size: 18px; }
+.help h2 { font-size: 18px; outline: none; }
 .help h3 { font-size: 15px; }
 .help li + li { margin-top: 6px; }
 

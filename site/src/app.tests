@@ -132,6 +132,7 @@ test "the rules are there for whoever asks" {
   set_time_limit(2m)
   tab = open_paused()
   tab.click("How it works")
+  expect tab.bounding_box(css("dialog h2")).y > tab.bounding_box(css("dialog")).y
   expect tab.has_text(css("dialog"), "A fair coin picks the winner.")
   expect tab.has_text(css("dialog"), "Someone who's broke is sea, and anyone with a shell is land")
   expect tab.has_text(css("dialog"), "Dues are rounded down to whole shells")

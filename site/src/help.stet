@@ -3,7 +3,8 @@ import widgets/dialog
 
 pub view Help(children: view(), on.close) {
   <dialog.Dialog class="help" aria-label="How it works" on.close={on.close()}>
-    <h2>"How it works"</h2>
+    // Otherwise the focus would go to "Keys", and the help would open at its end.
+    <h2 tabindex="-1" autofocus>"How it works"</h2>
     <ul>
       <li>
         "A hundred thousand neighbors each start with 100 shells. No shell is ever made or lost."
