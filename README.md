@@ -1,6 +1,6 @@
 # A Field of Fair Bets
 
-A hundred thousand neighbors start with 100 shells each, and bet them on fair tosses. Their wealth is drawn as sunlit terrain. An equal land is a green plain. As the bets go on, the sea covers the broke, and a few fortunes rise into glittering golden peaks. Beside the land are each district's Lorenz curve, its figures, and its Gini index over time.
+A hundred thousand neighbors start with 100 shells each, and bet them on fair tosses. Their wealth is drawn as sunlit terrain. An equal land is a green plain. As the bets go on, the sea covers the broke, and a few fortunes rise into glittering golden peaks. Beside the land are each district's Lorenz curve, its figures, and its Gini index over time. One press away are the accounts of up to six neighbors, and a count of how fairly the tosses fell.
 
     stet run     # serves it at http://127.0.0.1:8080, for a browser that has WebGPU
     stet prove   # proves the claims
@@ -67,17 +67,24 @@ These are proved, for any fortunes, customs, walls and reach. The files are in s
 - **Nobody stakes more than the poorer partner owns.** The winner gains just what the loser pays, and nobody else's shells change. Someone who's broke gets nothing by betting (purses.stet, bets.stet, game.stet).
 - **A toss favors neither side, wherever they live.** A round's possible draws come in pairs. From the same fortunes, whoever wins a bet under one draw of a pair loses the same stake to the same partner under the other (bets.stet).
 - **A pot is shared evenly.** Each member pays their dues and gets the pot's even share, or one shell more. Nobody outside the district gains or loses by it. A lot has as many outcomes as there are members, and every member gets an odd shell under the same number of them (purses.stet).
+- **Every account balances,** and begins empty. 100, plus shells won, less shells lost, plus shares, less dues, is what that person has. The figures that the engine hands over for a card are that person's own, all from one round, and balance too (purses.stet, site/src/engine.stet).
+- **Every toss is recorded once as a win and once as a loss,** with its stake, for the two who really bet. Everyone's dues are recorded as they fell due. Changing the land changes no account or tally (game.stet, site/src/engine.stet).
+- **A best fortune** begins as 100 at round 0, and is replaced just when a round ends with a greater one (game.stet).
+- **A district's tally** gains just the tosses between unequal partners that its own people called, and counts those that the poorer one won, by what they had just before (game.stet).
+- **At most six people are followed, and none twice.** A pick is refused just when it's of a seventh. Only dropping someone takes away or changes their letter, and the lot never picks someone who's followed (site/src/party.stet).
+- **A line of the fortune chart has at most 512 points,** each of which is a fortune that it was given, at its own round (site/src/trail.stet). That it's given the right person's real fortunes is only tested.
+- **The engine hands back a count for each jubilee's own round,** if anyone lives in its district (site/src/engine.stet). That it reaches the chart is only tested.
 - **Betting never carries a shell into or out of a place that's closed in** by walls and shut gates (game.stet).
 - **A wall from one corner to another has no gaps,** and building it pulls nothing down. Making a gate or erasing never changes open ground (walls.stet).
 - **Dragging a tool changes only what it's for.** Once a drag has begun, only Paint changes who lives in which district, only Wall, Gate and Erase change the walls, and none changes a custom or the reach (site/src/tools.stet).
 - **A land that's packed for saving unpacks just as it was** (sketch.stet). Writing it to the browser and reading it back are only tested.
 - **The whole game's chart is given only real counts,** each at its own round, and at most 512 for a district. Its rounds run from 0 to the latest count's. Points on the two sides of a count that found the district empty are never marked as one line (site/src/history.stet, site/src/timeline.stet). Which counts it keeps, and drawing them, are only tested.
-- **A round can't crash** by an overflow or a bad index, short of 2^56 rounds.
+- **A round can't crash** by an overflow or a bad index, short of 2^56 rounds or tosses. Showing an account would fail once a total passed 2^63, which takes more than a century at 10,000,000 shells a round.
 
 The proofs stop in three places.
 
 - **At chance.** They take the coins, dice and lots as given, and say nothing of how likely each is. A toss is proved fair from given fortunes, but in play the earlier coins have made those fortunes, so it also rests on the coins' being independent. A lot is a 32-bit number's remainder, so one outcome can be likelier than another by up to 1 part in 42,000. The proofs also share with the code the functions that give each cell its coin, its dice and its route.
-- **At the engine.** It's proved to play as many rounds as it's asked for, on the land that it was last given, and to hand back the game's own shells (site/src/engine.stet). Beyond it, the page's claims are only about the tools and the chart's history, and not about how the page calls them.
+- **At the engine.** It's proved to play as many rounds as it's asked for, on the land that it was last given, and to hand back the game's own shells (site/src/engine.stet). Beyond it, the page's claims are only about the tools, who's followed and the charts' histories, and not about how the page calls them.
 - **At the pointer.** Which cells and corners a stroke touches is worked out in floats, and isn't proved.
 
 These are only tested.
@@ -88,13 +95,18 @@ These are only tested.
 - That the stakes which fly in the close-up are the bets that were made.
 - The census, whose counts, Lorenz curve and Gini index are compared with slow, plain versions, and the words, figures and charts on the page.
 - That thinning keeps a line's two ends, and a high and a low within a 64th of the chart of every count. That "Recent" has the last 480 counts, that mouse, touch and keyboard switch views, and that each start clears both.
+- That following changes nothing: 600 rounds end with the same shells, accounts, bests and tallies with and without it, and one seed's game is compared with what it was before there were accounts.
+- That each way of picking finds the right person, by mouse, touch and keyboard, that the pins are on them, and that Undo, saving and each start treat them as they should. The cards, the fortune chart and the table of tosses are read back from the page, at a laptop's size and a phone's.
 - The picture. site/src/stage.tests compares the sea with who's broke, both person by person and district by district. site/src/app.tests looks for the plain, peaks, stars, borders, walls, gates, shells and flying stakes. They use a GPU that's drawn in software, and nobody has timed the page on a real one.
 
 Three rules are checked at run time: that a game's counts never go back to an earlier round, that the land has a home for every cell, after Undo has put them back, and that a saved land is well formed. If a saved land isn't, every lesson starts from its own land again.
 
+## Speed
+"Five customs" keeps the fast pace, at 239 rounds a second, with six people followed. It did the same before there were accounts. With the pace's limit taken off, it plays 85% or more as many rounds as it did then: about 590 a second over the first 2,000, against 635. Those were measured on the built page, in Chromium with no GPU.
+
 ## The code
 - site/src/rules has the game, with nothing of the page in it. Start with game.stet.
 - site/src/picture has the shaders. Start with scene.stet.
-- The rest of site/src is the page. world.stet has its state, saves the lands, and plays the rounds as Wasm in a worker. history.stet keeps the counts for the Gini chart.
+- The rest of site/src is the page. world.stet has its state, saves the lands, and plays the rounds as Wasm in a worker. history.stet keeps the counts for the Gini chart, and following.stet has who's followed.
 
-The page uses Stet's look, icons, data table, dialog, tabs, tooltips, shortcuts, gestures, storage, undo and zoom buttons. It leaves out `Zoomable` itself, which enlarges a finished picture and pans at every drag, since here the GPU draws the land afresh at each scale and a drag paints. It leaves out extra/panes, since the report has a natural width and has to go below the land on a phone. Stet has no part for charts, so those are plain SVG.
+The page uses Stet's look, icons, data table, dialog, tabs, toasts, tooltips, shortcuts, gestures, storage, undo and zoom buttons. It leaves out `Zoomable` itself, which enlarges a finished picture and pans at every drag, since here the GPU draws the land afresh at each scale and a drag paints. It leaves out extra/panes, since the report has a natural width and has to go below the land on a phone. Stet has no part for charts, so those are plain SVG.
