@@ -73,7 +73,7 @@ These are proved, for any fortunes, customs, walls and reach. The files are in s
 - **A district's tally** gains just the tosses between unequal partners that its own people called, and counts those that the poorer one won, by what they had just before (game.stet).
 - **At most six people are followed, and none twice.** A pick is refused just when it's of a seventh. Only dropping someone takes away or changes their letter, and the lot never picks someone who's followed (site/src/party.stet).
 - **A line of the fortune chart has at most 512 points,** each of which is a fortune that it was given, at its own round (site/src/trail.stet). That it's given the right person's real fortunes is only tested.
-- **The engine hands back a count for each jubilee's own round,** if anyone lives in its district (site/src/engine.stet). That it reaches the chart is only tested.
+- **The engine hands back a count for each jubilee's own round,** if anyone lives in its district (site/src/engine.stet). That the count is right, and reaches the chart, is only tested.
 - **Betting never carries a shell into or out of a place that's closed in** by walls and shut gates (game.stet).
 - **A wall from one corner to another has no gaps,** and building it pulls nothing down. Making a gate or erasing never changes open ground (walls.stet).
 - **Dragging a tool changes only what it's for.** Once a drag has begun, only Paint changes who lives in which district, only Wall, Gate and Erase change the walls, and none changes a custom or the reach (site/src/tools.stet).
