@@ -12,6 +12,7 @@ A hundred thousand neighbors start with 100 shells each, and bet them on fair to
 - **Draw walls,** make gates in them, and open or shut the gates.
 - **Zoom in** until each neighbor is a shell, and watch the stakes fly from the losers to the winners. Point at anyone to see what they have.
 - **Follow up to six neighbors,** with the Follow tool, a district's "Richest" figure or "Follow anyone". Each gets a pin, a card with their account, and a line on a chart of fortunes.
+- **Give someone a head start.** "Give a gift" on their card hands them 100, 1,000 or 10,000 shells, from the rest of their district.
 - **Check the tosses.** "Were the tosses fair?" says how often the poorer partner has won.
 - **Pause,** play one round, change the pace, or start everyone equal again on the same land.
 - **Look back.** The chart of the Gini index shows the whole game, or only what's recent.
@@ -26,7 +27,7 @@ The brief left these open, so they're decided here. The owner has settled the re
 
 - In each round, everyone takes a turn, row by row. Whoever has shells walks off in a random direction, and bets with the first neighbor who isn't broke. That's the one next door at first. They give up at a wall, at a shut gate, or after as many doors as the *reach*, which starts at 20. With a reach of 1 only next-door neighbors bet, and fortunes stay small.
 - A stake in percent is of the poorer partner's shells, rounded up, and a fixed stake is cut to what they have. With a pot or a jubilee, the stake is 20%. Across a border, the smaller of the two customs' stakes is used.
-- Someone who's broke can't bet, so only a pot or a jubilee brings them back.
+- Someone who's broke can't bet, so only a pot, a jubilee or a gift brings them back.
 - A pot is shared after each round's bets. A jubilee is a pot of everything, every 20 rounds times its amount. Dues are rounded down to whole shells, so in a pot of 1% someone with 99 shells pays nothing. A pot's odd shells go one each to members who are chosen by lot.
 - Every start is a new game, with a random seed of its own.
 - A district is everyone of one color. Walls stop bets, but a pot is shared by its whole district, even one that's in pieces or has a wall through it.
@@ -38,15 +39,15 @@ The brief left these open, so they're decided here. The owner has settled the re
 - Only the peak of a great fortune, which is over 1,000 shells, can cover the broke. Its volume follows its owner's shells, and it may spread over a wall. Such peaks cover about a fifth of a district where nearly everyone is broke.
 - The land is higher, and the water paler, where there are more shells nearby. Land with few shells nearby is sand. The close-up shows who owns them.
 - **"Whole game" always runs from round 0 to the latest count, and shows only counts that were really taken.** It's the view at first. It thins a long game to a fixed number of points, and keeps the highs, the lows and the gaps where a district was empty.
-- "Recent" shows the last 480 counts. That's two minutes of play, or less if jubilees add many counts.
+- "Recent" shows the last 480 counts. That's two minutes of play, or less if jubilees or gifts add many counts.
 - **The chart has the count of each jubilee's own round,** at any pace, if anyone lives in its district.
-- A round that's counted again, as after painting a paused game, keeps only its last count.
+- A round that's counted again, as after a gift or painting a paused game, keeps only its last count.
 - Switching views changes nothing else. Whatever starts everyone equal clears both, and leaves the same one chosen.
 - The key says to zoom in only until the bets show plainly.
 
 ## Accounts, following and the tosses
-- **Everyone has an account from round 0,** whether followed or not: tosses won and lost, shells won and lost in bets, dues paid, shares received with their odd shells, and their best fortune at the end of a round, with the first round at which they had it. Painting never changes one.
-- **Every account balances.** 100, plus shells won, less shells lost, plus shares, less dues, is exactly what that person has.
+- **Everyone has an account from round 0,** whether followed or not: tosses won and lost, shells won and lost in bets, dues paid, shares received with their odd shells, gifts received and given, and their best fortune at the end of a round, with the first round at which they had it. Painting never changes one.
+- **Every account balances.** 100, plus shells won, less shells lost, plus shares, less dues, plus gifts received, less gifts given, is exactly what that person has.
 - **Every toss is recorded once as a win and once as a loss,** for the two who really bet.
 - **Following changes nothing.** From the same seed and land, the game is just as it was. Following isn't saved, and Undo ignores it.
 - The Follow tool picks whoever the readout names as the pointer lifts, or at Enter, so a finger can slide to the right person. A pinch picks nobody.
@@ -56,6 +57,19 @@ The brief left these open, so they're decided here. The owner has settled the re
 - The fortune chart has each person from the round when following began. It shows only fortunes that they had at the end of a round, and thins a long line as "Whole game" does. Each step up is ten times the last, and being broke has a line of its own below 1.
 - "Were the tosses fair?" counts the tosses between partners who were unequal just before the toss, under the district where the caller then lived. All six districts always have a row, so the rows add up. A share of no tosses is a dash.
 - Whatever starts everyone equal clears the accounts, the fortune chart and these tallies. The same people stay followed, under the same letters.
+
+## Gifts
+The ticket asks for equal parts, and doesn't say what happens when those can't be paid. The first three rules here decide that, and the owner hasn't seen them yet.
+
+- **Whoever can't afford their part gives all that they have,** and the others make up the difference, in equal parts. So the broke give nothing, and a gift can leave a giver broke.
+- **Odd shells are paid one each by givers who are chosen by lot,** as a pot's are received. In the open field, a gift of 100 is one shell each from 100 people.
+- **A gift is made in full or not at all.** If the rest of the district has too few shells, or nobody else lives there, it's refused with a reason, and nothing changes.
+- The givers are everyone else who lives in the receiver's district when the button is pressed, whatever walls stand between them. **Nothing changes for anyone outside it.**
+- A gift plays no round, and shows at once, even in a paused game. Gifts and "Play one round" take effect in the order that they were pressed.
+- It belongs to the end of the round that was last played. It can set the receiver's best fortune at that round, and never lowers anyone's. Both charts take the figures after it for that round.
+- **A gift changes no count of tosses, and no later coin.** Its lot isn't drawn from the game's seed. With no gifts, a seed's game is just as it was.
+- Gifts aren't bets, dues or shares, and have a line of their own on the card.
+- Whatever starts everyone equal clears them, even one that has only just been asked for. They aren't saved, and Undo ignores them.
 
 ## The rules that it keeps
 These are proved, for any fortunes, customs, walls and reach. The files are in site/src/rules, unless a path is given.
