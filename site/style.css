@@ -108,7 +108,7 @@ h2 small { font-weight: 400; font-size: 11.5px; }
 .cards h2 strong { color: var(--ink); }
 .cards p { margin: 0; }
 /* It's as tall as the figures that will take its place. */
-.cards .counting { height: 101px; }
+.cards .counting { height: 120px; }
 .cards .fortune strong { font-size: 17px; color: var(--mark); }
 .chart .rule.sea { stroke: #2f78b8; stroke-width: 2; }
 .life polyline { stroke: var(--mark); stroke-width: 1.25; stroke-linejoin: round; opacity: 0.75; }

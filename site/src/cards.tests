@@ -151,7 +151,7 @@ test "on a laptop, a card and the fortune chart are beside the land, which keeps
   play_rounds(tab, 2)
   expect column(tab, 1).size == 6 and is_on_screen(tab, ".history", 1366.0, 768.0)
   for _ in 0..6 { tab.click("Follow anyone") }
-  expect card(tab).size == 6
+  expect card(tab).size == 7
   land = tab.bounding_box(css("canvas"))
   expect land.width == 976.0 and land.height > 551.0
   for part in [".cards", ".fortunes", ".fairness"] {

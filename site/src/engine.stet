@@ -95,6 +95,8 @@ export fn Engine.audit(self, followed: [Cell]) -> Audit {
         - statement.account.shells_lost
         + statement.account.shares
         - statement.account.dues
+        + statement.account.gifts_received
+        - statement.account.gifts_given
   }
 
   statements = followed.map(cell => Statement {

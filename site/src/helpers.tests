@@ -113,6 +113,7 @@ pub const new_account: List<Text> = [
   "Won 0 tosses and lost 0. Share won: —",
   "Won 0 shells in bets and lost 0.",
   "Paid 0 in dues and received 0 in shares.",
+  "Received 0 in gifts and gave 0.",
   "Best fortune: 100 shells, first at round 0.",
 ]
 
@@ -127,9 +128,9 @@ pub fn numbers_in(text: Str) -> List<Int> {
 pub data Figures { shells: Int, round: Int, won: Int, lost: Int, shares: Int }
 
 pub fn balanced_figures(tab: BrowserTab) -> Figures {
-  [shells, round, 100, won, lost, winnings, losses, dues, shares, best, best_round] =
+  [shells, round, 100, won, lost, winnings, losses, dues, shares, received, given, best, best_round] =
     numbers_in(tab.texts(css(".cards [role=tabpanel] p")).join(" ")) else panic("that isn't a card")
-  expect 100 + winnings - losses + shares - dues == shells
+  expect 100 + winnings - losses + shares - dues + received - given == shells
   expect best >= max(shells, 100) and best_round <= round
   Figures { shells, round, won, lost, shares }
 }

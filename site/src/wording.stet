@@ -55,12 +55,23 @@ expect [share_won(0, 0), share_won(0, 3), share_won(12, 21), share_won(1, 16), s
 
 // An account in plain words, a sentence to a line.
 pub fn story_of(account: Account, best: Best) -> List<Text> {
-  Account { tosses_won, tosses_lost, shells_won, shells_lost, dues, shares } = account
+  Account {
+    tosses_won,
+    tosses_lost,
+    shells_won,
+    shells_lost,
+    dues,
+    shares,
+    gifts_received,
+    gifts_given,
+  } = account
+
   share = share_won(tosses_won, tosses_won + tosses_lost)
   [
     "Won {tosses_won.with_noun("toss", "tosses")} and lost {tosses_lost.with_commas()}. Share won: {share}",
     "Won {shells_won.with_noun("shell", "shells")} in bets and lost {shells_lost.with_commas()}.",
     "Paid {dues.with_commas()} in dues and received {shares.with_commas()} in shares.",
+    "Received {gifts_received.with_commas()} in gifts and gave {gifts_given.with_commas()}.",
     "Best fortune: {Int(best.shells).with_noun("shell", "shells")}, first at round {best.round.with_commas()}.",
   ]
 }

@@ -21,12 +21,15 @@ test "an account's story gives each figure in its place, and exactly" {
     shells_lost: 4,
     dues: 5_000,
     shares: 6,
+    gifts_received: 11_000,
+    gifts_given: 1_200,
   }
 
   expect story_of(account, Best { shells: 7_000, round: 8_000 }) == [
     "Won 1 toss and lost 2. Share won: 33.3%",
     "Won 9,007,199,254,740,993 shells in bets and lost 4.",
     "Paid 5,000 in dues and received 6 in shares.",
+    "Received 11,000 in gifts and gave 1,200.",
     "Best fortune: 7,000 shells, first at round 8,000.",
   ]
 }

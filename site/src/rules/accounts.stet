@@ -12,6 +12,8 @@ pub data Account {
   shells_lost: WideInt = 0,
   dues: WideInt = 0,
   shares: WideInt = 0,
+  gifts_received: WideInt = 0,
+  gifts_given: WideInt = 0,
 }
 
 // Everyone's.
@@ -22,12 +24,16 @@ pub data Accounts {
   shells_lost: Counters = Counters(),
   dues: Counters = Counters(),
   shares: Counters = Counters(),
+  gifts_received: Counters = Counters(),
+  gifts_given: Counters = Counters(),
 }
 
 pub fn Accounts.read(self, cell: Cell) -> Account {
   claim result.tosses_won == @tosses_won.at(cell) and result.tosses_lost == @tosses_lost.at(cell)
   claim result.shells_won == @shells_won.at(cell) and result.shells_lost == @shells_lost.at(cell)
   claim result.dues == @dues.at(cell) and result.shares == @shares.at(cell)
+  claim result.gifts_received == @gifts_received.at(cell)
+  claim result.gifts_given == @gifts_given.at(cell)
 
   Account {
     tosses_won: @tosses_won.read(cell),
@@ -36,12 +42,15 @@ pub fn Accounts.read(self, cell: Cell) -> Account {
     shells_lost: @shells_lost.read(cell),
     dues: @dues.read(cell),
     shares: @shares.read(cell),
+    gifts_received: @gifts_received.read(cell),
+    gifts_given: @gifts_given.read(cell),
   }
 }
 
 // The shells that someone's account says they have.
 pub spec fn Accounts.balance(self, cell: Cell) -> Int {
   100 + @shells_won.at(cell) - @shells_lost.at(cell) + @shares.at(cell) - @dues.at(cell)
+    + @gifts_received.at(cell) - @gifts_given.at(cell)
 }
 
 pub spec fn Accounts.is_empty(self, cell: Cell) -> Bool {
@@ -51,4 +60,6 @@ pub spec fn Accounts.is_empty(self, cell: Cell) -> Bool {
     and @shells_lost.at(cell) == 0
     and @dues.at(cell) == 0
     and @shares.at(cell) == 0
+    and @gifts_received.at(cell) == 0
+    and @gifts_given.at(cell) == 0
 }

@@ -30,9 +30,11 @@ pub fn Bests.note(edit self, shells: [Shells], round: Size) {
       }
   }
 
-  for cell in 0..population {
-    if shells[cell] > @shells[cell] { (@shells[cell], @rounds[cell]) = (shells[cell], round) }
-  }
+  for cell in 0..population { @note_one(cell, shells[cell], round) }
+}
+
+pub fn Bests.note_one(edit self, cell: Cell, shells: Shells, round: Size) {
+  if shells > @shells[cell] { (@shells[cell], @rounds[cell]) = (shells, round) }
 }
 
 test "a best fortune keeps the first round at which it was had, and round 0 counts" {

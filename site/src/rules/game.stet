@@ -7,6 +7,7 @@ import ./accounts { Accounts }
 import ./bests { Best, Bests }
 import ./bets
 import ./districts { District }
+import ./gifts { GiftSize }
 import ./grid { Cell, population }
 import ./land { Land }
 import ./luck { Luck, Lots, draw_lots }
@@ -84,6 +85,16 @@ pub fn Game.play_round(edit self, land: Land, watch: fn(Bet)) {
   place_bets(edit @purses, edit @tallies, land, Luck.draw(edit @rng), watch)
   share_pots(edit @purses, land, @rounds, draw_lots(edit @rng))
   @bests.note(@purses.shells, @rounds)
+}
+
+// A gift belongs to the end of the last round. Its `draw` comes from the caller, since one from the
+// game's own seed would change every later toss, in every district. Returns false if it's refused.
+pub fn Game.give(edit self, receiver: Cell, gift: GiftSize, homes: [District], draw: u32) -> Bool {
+  require homes.size == population
+
+  if not @purses.give(receiver, gift, homes, draw) { return false }
+  @bests.note_one(receiver, @purses.shells[receiver], @rounds)
+  true
 }
 
 // What someone has once their district has shared its pot, if one is due after this round.

@@ -1,6 +1,7 @@
 import shading { vec2 }
 import ./accounts { Account }
 import ./bests { Best }
+import ./census { Census }
 import ./customs { Custom }
 import ./grid { Corner, Stroke }
 import ./lessons { Lesson }
@@ -353,4 +354,66 @@ test "a toss is tallied in its caller's district, by who was poorer before it, u
 
   expect purses.accounts.read(0) == Account { tosses_won: 1, shells_won: 20 }
   expect purses.accounts.read(1).tosses_lost == 1 and purses.accounts.read(1).shells_lost == 20
+}
+
+// The first cells are in Azure, and the rest are in Pearl.
+fn azure_of(members: Int) -> List<District> {
+  List.filled_by(population, cell => if cell < members { District.azure } else { :pearl })
+}
+
+test "a gift comes from the rest of the district, and is in no other part of an account" {
+  var game = Game(1)
+  expect game.give(0, 1_000, azure_of(21), 0) and game.rounds == 0
+  for cell in 0..population {
+    expect (game.purses.shells[cell], game.purses.accounts.read(cell), game.bests.at(cell).shells)
+      == match cell {
+        0 => (1_100, Account { gifts_received: 1_000 }, 1_100)
+        1..=20 => (50, Account { gifts_given: 50 }, 100)
+        else => (100, Account {}, 100)
+      }
+  }
+}
+
+test "a gift brings back someone who's broke, and changes no best fortune that it doesn't beat" {
+  var game = Game(1), land = Land { ..Land(), homes: azure_of(3) }
+  for cell in 0..3 { wall_in(edit land, cell, cell + 1) }
+  for (winner, loser, stake) in [(1, 0, 100), (1, 2, 10), (1, 9, 40)] {
+    game.purses.settle(Bet { winner, loser, stake: Shells(stake) })
+  }
+
+  play(edit game, land, 40)
+  before = copy game
+  expect game.purses.shells[..3] == [0, 250, 90]
+  expect game.give(0, 100, land.homes, 0) and game.purses.shells[..3] == [100, 200, 40]
+  expect Census.of(game.purses.shells, land.homes, 40).standings[1].broke == 0
+  expect game.rounds == 40 and game.bests == before.bests and game.tallies == before.tallies
+
+  // The next one does beat the receiver's best, and a giver keeps theirs.
+  expect game.give(2, 100, land.homes, 0) and game.purses.shells[..3] == [50, 150, 140]
+  expect game.bests.at(2) == Best { shells: 140, round: 40 }
+  expect game.bests.at(1) == Best { shells: 250, round: 1 }
+}
+
+test "a gift that the rest of the district can't raise changes nothing" {
+  (members, gift) = each((1, 100), (10, 1_000), (100, 10_000))
+  var game = Game(1)
+  expect not game.give(0, GiftSize(gift), azure_of(members), 0)
+  expect game.purses == Purses() and game.bests == Bests()
+  expect game.give(0, GiftSize(gift), azure_of(members + 1), 0)
+  expect game.purses.shells[1..=members].all(shells => shells == 0)
+}
+
+test "beyond its district's wall, a game with gifts goes on just as one without" {
+  set_time_limit(2m)
+  land = Land { ..divided_land(), homes: azure_of(top_cells) }
+  var game = Game(1), twin = Game(1)
+  for round in 0..30 {
+    expect game.give(round * 131, gifts.sizes[round % 3], land.homes, u32(round))
+    play(edit game, land, 1)
+    play(edit twin, land, 1)
+  }
+
+  expect game.purses.shells[..top_cells] != twin.purses.shells[..top_cells]
+  expect game.purses.shells[top_cells..] == twin.purses.shells[top_cells..]
+  expect game.tallies[Int(District.pearl)] == twin.tallies[Int(District.pearl)]
 }

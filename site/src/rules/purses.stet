@@ -4,6 +4,7 @@ must only panic explicitly
 
 import ./accounts { Accounts }
 import ./districts { District }
+import ./gifts { GiftSize }
 import ./grid { Cell, population }
 
 pub const starting_shells = 100
@@ -75,6 +76,32 @@ pub fn Purses.settle(edit self, bet: Bet) {
   @accounts.shells_lost.add(bet.loser, bet.stake)
   @accounts.tosses_won.add(bet.winner, 1)
   @accounts.shells_won.add(bet.winner, bet.stake)
+}
+
+// The rest of the receiver's district chips in. Returns false if they have too little between them.
+pub fn Purses.give(
+  edit self,
+  receiver: Cell,
+  gift: GiftSize,
+  homes: [District],
+  draw: u32,
+) -> Bool {
+  require homes.size == population
+
+  means = List.filled_by(
+    population,
+    cell => if cell != receiver and homes[cell] == homes[receiver] { @shells[cell] } else { 0 },
+  )
+
+  parts = gifts.split(gift, means, draw) else return false
+  for cell, part in parts {
+    @shells[cell] -= part
+    @accounts.gifts_given.add(cell, part)
+  }
+
+  @shells[receiver] += gift
+  @accounts.gifts_received.add(receiver, gift)
+  true
 }
 
 // What someone pays into a pot. It's rounded down, so nobody pays more than the custom asks.
