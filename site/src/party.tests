@@ -49,6 +49,17 @@ test "a line has only its own person's fortunes, from when they were first picke
   expect party.cells() == [50, 60] and line_of(party, :b) == [(0, 100.0)]
 }
 
+test "a round keeps only its last fortune, even where the line is thinned to its highs and lows" {
+  var party = party_of([50])
+  for (round, shells) in [(0, 200), (0, 190), (1, 9_000), (1, 0), (1, 150), (0, 7)] {
+    party.note(Fortune { cell: 50, round, shells: Shells(shells) })
+  }
+
+  expect line_of(party, :a) == [(0, 190.0), (1, 150.0)]
+  party.note(Fortune { cell: 50, round: 9_000, shells: 160 })
+  expect line_of(party, :a) == [(0, 190.0), (1, 150.0), (9_000, 160.0)]
+}
+
 test "a line of a day's rounds fits the limit, and keeps a fortune that lasted one round" {
   set_time_limit(2m)
   var party = party_of([50])
