@@ -110,6 +110,9 @@ h2 small { font-weight: 400; font-size: 11.5px; }
 /* It's as tall as the figures that will take its place. */
 .cards .counting { height: 120px; }
 .cards .fortune strong { font-size: 17px; color: var(--mark); }
+.gifts { --gap: 6px; margin-top: 3px; }
+/* Quick taps are more gifts, and don't zoom the page. */
+.gifts button { touch-action: manipulation; }
 .chart .rule.sea { stroke: #2f78b8; stroke-width: 2; }
 .life polyline { stroke: var(--mark); stroke-width: 1.25; stroke-linejoin: round; opacity: 0.75; }
 .life.shown polyline { stroke-width: 2.25; opacity: 1; }

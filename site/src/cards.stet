@@ -1,6 +1,7 @@
 // The cards of the people who are followed, which show one at a time.
 import widgets/tabs
 import ./following
+import ./rules/gifts
 import ./party { Person }
 import ./wording
 import ./world
@@ -56,4 +57,22 @@ view Card(person: Person) {
   } else {
     <p class="counting muted">"Counting…"</p>
   }
+  <GiftButtons person={person}/>
+}
+
+view GiftButtons(person: Person) {
+  <div class="row gifts" role="group" aria-label="Give a gift">
+    <strong>"Give a gift"</strong>
+    for size in gifts.sizes {
+      shells = Int(size).with_commas()
+      <button
+        class="small"
+        aria-label="Give {person.letter.label} {shells} shells"
+        on.click={world.give(person.cell, size)}
+      >
+        {shells}
+      </button>
+    }
+    <span class="muted">"shells"</span>
+  </div>
 }

@@ -1,8 +1,9 @@
 import test_tabs { BrowserTab, becomes_true, css, open_blank_tab, wait }
 import ./helpers {
   balanced_figures, card, column, fairness, follow_richest, number_in, round_shown, drag_through,
-  letters, new_account, open_paused, play_rounds,
+  letters, new_account, open_paused, play_rounds, azure_row, click_member, holdings, visit_land,
 }
+import ./rules/land { Land }
 
 with test_tabs
 
@@ -175,4 +176,64 @@ test "on a phone, a tap on the land brings the card into view, and another drops
     and not tab.overflows_horizontally(css("aside"))
   tab.tap("Drop F")
   expect letters(tab).size == 5
+}
+
+fn open_land(land: Land) -> BrowserTab {
+  tab = open_paused()
+  visit_land(tab, land)
+  tab
+}
+
+fn give(tab: BrowserTab, letter: Str, shells: Str) {
+  tab.click(css(".cards [role=tab]", text: letter))
+  tab.click("Give {letter} {shells} shells")
+  wait(500ms)
+}
+
+// The card of someone who has had nothing but gifts, at round 0.
+fn gifted(shells: Str, received: Str, given: Str, best: Str) -> List<Text> {
+  ["{shells} shells at round 0, from 100 at the start"] + new_account[1..4] + [
+    "Received {received} in gifts and gave {given}.",
+    "Best fortune: {best} shells, first at round 0.",
+  ]
+}
+
+test "a gift shows at once in a paused game, and comes from wherever its receiver lives just then" {
+  set_time_limit(3m)
+  var land = azure_row(21)
+  for cell in 0..10 { land.homes[cell] = :amber }
+  tab = open_land(land)
+  follow_richest(tab, "azure")
+  give(tab, "A", "1,000")
+  expect card(tab)[1..] == gifted("1,100", "1,000", "0", "1,100") and round_shown(tab) == 0
+  tab.click("Districts")
+  expect column(tab, 2) == ["0.00", "0.00", "0.48"] and column(tab, 5) == ["100", "100", "1,100"]
+  click_member(tab, "Follow", 5)
+  expect card(tab) == ["B lives in Azure row 126, column 206"] + gifted("50", "0", "50", "100")
+
+  // The Undo comes before the engine has heard of the paint or the gift.
+  _ = card_of(tab, "A")
+  tab.click("Amber")
+  tab.type("Brush", "4")
+  click_member(tab, "Paint", 0)
+  tab.click("Give A 100 shells")
+  tab.click("Undo")
+  wait(500ms)
+  expect card(tab)
+    == ["A lives in Azure row 126, column 201"] + gifted("1,200", "1,100", "0", "1,200")
+  tab.click("Districts")
+  expect column(tab, 5) == ["100", "90", "1,200"]
+  expect holdings(tab, ["amber", "azure"])
+    == ["900 shells among 10 neighbors", "2,200 shells among 21 neighbors"]
+}
+
+test "a gift that can't be raised is refused with a reason, and moves no shell" {
+  set_time_limit(2m)
+  (members, reason) =
+    each((1, "nobody else lives in Azure"), (10, "the rest of Azure has fewer than 1,000 shells"))
+
+  tab = open_land(azure_row(members))
+  follow_richest(tab, "azure")
+  give(tab, "A", "1,000")
+  expect tab.has_text(css(".toast"), reason) and card(tab)[1..] == new_account
 }

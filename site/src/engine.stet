@@ -3,7 +3,9 @@
 import ./rules/accounts { Account }
 import ./rules/bests { Best }
 import ./rules/census { Census }
+import ./rules/districts { District }
 import ./rules/game { Game }
+import ./rules/gifts { GiftSize }
 import ./rules/grid { Area, Cell }
 import ./rules/land { Land }
 import ./rules/purses { Bet, Shells, starting_shells }
@@ -66,6 +68,16 @@ export fn Engine.play(edit self, rounds: Size, watched: Area?, followed: [Cell] 
   }
 
   Outcome { round: @game.rounds, shells: @game.purses.shells, bets, jubilees, fortunes }
+}
+
+// `homes` is where everyone lived when it was asked for, which may have changed by the time it
+// reaches the engine.
+pub data Gift { receiver: Cell, size: GiftSize, homes: List<District>, draw: u32 }
+
+// Returns everyone's shells after the gift, or none if it's refused.
+export fn Engine.give(edit self, gift: Gift) -> List<Shells>? {
+  if not @game.give(gift.receiver, gift.size, gift.homes, gift.draw) { return none }
+  @game.purses.shells
 }
 
 export fn Engine.take_census(self) -> Census {

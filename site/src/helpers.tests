@@ -1,6 +1,10 @@
 // Steps that the page's tests share. Places on the land are in cells, and are turned into pixels
 // here without any help from the page's own camera.
+import json
 import test_tabs { BrowserTab, TestColor, becomes_true, css, open_blank_tab, wait }
+import ./rules/grid { Cell }
+import ./rules/land { Land }
+import ./rules/sketch { Sketch }
 
 // The GPU is drawn in software, so frames are few and coarse, and are only drawn when a test looks.
 pub fn open_world() -> BrowserTab {
@@ -188,4 +192,34 @@ pub fn zoom_in_on(tab: BrowserTab, point: (F64, F64)) -> (F64, F64) {
   }
 
   middle
+}
+
+// The cell that's this far from the middle of the land.
+pub fn near_middle(across: Int, down: Int) -> Cell { (125 + down) * 400 + 200 + across }
+
+// Opens the page on this land, as if the class had drawn it earlier. It's paused at round 0.
+pub fn visit_land(tab: BrowserTab, land: Land) {
+  shelf = "\{\"lands\":[[\"open_field\",{json.encode(Sketch.of(land))}]],\"lesson\":\"open_field\"}"
+  tab.store(:local, "shelf", shelf, is_heard: false)
+  tab.reload()
+  tab.click("Pause")
+  tab.click("Start equal")
+
+  // The engine takes three frames to begin a game.
+  wait(1s)
+}
+
+// Azure is a row of people, which runs east from the middle of an open field.
+pub fn azure_row(members: Int) -> Land {
+  var land = Land()
+  for across in 0..members { land.homes[near_middle(across, 0)] = :azure }
+  land
+}
+
+// Clicks on one of that row with a tool, from so close that it touches nobody else.
+pub fn click_member(tab: BrowserTab, tool: Str, across: Int) {
+  for _ in 0..4 { tab.click("Zoom in") }
+  tab.click(tool)
+  drag_through(tab, [(200.0 + (F64(across) + 0.5) * 16.0, 133.0)])
+  tab.click("Show all")
 }

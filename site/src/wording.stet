@@ -2,6 +2,7 @@
 import ./rules/accounts { Account }
 import ./rules/bests { Best }
 import ./rules/customs { Custom, rounds_in_season, usual_percent }
+import ./engine { Gift }
 
 // A custom in a few words.
 pub fn name_of(custom: Custom) -> Text {
@@ -74,4 +75,13 @@ pub fn story_of(account: Account, best: Best) -> List<Text> {
     "Received {gifts_received.with_commas()} in gifts and gave {gifts_given.with_commas()}.",
     "Best fortune: {Int(best.shells).with_noun("shell", "shells")}, first at round {best.round.with_commas()}.",
   ]
+}
+
+pub fn refusal_of(gift: Gift) -> Text {
+  district = gift.homes[gift.receiver]
+  if gift.homes.count(home => home == district) == 1 {
+    "No gift was made, since nobody else lives in {district.label}."
+  } else {
+    "No gift was made, since the rest of {district.label} has fewer than {Int(gift.size).with_commas()} shells."
+  }
 }

@@ -3,17 +3,20 @@ import json { Json }
 import storage
 import worker
 import widgets/dialog
+import widgets/toasts
 import ./rules/census { Census }
 import ./drawing
-import ./engine { Audit, Engine, Fortune, Outcome }
+import ./engine { Audit, Engine, Fortune, Gift, Outcome }
 import ./following
-import ./rules/grid { Area }
+import ./rules/gifts { GiftSize }
+import ./rules/grid { Area, Cell }
 import ./history { History }
 import ./rules/land { Land }
 import ./rules/lessons { Lesson }
 import ./pace { Metronome, Pace }
 import ./rules/purses { starting_shells }
 import ./rules/sketch { Sketch }
+import ./wording
 
 const ms_between_censuses = 250.0
 
@@ -45,6 +48,14 @@ pub var has_failed = false
 var steps_due = 0
 var games_started = 0
 
+// A gift that the engine has yet to make, and the single rounds that were asked for before it.
+data Order { steps_before: Size, gift: Gift }
+
+var gifts_due = List<Order>()
+
+// These wait for the next audit, so that the fortune chart isn't drawn again on every frame.
+var uncharted = List<Fortune>()
+
 // The part of the land whose bets are wanted, if the camera is close enough to show them.
 var watched: Area? = none
 
@@ -63,10 +74,16 @@ pub fn step() {
   @steps_due += 1
 }
 
+pub fn give(receiver: Cell, size: GiftSize) {
+  gift = Gift { receiver, size, homes: @land.homes, draw: u32(Random.below(1 << 32)) }
+  @gifts_due.push(Order { steps_before: replace(edit @steps_due, 0), gift })
+}
+
 // Everyone gets their first hundred shells again, and the land stays as it is.
 pub fn start_over() {
   @games_started += 1
-  (@latest, @history, @steps_due) = (opening(), History(), 0)
+  (@latest, @history, @uncharted) = (opening(), History(), [])
+  (@steps_due, @gifts_due) = (0, [])
   following.start_over()
   @audit = Audit.opening(following.party.cells())
   file(Census.of(@latest.shells, @land.homes, 0))
@@ -141,14 +158,12 @@ fn play_game(edit engine: worker.Kept<Engine>) {
   await engine.run((edit it) => { it = Engine(seed, first_land) })
 
   var metronome = Metronome(), last_frame = await Window.next_frame(), next_census = 0.0
-
-  // These wait for the next audit, so that the fortune chart isn't drawn again on every frame.
-  var fortunes = List<Fortune>()
   loop {
     now = await Window.next_frame()
     if @games_started != game { return }
     seconds = if @is_paused { 0.0 } else { (now - last_frame) / 1000.0 }
     rounds = metronome.tick(@pace, seconds) + replace(edit @steps_due, 0)
+    orders = replace(edit @gifts_due, [])
     last_frame = now
 
     // Nothing waits between counting the rounds and reading the land, so a round that's asked for
@@ -158,30 +173,56 @@ fn play_game(edit engine: worker.Kept<Engine>) {
       await engine.run((edit it) => it.set_land(changed))
     }
 
-    (area, followed) = (@watched, following.party.cells())
-    if rounds > 0 {
-      outcome = await engine.run((edit it) => it.play(rounds, area, followed))
-      if @games_started != game { return }
-      for jubilee in outcome.jubilees { @history.add(jubilee) }
-      fortunes.extend(outcome.fortunes)
-      @latest = outcome
+    for order in orders {
+      await advance(edit engine, game, order.steps_before)
+      await make_gift(edit engine, game, order.gift)
     }
 
+    await advance(edit engine, game, rounds)
+
     // Someone who has just been picked doesn't wait for a census to get their card.
-    if now >= next_census or followed.any(cell => @audit.statement_of(cell) is none) {
-      audited = await engine.run((edit it) => it.audit(followed))
-      if @games_started != game { return }
-      following.note(replace(edit fortunes, []) + audited.fortunes())
-      @audit = audited
+    if now >= next_census or following.party.cells().any(cell => @audit.statement_of(cell) is none) {
+      await take_audit(edit engine, game)
     }
 
     if now >= next_census {
-      counted = await engine.run((edit it) => it.take_census())
-      if @games_started != game { return }
-      file(counted)
+      await take_census(edit engine, game)
       next_census = now + ms_between_censuses
     }
   }
+}
+
+fn advance(edit engine: worker.Kept<Engine>, game: Int, rounds: Size) {
+  if rounds == 0 { return }
+  (area, followed) = (@watched, following.party.cells())
+  outcome = await engine.run((edit it) => it.play(rounds, area, followed))
+  if @games_started != game { return }
+  for jubilee in outcome.jubilees { @history.add(jubilee) }
+  @uncharted.extend(outcome.fortunes)
+  @latest = outcome
+}
+
+// Everything is counted again before another round is played, so that the charts have this one as
+// the gift left it.
+fn make_gift(edit engine: worker.Kept<Engine>, game: Int, gift: Gift) {
+  answer = await engine.run((edit it) => it.give(gift))
+  if @games_started != game { return }
+  @latest.shells = answer else return toasts.show(wording.refusal_of(gift), kind: :warning)
+  await take_audit(edit engine, game)
+  await take_census(edit engine, game)
+}
+
+fn take_audit(edit engine: worker.Kept<Engine>, game: Int) {
+  followed = following.party.cells()
+  audited = await engine.run((edit it) => it.audit(followed))
+  if @games_started != game { return }
+  following.note(replace(edit @uncharted, []) + audited.fortunes())
+  @audit = audited
+}
+
+fn take_census(edit engine: worker.Kept<Engine>, game: Int) {
+  counted = await engine.run((edit it) => it.take_census())
+  if @games_started == game { file(counted) }
 }
 
 fn file(take latest: Census) {
