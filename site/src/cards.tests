@@ -1,8 +1,11 @@
 import test_tabs { BrowserTab, becomes_true, css, open_blank_tab, wait }
 import ./helpers {
   balanced_figures, card, column, fairness, follow_richest, number_in, round_shown, drag_through,
-  letters, new_account, open_paused, play_rounds, azure_row, click_member, holdings, visit_land,
+  letters, new_account, open_paused, play_rounds, azure_row, click_member, give, holdings,
+  open_land,
 }
+import ./rules/customs { Custom }
+import ./rules/grid { Corner }
 import ./rules/land { Land }
 
 with test_tabs
@@ -160,7 +163,7 @@ test "on a laptop, a card and the fortune chart are beside the land, which keeps
   }
 }
 
-test "on a phone, a tap on the land brings the card into view, and another drops it" {
+test "on a phone, a tap on the land brings the card into view, and others give a gift and drop it" {
   set_time_limit(2m)
   tab = open_blank_tab()
   tab.add_touch_screen()
@@ -174,20 +177,11 @@ test "on a phone, a tap on the land brings the card into view, and another drops
   expect letters(tab).size == 6 and not tab.overflows_horizontally(css("html"))
   expect not tab.overflows_horizontally(css(".fairness"))
     and not tab.overflows_horizontally(css("aside"))
+  tab.tap("Give F 10,000 shells")
+  expect becomes_true(2s, () => card(tab)[5].starts_with("Received 10,000 in gifts"))
+  expect not tab.overflows_horizontally(css(".cards"))
   tab.tap("Drop F")
   expect letters(tab).size == 5
-}
-
-fn open_land(land: Land) -> BrowserTab {
-  tab = open_paused()
-  visit_land(tab, land)
-  tab
-}
-
-fn give(tab: BrowserTab, letter: Str, shells: Str) {
-  tab.click(css(".cards [role=tab]", text: letter))
-  tab.click("Give {letter} {shells} shells")
-  wait(500ms)
 }
 
 // The card of someone who has had nothing but gifts, at round 0.
@@ -236,4 +230,68 @@ test "a gift that can't be raised is refused with a reason, and moves no shell" 
   follow_richest(tab, "azure")
   give(tab, "A", "1,000")
   expect tab.has_text(css(".toast"), reason) and card(tab)[1..] == new_account
+}
+
+// Eleven people in Azure, with fixed stakes, none of whom can reach anyone.
+fn walled_in_alone() -> Land {
+  var land = azure_row(11)
+  land.set_custom(:azure, Custom.of(:fixed))
+  for y in [125, 126] { land.walls.build(Corner { x: 200, y }, Corner { x: 211, y }) }
+  for x in 200..=211 { land.walls.build(Corner { x, y: 125 }, Corner { x, y: 126 }) }
+  land
+}
+
+test "quick gifts in full flight are all made, and a start clears even one that's on its way" {
+  set_time_limit(3m)
+  tab = open_land(walled_in_alone())
+  follow_richest(tab, "azure")
+  tab.click("Fast")
+  wait(500ms)
+  for _ in 0..3 { tab.click("Give A 100 shells") }
+  wait(1s)
+  expect balanced_figures(tab).shells == 400 and card(tab)[5] == "Received 300 in gifts and gave 0."
+  for across in 1..11 {
+    click_member(tab, "Follow", across)
+    expect card(tab)[5] == "Received 0 in gifts and gave 30." and balanced_figures(tab).shells == 70
+    tab.click("Drop B")
+  }
+
+  round = round_shown(tab)
+  expect becomes_true(2s, () => round_shown(tab) > round)
+
+  for control in ["Give A 100 shells", "Pause", "Start equal"] { tab.click(control) }
+  wait(2s)
+  expect card(tab) == ["A lives in Azure row 126, column 201"] + new_account
+  expect tab.attribute(css(".life polyline"), "points") == "0.0,105.0"
+  tab.click("Districts")
+  expect column(tab, 5) == ["100", "100"] and column(tab, 2) == ["0.00", "0.00"]
+}
+
+test "a start, gifts and single rounds take effect in the order that they were asked for" {
+  set_time_limit(2m)
+  tab = open_land(walled_in_alone())
+  follow_richest(tab, "azure")
+  (gift, step) = ("Give A 100 shells", "Play one round")
+  for control in [gift, "Start equal", gift, step, step, gift, step] { tab.click(control) }
+  wait(2s)
+  expect card(tab)[1].starts_with("300 shells at round 3,")
+  expect card(tab)[6] == "Best fortune: 300 shells, first at round 2."
+}
+
+test "the keyboard gives gifts, which aren't saved and can't be undone" {
+  set_time_limit(2m)
+  tab = open_paused()
+  tab.type("Lesson", "An open field")
+  saved = tab.stored(:local, "shelf")
+  follow_richest(tab, "pearl")
+  tab.focus("Drop A")
+  for key in ["tab", "enter", "tab", "space", "tab", "enter", "enter"] {
+    tab.press(key)
+    wait(250ms)
+  }
+
+  wait(1s)
+  expect card(tab)[1..] == gifted("21,200", "21,100", "0", "21,200")
+  expect tab.is_disabled("Undo") and tab.stored(:local, "shelf") == saved
+  expect tab.texts(css(".tally span")) == ["Round 0", "10,000,000 shells"]
 }

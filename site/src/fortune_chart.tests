@@ -1,6 +1,7 @@
 import test_tabs { BrowserTab, css, wait }
 import ./helpers {
   balanced_figures, card, fairness, follow_richest, new_account, open_paused, play_rounds,
+  azure_row, click_member, give, open_land,
 }
 
 fn points_of(fortunes: [Int]) -> List<Point> {
@@ -86,5 +87,51 @@ test "picking, dropping and starting again in full flight leave nothing of the l
   play_rounds(tab, 2)
   for letter in ["a", "b"] {
     expect line_of(tab, letter).map(point => point.0) == [0.0, 125.0, 250.0]
+  }
+}
+
+test "the chart has a round as its last gift left it, though a best fortune stays" with test_tabs {
+  set_time_limit(2m)
+  tab = open_land(azure_row(11))
+  for across in [0, 1] { click_member(tab, "Follow", across) }
+  give(tab, "A", "100")
+  expect line_of(tab, "a") == [(0.0, 200.0)] and line_of(tab, "b") == [(0.0, 90.0)]
+  give(tab, "B", "100")
+  for (letter, best) in [("A", 200), ("B", 190)] {
+    tab.click(css(".cards [role=tab]", text: letter))
+    expect balanced_figures(tab).shells == 190
+      and card(tab)[5..]
+        == ["Received 100 in gifts and gave 10.", "Best fortune: {best} shells, first at round 0."]
+  }
+
+  // That's the height of 190, to a tenth of a pixel.
+  for letter in ["a", "b"] {
+    expect tab.attribute(css(".life.letter-{letter} polyline"), "points") == "0.0,95.2"
+  }
+
+  click_member(tab, "Follow", 10)
+  expect card(tab)[1].starts_with("80 shells at round 0")
+}
+
+// Azure's pot of 100% undoes the gift in the very next round.
+test "both charts have a gift's own round, even if the game plays straight on" with test_tabs {
+  set_time_limit(2m)
+  tab = open_land(azure_row(21))
+  tab.click("Azure")
+  tab.type("Custom", "Shared pot")
+  tab.type("Amount", "100")
+  follow_richest(tab, "azure")
+  tab.click("Give A 1,000 shells")
+  tab.click("Fast")
+  wait(1s)
+  tab.click("Pause")
+  line = line_of(tab, "a")
+  expect line[0].0 == 0.0 and (line[0].1 - 1_100.0).abs() < 11.0 and line[1].1 < 200.0
+
+  // That's the height of a Gini index of 0.48.
+  tab.click("Districts")
+  for period in ["Whole game", "Recent"] {
+    tab.click(period)
+    expect (tab.attribute(css(".history .district-azure"), "d") else "").starts_with("M0.0,41.9L")
   }
 }

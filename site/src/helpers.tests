@@ -223,3 +223,15 @@ pub fn click_member(tab: BrowserTab, tool: Str, across: Int) {
   drag_through(tab, [(200.0 + (F64(across) + 0.5) * 16.0, 133.0)])
   tab.click("Show all")
 }
+
+pub fn open_land(land: Land) -> BrowserTab {
+  tab = open_paused()
+  visit_land(tab, land)
+  tab
+}
+
+pub fn give(tab: BrowserTab, letter: Str, shells: Str) {
+  tab.click(css(".cards [role=tab]", text: letter))
+  tab.click("Give {letter} {shells} shells")
+  wait(500ms)
+}

@@ -1,8 +1,9 @@
 import test_tabs { BrowserTab, TestColor, becomes_true, css, wait }
 import ./helpers {
   color_of, column, draw, is_gold, is_meadow, is_sea, open_world, play_rounds, point_at, point_of,
-  round_shown,
+  round_shown, azure_row, card, click_member, fairness, give, near_middle, visit_land,
 }
+import ./rules/grid { Corner }
 import ./rules/lessons { Lesson }
 
 with test_tabs
@@ -138,4 +139,60 @@ test "whoever is broke is sea, and nobody else is, whoever lives beside them" {
   tab.click("Show all")
   draw(tab)
   for k, is_broke in are_broke { expect not is_broke or is_under_sea(tab, k, 1.0) }
+}
+
+fn shells_at(tab: BrowserTab, x: F64, y: F64) -> Text {
+  point_at(tab, x, y)
+  tab.texts(css(".readout strong"))[0]
+}
+
+test "a gift from a district that's in pieces, with a wall through it, raises a peak in a paused game" {
+  set_time_limit(8m)
+  var land = azure_row(1)
+  for k in 0..100 {
+    land.homes[near_middle(k % 10 + 1, k / 10)] = :azure
+    land.homes[near_middle(k % 10 - 150, k / 10 - 100)] = :azure
+  }
+
+  land.walls.build(Corner { x: 206, y: 120 }, Corner { x: 206, y: 140 })
+  tab = open_world()
+  visit_land(tab, land)
+  click_member(tab, "Follow", 0)
+  draw(tab)
+  expect not colors_in(tab, 200.5, 125.5, 8.0).any(is_gold)
+
+  give(tab, "A", "10,000")
+  wait(2s)
+  draw(tab)
+  expect colors_in(tab, 200.5, 125.5, 8.0).any(is_gold) and round_shown(tab) == 0
+
+  tab.click("Districts")
+  expect column(tab, 5) == ["100", "10,100"] and column(tab, 2) == ["0.00", "0.50"]
+
+  // These are beyond the wall, and in the far piece.
+  for (x, y) in [(206.5, 130.5), (55.0, 30.0)] { expect shells_at(tab, x, y) == "50 shells" }
+}
+
+test "someone who's broke is land again after a gift, and the tosses stay as they were" {
+  set_time_limit(8m)
+  tab = open_world()
+  visit_land(tab, azure_row(0))
+  tab.click("Pearl")
+  tab.type("Custom", "Fixed stakes")
+  tab.type("Amount", "100")
+  play_rounds(tab, 2)
+  tab.resize(1200, 700, pixel_ratio: 2.0)
+  wait(2s)
+  draw(tab)
+  across = List.filled_by(10, k => is_sea(color_of(tab, 200.5 + F64(k), 125.5))).find(true)
+    else panic("nobody there is broke")
+  click_member(tab, "Follow", across)
+  expect card(tab)[1].starts_with("0 shells")
+  tosses = fairness(tab, 2) + fairness(tab, 3)
+
+  give(tab, "A", "100")
+  wait(2s)
+  draw(tab)
+  expect not is_sea(color_of(tab, 200.5 + F64(across), 125.5))
+  expect card(tab)[1].starts_with("100 shells") and fairness(tab, 2) + fairness(tab, 3) == tosses
 }
