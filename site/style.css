@@ -102,13 +102,13 @@ h2 small { font-weight: 400; font-size: 11.5px; }
 .pin line { stroke: var(--mark); stroke-width: 2; }
 .pin.shown .head { stroke: white; stroke-width: 2; }
 .pin text { fill: var(--night); font-size: 12px; font-weight: 700; }
-.cards [role=tabpanel] { margin: 6px 0 0; padding: 0; font-size: 13px; line-height: 1.45; font-variant-numeric: tabular-nums; }
+.cards [role=tabpanel] { margin: 6px 0 0; padding: 0; font-size: 13px; line-height: 1.38; font-variant-numeric: tabular-nums; }
 .cards header { display: flex; align-items: center; justify-content: space-between; gap: 8px; }
 .cards h2 { margin: 0; }
 .cards h2 strong { color: var(--ink); }
 .cards p { margin: 0; }
 /* It's as tall as the figures that will take its place. */
-.cards .counting { height: 120px; }
+.cards .counting { height: 113px; }
 .cards .fortune strong { font-size: 17px; color: var(--mark); }
 .gifts { --gap: 6px; margin-top: 3px; }
 /* Quick taps are more gifts, and don't zoom the page. */
@@ -128,6 +128,12 @@ h2 small { font-weight: 400; font-size: 11.5px; }
 @media (860px < width < 1340px) {
   .toolbar .segmented button { padding-inline: 4px; }
   .toolbar input[type=range] { width: 54px; }
+}
+
+/* A touch screen's controls are taller, so on a short one the report makes room for them. */
+@media (pointer: coarse) and (width > 860px) and (height < 840px) {
+  aside [role=tab] { min-height: 32px; padding-block: 4px; font-size: 12.5px; }
+  .fortunes { max-height: 190px; }
 }
 
 @media (max-width: 860px) {

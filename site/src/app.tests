@@ -141,6 +141,8 @@ test "the rules are there for whoever asks" {
     "follow up to six people",
     "Were the tosses fair?",
     "another life",
+    "chips in, in equal parts",
+    "no gift is made",
   ] {
     expect tab.has_text(css("dialog"), topic)
   }

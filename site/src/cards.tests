@@ -163,6 +163,18 @@ test "on a laptop, a card and the fortune chart are beside the land, which keeps
   }
 }
 
+test "on a touch screen of a laptop's size, the card, the chart and the tosses fit too" {
+  set_time_limit(2m)
+  tab = open_blank_tab()
+  tab.add_touch_screen()
+  tab.resize(1366, 768)
+  tab.set_frame_rate(4)
+  tab.visit("/")
+  tab.tap("Follow anyone")
+  expect card(tab).size == 7
+  for part in [".cards", ".fortunes", ".fairness"] { expect is_on_screen(tab, part, 1366.0, 768.0) }
+}
+
 test "on a phone, a tap on the land brings the card into view, and others give a gift and drop it" {
   set_time_limit(2m)
   tab = open_blank_tab()
