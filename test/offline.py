@@ -107,9 +107,31 @@ def expect_play(tab, when):
         time.sleep(0.05)
 
 
+def wait_for_card(tab, words):
+    deadline = time.monotonic() + 30
+    while words not in (card := tab.evaluate("""document.querySelector(".cards")?.textContent ?? "" """)):
+        assert time.monotonic() < deadline, f"the card never says {words}: {card}"
+        time.sleep(0.05)
+
+
+def check_gifts(tab):
+    """Gives the largest gift twenty times at once, in the largest district that there can be."""
+    tab.evaluate("""{
+        const lesson = document.querySelector("[aria-label=Lesson]")
+        lesson.value = "open_field"
+        for (const kind of ["input", "change"]) lesson.dispatchEvent(new Event(kind, { bubbles: true }))
+        document.querySelector("aside > header > button").click()
+    }""")
+    wait_for_card(tab, "Received 0 in gifts")
+    tab.evaluate("""for (let k = 0; k < 20; k++) document.querySelector("[aria-label='Give A 10,000 shells']").click()""")
+    wait_for_card(tab, "Received 200,000 in gifts and gave 0.")
+    expect_play(tab, "after the gifts")
+
+
 def check(tab):
     expect_play(tab, "as the page opens")
     Site.is_reachable = False
+    check_gifts(tab)
 
     # Each of the report's two sides has controls of its own.
     for side, own in enumerate(["Recent", "A"]):
