@@ -73,9 +73,19 @@ export fn Engine.play(edit self, rounds: Size, watched: Area?, followed: [Cell] 
 // `homes` is where everyone lived when it was asked for, which may have changed by the time it
 // reaches the engine.
 pub data Gift { receiver: Cell, size: GiftSize, homes: List<District>, draw: u32 }
+  where homes.size == grid.population
 
 // Returns everyone's shells after the gift, or none if it's refused.
 export fn Engine.give(edit self, gift: Gift) -> List<Shells>? {
+  claim identical(@land, old @land) and @game.rounds == old @game.rounds
+  claim if result is some(shells) {
+    shells == @game.purses.shells
+      and purses.is_gift(old @game.purses, @game.purses, gift.receiver, gift.size, gift.homes)
+  } else {
+    identical(@game, old @game)
+      and purses.held_by_givers(@game.purses.shells, gift.homes, gift.receiver) < gift.size
+  }
+
   if not @game.give(gift.receiver, gift.size, gift.homes, gift.draw) { return none }
   @game.purses.shells
 }

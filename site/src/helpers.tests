@@ -132,8 +132,22 @@ pub fn numbers_in(text: Str) -> List<Int> {
 pub data Figures { shells: Int, round: Int, won: Int, lost: Int, shares: Int }
 
 pub fn balanced_figures(tab: BrowserTab) -> Figures {
-  [shells, round, 100, won, lost, winnings, losses, dues, shares, received, given, best, best_round] =
-    numbers_in(tab.texts(css(".cards [role=tabpanel] p")).join(" ")) else panic("that isn't a card")
+  [
+    shells,
+    round,
+    100,
+    won,
+    lost,
+    winnings,
+    losses,
+    dues,
+    shares,
+    received,
+    given,
+    best,
+    best_round,
+  ] = numbers_in(tab.texts(css(".cards [role=tabpanel] p")).join(" "))
+    else panic("that isn't a card")
   expect 100 + winnings - losses + shares - dues + received - given == shells
   expect best >= max(shells, 100) and best_round <= round
   Figures { shells, round, won, lost, shares }

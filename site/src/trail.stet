@@ -2,7 +2,8 @@
 import ./rules/purses { Shells }
 import ./timeline { Point, Timeline }
 
-// The last fortune goes into the timeline only once there's a later one, since a gift may change it.
+// The last fortune goes into the timeline only once there's a later one, since a gift may change
+// it.
 pub type Trail { timeline: Timeline, pub readonly last_round: Size, last_shells: Shells }
   claim @timeline.first_round <= @last_round
   claim every count in @timeline.counts { count.0 < @last_round }

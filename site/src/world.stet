@@ -181,7 +181,8 @@ fn play_game(edit engine: worker.Kept<Engine>) {
     await advance(edit engine, game, rounds)
 
     // Someone who has just been picked doesn't wait for a census to get their card.
-    if now >= next_census or following.party.cells().any(cell => @audit.statement_of(cell) is none) {
+    if now >= next_census
+        or following.party.cells().any(cell => @audit.statement_of(cell) is none) {
       await take_audit(edit engine, game)
     }
 

@@ -49,8 +49,13 @@ pub fn Accounts.read(self, cell: Cell) -> Account {
 
 // The shells that someone's account says they have.
 pub spec fn Accounts.balance(self, cell: Cell) -> Int {
-  100 + @shells_won.at(cell) - @shells_lost.at(cell) + @shares.at(cell) - @dues.at(cell)
-    + @gifts_received.at(cell) - @gifts_given.at(cell)
+  100
+    + @shells_won.at(cell)
+    - @shells_lost.at(cell)
+    + @shares.at(cell)
+    - @dues.at(cell)
+    + @gifts_received.at(cell)
+    - @gifts_given.at(cell)
 }
 
 pub spec fn Accounts.is_empty(self, cell: Cell) -> Bool {

@@ -64,7 +64,11 @@ pub fn Game.play_round(edit self, land: Land, watch: fn(Bet)) {
       @tallies,
     )
 
-  // So are everyone's dues. Their shares are what's left, since every account balances.
+  // No bet or pot is recorded as a gift.
+  claim identical(@purses.accounts.gifts_received, old @purses.accounts.gifts_received)
+  claim identical(@purses.accounts.gifts_given, old @purses.accounts.gifts_given)
+
+  // Everyone's dues are recorded. Their shares are what's left, since every account balances.
   claim last Luck.draw returned coins and every cell in 0..population {
     @purses.accounts.dues.at(cell)
       == (old @purses.accounts).dues.at(cell)
@@ -91,6 +95,33 @@ pub fn Game.play_round(edit self, land: Land, watch: fn(Bet)) {
 // game's own seed would change every later toss, in every district. Returns false if it's refused.
 pub fn Game.give(edit self, receiver: Cell, gift: GiftSize, homes: [District], draw: u32) -> Bool {
   require homes.size == population
+  claim result == (purses.held_by_givers(old @purses.shells, homes, receiver) >= gift)
+  claim if result {
+    purses.is_gift(old @purses, @purses, receiver, gift, homes)
+  } else {
+    identical(self, old self)
+  }
+
+  // It plays no round, and changes no count of tosses and none of the chance that's to come.
+  claim identical(self, Game { ..old self, purses: @purses, bests: @bests })
+
+  // Only the receiver's best fortune can change, and only to a greater one.
+  claim every cell in 0..population {
+    @bests.at(cell)
+      == if result and cell == receiver and @purses.shells[cell] > (old @bests).at(cell).shells {
+        Best { shells: @purses.shells[cell], round: @rounds }
+      } else {
+        (old @bests).at(cell)
+      }
+  }
+
+  // Nothing changes for anyone who lives elsewhere.
+  claim every cell in 0..population {
+    if homes[cell] != homes[receiver] {
+      @purses.shells[cell] == (old @purses.shells)[cell]
+        and @purses.accounts.gifts_given.at(cell) == (old @purses.accounts).gifts_given.at(cell)
+    }
+  }
 
   if not @purses.give(receiver, gift, homes, draw) { return false }
   @bests.note_one(receiver, @purses.shells[receiver], @rounds)
@@ -225,6 +256,8 @@ fn place_bets(edit purses: Purses, edit tallies: Tallies, land: Land, luck: Luck
   )
   claim are_tallied(tosses_made(population, old purses.shells, land, luck), old tallies, tallies)
   claim identical(purses.accounts.dues, old purses.accounts.dues)
+  claim identical(purses.accounts.gifts_received, old purses.accounts.gifts_received)
+  claim identical(purses.accounts.gifts_given, old purses.accounts.gifts_given)
 
   // Nobody who's broke gets a shell by betting.
   claim every cell in 0..population {

@@ -69,6 +69,8 @@ pub fn Purses.settle(edit self, bet: Bet) {
   }
 
   claim identical(@accounts.dues, before.dues) and identical(@accounts.shares, before.shares)
+  claim identical(@accounts.gifts_received, before.gifts_received)
+  claim identical(@accounts.gifts_given, before.gifts_given)
 
   @shells[bet.loser] -= bet.stake
   @shells[bet.winner] += bet.stake
@@ -76,6 +78,55 @@ pub fn Purses.settle(edit self, bet: Bet) {
   @accounts.shells_lost.add(bet.loser, bet.stake)
   @accounts.tosses_won.add(bet.winner, 1)
   @accounts.shells_won.add(bet.winner, bet.stake)
+}
+
+// What the rest of the receiver's district has between them.
+pub spec fn held_by_givers(shells: [Shells], homes: [District], receiver: Cell) -> Int {
+  require shells.size == homes.size == population
+
+  range_list(0, population).sum(cell => if cell != receiver and homes[cell] == homes[receiver] {
+    Int(shells[cell])
+  } else {
+    0
+  })
+}
+
+// Whether this gift is the only difference between the two.
+pub spec fn is_gift(
+  before: Purses,
+  after: Purses,
+  receiver: Cell,
+  gift: GiftSize,
+  homes: [District],
+) -> Bool {
+  require homes.size == population
+
+  // It's in no other part of an account. Given the shells and what's received, the balance leaves
+  // no choice of what's recorded as given.
+  is_recorded = identical(after.accounts, Accounts {
+    ..before.accounts,
+    gifts_received: after.accounts.gifts_received,
+    gifts_given: after.accounts.gifts_given,
+  })
+    and every cell in 0..population {
+      after.accounts.gifts_received.at(cell)
+        == before.accounts.gifts_received.at(cell) + (if cell == receiver { gift } else { 0 })
+    }
+
+  is_recorded and every cell in 0..population {
+    paid = before.shells[cell] - after.shells[cell]
+    if cell == receiver {
+      after.shells[cell] == before.shells[cell] + gift
+    } else if homes[cell] != homes[receiver] {
+      paid == 0
+    } else {
+      // Nobody pays more than one shell over a giver who has something left.
+      paid >= 0
+        and (after.shells[cell] == 0 or every other in 0..population {
+          before.shells[other] - after.shells[other] <= paid + 1
+        })
+    }
+  }
 }
 
 // The rest of the receiver's district chips in. Returns false if they have too little between them.
@@ -87,6 +138,12 @@ pub fn Purses.give(
   draw: u32,
 ) -> Bool {
   require homes.size == population
+  claim result == (held_by_givers(old @shells, homes, receiver) >= gift)
+  claim if result {
+    is_gift(old self, self, receiver, gift, homes)
+  } else {
+    identical(self, old self)
+  }
 
   means = List.filled_by(
     population,
@@ -95,6 +152,13 @@ pub fn Purses.give(
 
   parts = gifts.split(gift, means, draw) else return false
   for cell, part in parts {
+    invariant @shells.sum() + parts[..cell].sum() == total_shells
+    invariant every other in 0..population {
+      paid = if other < cell { parts[other] } else { 0 }
+      @shells[other] == (old @shells)[other] - paid
+        and @accounts.gifts_given.at(other) == (old @accounts).gifts_given.at(other) + paid
+    }
+
     @shells[cell] -= part
     @accounts.gifts_given.add(cell, part)
   }
@@ -130,7 +194,7 @@ spec fn dues_before(
 }
 
 // Whether this draw gives an odd shell to the member who has `rank` others before them.
-spec fn wins_lot(draw: Int, rank: Int, left_over: Int, members: Int) -> Bool {
+pub spec fn wins_lot(draw: Int, rank: Int, left_over: Int, members: Int) -> Bool {
   require members > 0
 
   (draw + rank * left_over) % members + left_over >= members
@@ -260,7 +324,7 @@ fn Purses.count_pot(self, homes: [District], district: District, rate: Percent) 
 // The lot favors no member. Of as many draws as there are members, each member wins an odd shell
 // in just as many as there are odd shells.
 pub proof fn lot_is_fair(rank: Size, left_over: Size, members: Size) {
-  require left_over < members
+  require left_over <= members and members > 0
   claim range_list(0, members).count(draw => wins_lot(draw, rank, left_over, members)) == left_over
 
   lots_won(members, rank, left_over, members)
@@ -268,7 +332,7 @@ pub proof fn lot_is_fair(rank: Size, left_over: Size, members: Size) {
 
 // A member's winning draws are one run of `left_over`, which may wrap around.
 proof fn lots_won(draws: Int, rank: Size, left_over: Size, members: Size) {
-  require left_over < members and 0 <= draws <= members
+  require left_over <= members and members > 0 and 0 <= draws <= members
 
   spec offset = rank * left_over % members
   spec first = members - left_over
