@@ -95,6 +95,7 @@ fn largest_part(gift: GiftSize, means: [Shells]) -> Int? {
   var too_little = 0, enough = Int(Shells.max_value())
   if collect(means, enough) < gift { return none }
   while enough - too_little > 1 {
+    // The answer stays between the two.
     invariant 0 <= too_little < enough and raised(means, too_little) < gift <= raised(means, enough)
 
     middle = (too_little + enough) / 2

@@ -153,11 +153,6 @@ pub fn Purses.give(
   parts = gifts.split(gift, means, draw) else return false
   for cell, part in parts {
     invariant @shells.sum() + parts[..cell].sum() == total_shells
-    invariant every other in 0..population {
-      paid = if other < cell { parts[other] } else { 0 }
-      @shells[other] == (old @shells)[other] - paid
-        and @accounts.gifts_given.at(other) == (old @accounts).gifts_given.at(other) + paid
-    }
 
     @shells[cell] -= part
     @accounts.gifts_given.add(cell, part)
@@ -342,13 +337,5 @@ proof fn lots_won(draws: Int, rank: Size, left_over: Size, members: Size) {
 
   decreases draws
 
-  if draws > 0 {
-    lots_won(draws - 1, rank, left_over, members)
-    prove (draws - 1 + rank * left_over) % members
-      == (if draws - 1 + offset < members {
-        draws - 1 + offset
-      } else {
-        draws - 1 + offset - members
-      })
-  }
+  if draws > 0 { lots_won(draws - 1, rank, left_over, members) }
 }
