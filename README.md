@@ -81,12 +81,15 @@ These are proved, for any fortunes, customs, walls and reach. The files are in s
 - **Nobody stakes more than the poorer partner owns.** The winner gains just what the loser pays, and nobody else's shells change. Someone who's broke gets nothing by betting (purses.stet, bets.stet, game.stet).
 - **A toss favors neither side, wherever they live.** A round's possible draws come in pairs. From the same fortunes, whoever wins a bet under one draw of a pair loses the same stake to the same partner under the other (bets.stet).
 - **A pot is shared evenly.** Each member pays their dues and gets the pot's even share, or one shell more. Nobody outside the district gains or loses by it. A lot has as many outcomes as there are members, and every member gets an odd shell under the same number of them (purses.stet).
-- **Every account balances,** and begins empty. 100, plus shells won, less shells lost, plus shares, less dues, is what that person has. The figures that the engine hands over for a card are that person's own, all from one round, and balance too (purses.stet, site/src/engine.stet).
+- **Every account balances,** and begins empty. 100, plus shells won, less shells lost, plus shares, less dues, plus gifts received, less gifts given, is what that person has. The figures that the engine hands over for a card are that person's own, all from one round, and balance too (purses.stet, site/src/engine.stet).
 - **Every toss is recorded once as a win and once as a loss,** with its stake, for the two who really bet. Everyone's dues are recorded as they fell due. Changing the land changes no account or tally (game.stet, site/src/engine.stet).
-- **A best fortune** begins as 100 at round 0, and is replaced just when a round ends with a greater one (game.stet).
+- **A gift reaches its receiver in full, from the rest of their district.** No other person gains, and nobody pays more than one shell over a giver who has something left. It's refused just when the givers have too little between them, and then nothing changes (gifts.stet, purses.stet, game.stet).
+- **A gift's odd shells fall by the same fair lot as a pot's,** among the givers who can pay one. That's proved of the function that works out the parts (gifts.stet).
+- **A gift changes nothing else.** Nobody outside the district has their shells, account or best fortune changed. It plays no round, and leaves the tallies, everyone's bets, dues and shares, and the game's coming coins as they were. It's recorded as received and given by the right people, and no round is ever recorded as a gift (game.stet).
+- **A best fortune** begins as 100 at round 0, and is replaced just when a round ends with a greater one, or a gift brings its receiver one (game.stet).
 - **A district's tally** gains just the tosses between unequal partners that its own people called, and counts those that the poorer one won, by what they had just before (game.stet).
 - **At most six people are followed, and none twice.** A pick is refused just when it's of a seventh. Only dropping someone takes away or changes their letter, and the lot never picks someone who's followed (site/src/party.stet).
-- **A line of the fortune chart has at most 512 points,** each of which is a fortune that it was given, at its own round (site/src/trail.stet). That it's given the right person's real fortunes is only tested.
+- **A line of the fortune chart has at most 512 points,** each of which is the last fortune that it was given for that round (site/src/trail.stet). That it's given the right person's real fortunes is only tested.
 - **The engine hands back a count for each jubilee's own round,** if anyone lives in its district (site/src/engine.stet). That the count is right, and reaches the chart, is only tested.
 - **Betting never carries a shell into or out of a place that's closed in** by walls and shut gates (game.stet).
 - **A wall from one corner to another has no gaps,** and building it pulls nothing down. Making a gate or erasing never changes open ground (walls.stet).
@@ -98,7 +101,7 @@ These are proved, for any fortunes, customs, walls and reach. The files are in s
 The proofs stop in three places.
 
 - **At chance.** They take the coins, dice and lots as given, and say nothing of how likely each is. A toss is proved fair from given fortunes, but in play the earlier coins have made those fortunes, so it also rests on the coins' being independent. A lot is a 32-bit number's remainder, so one outcome can be likelier than another by up to 1 part in 42,000. The proofs also share with the code the functions that give each cell its coin, its dice and its route.
-- **At the engine.** It's proved to play as many rounds as it's asked for, on the land that it was last given, and to hand back the game's own shells (site/src/engine.stet). Beyond it, the page's claims are only about the tools, who's followed and the charts' histories, and not about how the page calls them.
+- **At the engine.** It's proved to play as many rounds as it's asked for, on the land that it was last given, to make the gift that it's given, and to hand back the game's own shells (site/src/engine.stet). Beyond it, the page's claims are only about the tools, who's followed and the charts' histories, and not about how the page calls them.
 - **At the pointer.** Which cells and corners a stroke touches is worked out in floats, and isn't proved.
 
 These are only tested.
@@ -111,12 +114,14 @@ These are only tested.
 - That thinning keeps a line's two ends, and a high and a low within a 64th of the chart of every count. That "Recent" has the last 480 counts, that mouse, touch and keyboard switch views, and that each start clears both.
 - That following changes nothing: 600 rounds end with the same shells, accounts, bests and tallies with and without it, and one seed's game is compared with what it was before there were accounts.
 - That each way of picking finds the right person, by mouse, touch and keyboard, that the pins are on them, and that Undo, saving and each start treat them as they should. The cards, the fortune chart and the table of tosses are read back from the page, at a laptop's size and a phone's.
+- That a card's buttons give the right gift to the right person, by mouse, touch and keyboard, in the order of the presses and in the district of that moment. That the land, the cards, the figures and both charts then show it, and that Undo, saving and a start treat it as they should. That a gift's lot is drawn evenly rests on the browser's random numbers, and isn't tested.
+- That with no gifts one seed's game is just as it was, and that those with a head start still win half of their tosses.
 - The picture. site/src/stage.tests compares the sea with who's broke, both person by person and district by district. site/src/app.tests looks for the plain, peaks, stars, borders, walls, gates, shells and flying stakes. They use a GPU that's drawn in software, and nobody has timed the page on a real one.
 
 Three rules are checked at run time: that a game's counts never go back to an earlier round, that the land has a home for every cell, after Undo has put them back, and that a saved land is well formed. If a saved land isn't, every lesson starts from its own land again.
 
 ## Speed
-"Five customs" keeps the fast pace, at 239 rounds a second, with six people followed. It did the same before there were accounts. With the pace's limit taken off, it plays 85% or more as many rounds as it did then: about 590 a second over the first 2,000, against 635. Those were measured on the built page, in Chromium with no GPU.
+"Five customs" keeps the fast pace, at 239 rounds a second, with six people followed. It did the same before there were accounts or gifts. With the pace's limit taken off, it plays 85% or more as many rounds as it did before accounts: about 590 a second over the first 2,000, against 635. A gift in the open field shows on its card in about 25 ms, and a run of them takes about 11 ms each. Those were measured on the built page, in Chromium with no GPU.
 
 ## The code
 - site/src/rules has the game, with nothing of the page in it. Start with game.stet.

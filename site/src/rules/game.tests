@@ -417,3 +417,20 @@ test "beyond its district's wall, a game with gifts goes on just as one without"
   expect game.purses.shells[top_cells..] == twin.purses.shells[top_cells..]
   expect game.tallies[Int(District.pearl)] == twin.tallies[Int(District.pearl)]
 }
+
+test "those with a head start win half of their tosses, and far more of them end with a great fortune" {
+  set_time_limit(3m)
+  var game = Game(1)
+  favored = List.filled_by(100, k => grid.cell_at(k % 10 * 40 + 20, k / 10 * 25 + 12))
+  for k, cell in favored { expect game.give(cell, 10_000, Land().homes, u32(k)) }
+  play(edit game, Land(), 1_000)
+  accounts = favored.map(cell => game.purses.accounts.read(cell))
+  (won, lost) = (accounts.sum(it => it.tosses_won), accounts.sum(it => it.tosses_lost))
+
+  // The lead is within four standard deviations of none.
+  expect won + lost > 50_000 and (won - lost) * (won - lost) < 16 * (won + lost)
+
+  // The owner's model gives about half of them, against fewer than one in a hundred of the rest.
+  expect 35 <= favored.count(cell => game.purses.shells[cell] > 1_000) <= 65
+  expect game.purses.shells.count(shells => shells > 1_000) < 1_000
+}
