@@ -39,7 +39,7 @@ The brief left these open, so they're decided here. The owner has settled the re
 - Only the peak of a great fortune, which is over 1,000 shells, can cover the broke. Its volume follows its owner's shells, and it may spread over a wall. Such peaks cover about a fifth of a district where nearly everyone is broke.
 - The land is higher, and the water paler, where there are more shells nearby. Land with few shells nearby is sand. The close-up shows who owns them.
 - **"Whole game" always runs from round 0 to the latest count, and shows only counts that were really taken.** It's the view at first. It thins a long game to a fixed number of points, and keeps the highs, the lows and the gaps where a district was empty.
-- "Recent" shows the last 480 counts. That's two minutes of play, or less if jubilees or gifts add many counts.
+- "Recent" shows the last 480 counts. That's two minutes of play, or eight at the slow pace, and less if jubilees or gifts add many counts.
 - **The chart has the count of each jubilee's own round,** at any pace, if anyone lives in its district.
 - A round that's counted again, as after a gift or painting a paused game, keeps only its last count.
 - Switching views changes nothing else. Whatever starts everyone equal clears both, and leaves the same one chosen.
@@ -72,31 +72,30 @@ The ticket asks for equal parts, and doesn't say what happens when those can't b
 - Whatever starts everyone equal clears them, even one that has only just been asked for. They aren't saved, and Undo ignores them.
 
 ## The rules that it keeps
-These are proved, for any fortunes, customs, walls and reach. The files are in site/src/rules, unless a path is given.
+These are proved, for any fortunes, customs, walls and reach. The files are in site/src/rules, unless a path is given. The *engine* is the part that runs the game and hands its figures to the page.
 
-- **There are always 10,000,000 shells,** everyone starts with 100, and nobody has fewer than none. Only `Purses` can move a shell (purses.stet, game.stet).
-- **A round is its bets and then its pots, and nothing else.** Everyone has one turn, every bet is paid as it fell, and each pot that's due is shared once. The claim gives each purse exactly, from the coins, dice and lots that the round drew (game.stet).
+- **There are always 10,000,000 shells,** everyone starts with 100, and nobody has fewer than none (purses.stet, game.stet).
+- **A round is its bets and then its pots, and nothing else.** Everyone has one turn, every bet is paid as it fell, and each pot that's due is shared once. Everyone's shells follow exactly from the coins, dice and lots that the round drew (game.stet).
 - **A caller bets with the first neighbor along their route who has shells,** and finds nobody only if a wall, a shut gate, the rim or the end of the reach comes first. Partners live within the reach (bets.stet, walls.stet).
 - **The stake is the one that the custom names,** or the smaller of two across a border. Pots and jubilees fall due when they should (customs.stet, bets.stet).
 - **Nobody stakes more than the poorer partner owns.** The winner gains just what the loser pays, and nobody else's shells change. Someone who's broke gets nothing by betting (purses.stet, bets.stet, game.stet).
 - **A toss favors neither side, wherever they live.** A round's possible draws come in pairs. From the same fortunes, whoever wins a bet under one draw of a pair loses the same stake to the same partner under the other (bets.stet).
-- **A pot is shared evenly.** Each member pays their dues and gets the pot's even share, or one shell more. Nobody outside the district gains or loses by it. A lot has as many outcomes as there are members, and every member gets an odd shell under the same number of them (purses.stet).
+- **A pot is shared evenly.** Each member pays their dues and gets the pot's even share, or one shell more. Nobody outside the district gains or loses by it. The lot for the odd shells favors no member: each wins one in the same number of its outcomes (purses.stet).
 - **Every account balances,** and begins empty. 100, plus shells won, less shells lost, plus shares, less dues, plus gifts received, less gifts given, is what that person has. The figures that the engine hands over for a card are that person's own, all from one round, and balance too (purses.stet, site/src/engine.stet).
 - **Every toss is recorded once as a win and once as a loss,** with its stake, for the two who really bet. Everyone's dues are recorded as they fell due. Changing the land changes no account or tally (game.stet, site/src/engine.stet).
-- **A gift reaches its receiver in full, from the rest of their district.** No other person gains, and nobody pays more than one shell over a giver who has something left. It's refused just when the givers have too little between them, and then nothing changes (gifts.stet, purses.stet, game.stet).
-- **A gift's odd shells fall by the same fair lot as a pot's,** among the givers who can pay one. That's proved of the function that works out the parts (gifts.stet).
-- **A gift changes nothing else.** Nobody outside the district has their shells, account or best fortune changed. It plays no round, and leaves the tallies, everyone's bets, dues and shares, and the game's coming coins as they were. It's recorded as received and given by the right people, and no round is ever recorded as a gift (game.stet).
-- **A best fortune** begins as 100 at round 0, and is replaced just when a round ends with a greater one, or a gift brings its receiver one (game.stet).
-- **A district's tally** gains just the tosses between unequal partners that its own people called, and counts those that the poorer one won, by what they had just before (game.stet).
-- **At most six people are followed, and none twice.** A pick is refused just when it's of a seventh. Only dropping someone takes away or changes their letter, and the lot never picks someone who's followed (site/src/party.stet).
-- **A line of the fortune chart has at most 512 points,** each of which is the last fortune that it was given for that round (site/src/trail.stet). That it's given the right person's real fortunes is only tested.
+- **A gift reaches its receiver in full, from the rest of their district.** No other person gains, and the givers' parts are equal to within a shell, except that someone who gives all they have may pay less. It's refused just when the givers have too little between them, and then nothing changes (gifts.stet, purses.stet, game.stet).
+- **A gift's odd shells fall by the same fair lot as a pot's,** among the givers who can pay one. Only the splitting of a gift by a given lot is proved (gifts.stet). That each gift in play is split by a fresh, random lot is neither proved nor tested.
+- **A gift changes nothing else.** Nobody outside the district has their shells, account or best fortune changed. It plays no round, and changes no count of tosses and no later coin. It's entered in the right people's accounts as a gift, and no bet, due or share ever is (game.stet). Later bets can still carry its shells over a border.
+- **A best fortune** begins as 100 at round 0, and changes just when its owner has more than that at the end of a round, or on receiving a gift (game.stet).
+- **A district's tally of tosses is exact.** It counts each toss that one of its people called, if the partners were unequal just before it, and whether the poorer one won (game.stet).
+- **At most six people are followed, and none twice.** Only a seventh is refused. Everyone keeps their letter until they're dropped, and "Follow anyone" never picks someone who's already followed (site/src/party.stet).
+- **Thinning a chart never makes up a point.** A line of the fortune chart or of "Whole game" has at most 512 points, and each is the last figure that it was given for that round. "Whole game" runs from round 0 to the latest count, and never joins two points across a count that found the district empty (site/src/trail.stet, site/src/history.stet, site/src/timeline.stet). That the charts are given the right figures, which points they keep, and drawing them are only tested.
 - **The engine hands back a count for each jubilee's own round,** if anyone lives in its district (site/src/engine.stet). That the count is right, and reaches the chart, is only tested.
-- **Betting never carries a shell into or out of a place that's closed in** by walls and shut gates (game.stet).
-- **A wall from one corner to another has no gaps,** and building it pulls nothing down. Making a gate or erasing never changes open ground (walls.stet).
+- **Betting never carries a shell into or out of a place that's closed in** by walls and shut gates (game.stet). A pot or a gift can.
+- **A wall from one corner to another has no gaps,** and building it opens no way through, though it walls up any gate on its line. Making a gate or erasing never changes open ground (walls.stet).
 - **Dragging a tool changes only what it's for.** Once a drag has begun, only Paint changes who lives in which district, only Wall, Gate and Erase change the walls, and none changes a custom or the reach (site/src/tools.stet).
 - **A land that's packed for saving unpacks just as it was** (sketch.stet). Writing it to the browser and reading it back are only tested.
-- **The whole game's chart is given only real counts,** each at its own round, and at most 512 for a district. Its rounds run from 0 to the latest count's. Points on the two sides of a count that found the district empty are never marked as one line (site/src/history.stet, site/src/timeline.stet). Which counts it keeps, and drawing them, are only tested.
-- **A round can't crash** by an overflow or a bad index, short of 2^56 rounds or tosses. Showing an account would fail once a total passed 2^63, which takes more than a century at 10,000,000 shells a round.
+- **A round can't crash** by an overflow or a bad index, short of 2^56 rounds or tosses. That doesn't cover counting the districts or showing the game. A card would fail once a total passed 2^63, which takes more than a century at 10,000,000 shells a round.
 
 The proofs stop in three places.
 
@@ -114,7 +113,7 @@ These are only tested.
 - That thinning keeps a line's two ends, and a high and a low within a 64th of the chart of every count. That "Recent" has the last 480 counts, that mouse, touch and keyboard switch views, and that each start clears both.
 - That following changes nothing: 600 rounds end with the same shells, accounts, bests and tallies with and without it, and one seed's game is compared with what it was before there were accounts.
 - That each way of picking finds the right person, by mouse, touch and keyboard, that the pins are on them, and that Undo, saving and each start treat them as they should. The cards, the fortune chart and the table of tosses are read back from the page, at a laptop's size and a phone's.
-- That a card's buttons give the right gift to the right person, by mouse, touch and keyboard, in the order of the presses and in the district of that moment. That the land, the cards, the figures and both charts then show it, and that Undo, saving and a start treat it as they should. That a gift's lot is drawn evenly rests on the browser's random numbers, and isn't tested.
+- That a card's buttons give the right gift to the right person, by mouse, touch and keyboard, in the order of the presses and in the district of that moment. That the land, the cards, the figures and both charts then show it, and that Undo, saving and a start treat it as they should.
 - That with no gifts one seed's game is just as it was, and that those with a head start still win half of their tosses.
 - The picture. site/src/stage.tests compares the sea with who's broke, both person by person and district by district. site/src/app.tests looks for the plain, peaks, stars, borders, walls, gates, shells and flying stakes. They use a GPU that's drawn in software, and nobody has timed the page on a real one.
 
