@@ -79,6 +79,18 @@ pub fn open_paused() -> BrowserTab {
   tab
 }
 
+// The same, on a touch screen.
+pub fn open_touch_screen(width: Int, height: Int) -> BrowserTab {
+  tab = open_blank_tab()
+  tab.add_touch_screen()
+  tab.resize(width, height)
+  tab.set_frame_rate(4)
+  tab.visit("/")
+  tab.click("Pause")
+  tab.click("Start equal")
+  tab
+}
+
 pub fn play_rounds(tab: BrowserTab, count: Int) {
   goal = round_shown(tab) + count
   for _ in 0..count { tab.click("Play one round") }
