@@ -80,8 +80,8 @@ pub fn open_paused() -> BrowserTab {
 }
 
 // The same, on a touch screen.
-pub fn open_touch_screen(width: Int, height: Int) -> BrowserTab {
-  tab = open_blank_tab()
+pub fn open_touch_screen(width: Int, height: Int, browser: Str = "tab") -> BrowserTab {
+  tab = open_blank_tab(browser: browser)
   tab.add_touch_screen()
   tab.resize(width, height)
   tab.set_frame_rate(4)
