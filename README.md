@@ -31,7 +31,7 @@ The brief left these open, so they're decided here. The owner has settled the re
 - A pot is shared after each round's bets. A jubilee is a pot of everything, every 20 rounds times its amount. Dues are rounded down to whole shells, so in a pot of 1% someone with 99 shells pays nothing. A pot's odd shells go one each to members who are chosen by lot.
 - Every start is a new game, with a random seed of its own.
 - A district is everyone of one color. Walls stop bets, but a pot is shared by its whole district, even one that's in pieces or has a wall through it.
-- A second finger ends a stroke. If the stroke had gone 24 pixels or less, it's taken back as the start of a pinch.
+- **Zooming, moving the view and scrolling never change the game or the land.** So a finger or a pen draws nothing until it lifts, or has slid more than 24 pixels from where it landed. If a second finger lands before that, anywhere on the page and however late, or the browser cancels the touch, it never draws. After that, a second finger on the land ends the stroke, which stays. The mouse draws at once.
 - Tabs of one browser share their lands, and a change from another tab clears Undo.
 
 ## What the land and the chart show
@@ -107,6 +107,7 @@ These are only tested.
 
 - That the two draws of a pair come up equally often, and so do the routes and a lot's outcomes. That a toss is independent of other tosses and of the choice of partner, that rounds and games differ from one another, and that in play no wealth, place or district wins more than half of its bets. Those tests are statistical.
 - That each start draws a new seed and keeps the land, and that the customs, the reach, the gates, the tools, Undo and Redo reach the game. That a land outlasts a reload, another lesson and another tab, that the keyboard draws as the mouse does, and that the page works once its server has gone.
+- That a pinch or a canceled touch leaves one seed's game just as it would have been, with every tool, and that a finger's tap or stroke draws what the mouse's does. Touch is only emulated, and a pen is untried.
 - That the brush paints what it covers, which is compared with a plain formula. That a fill stops where it should, that gates are made and walls erased under the pointer, that a wall keeps close to its line and stands nowhere else, even if the pointer leaves the land, and that the lessons make the land that they should.
 - That the stakes which fly in the close-up are the bets that were made.
 - The census, whose counts, Lorenz curve and Gini index are compared with slow, plain versions, and the words, figures and charts on the page.

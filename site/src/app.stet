@@ -56,6 +56,7 @@ view Page() {
 
   <div
     class="page dark"
+    on.pointerdown={pointing.press_anywhere(event)}
     on.keydown={
       // The only fields that count as text are lists, where a letter would pick another choice.
       if @listener.press(KeyEvent { ..event, in_text_field: false }, commands) is some(order) {

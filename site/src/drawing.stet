@@ -7,17 +7,12 @@ import ./tools { Hand, Tool }
 import ./rules/walls { Walls }
 import ./world
 
-// The first finger of a pinch may slide this far before the second one lands.
-const slip_pixels: F32 = 24
-
 pub var hand = Hand {}
 pub var history = undo.History<Land>.new(30)
 
-// While a stroke is being made, these are the land as it was before, where the pointer is, and how
-// far it has gone.
+// While a stroke is being made, these are the land as it was before, and where the pointer is.
 var before: Land? = none
 var last_place = Vec2.zero()
-var pixels_gone: F32 = 0
 pub live is_in_stroke = @before is not none
 
 pub fn pick_up(tool: Tool) { @hand.tool = tool }
@@ -29,15 +24,15 @@ pub fn choose(district: District) {
   if @hand.tool != :fill { @hand.tool = :paint }
 }
 
+// Rounds are played on a stroke from now on, so it mustn't begin until it's sure to be meant.
 pub fn begin(place: Vec2, pixels_per_cell: F32) {
-  (@before, @last_place, @pixels_gone) = (world.land, place, 0)
+  (@before, @last_place) = (world.land, place)
   held = @hand
   world.preview((edit land) => held.press(edit land, place, pixels_per_cell))
 }
 
 pub fn extend(place: Vec2, pixels_per_cell: F32) {
   (from, held) = (replace(edit @last_place, place), @hand)
-  @pixels_gone += (place - from).length() * pixels_per_cell
   world.preview((edit land) => held.drag(edit land, from, place, pixels_per_cell))
 }
 
@@ -46,13 +41,6 @@ pub fn finish() {
     @history.record(earlier)
     world.save()
   }
-}
-
-// Ends the stroke early, as when a second finger lands. One that has hardly begun is taken back,
-// since a pinch was probably meant.
-pub fn interrupt() {
-  if @pixels_gone > slip_pixels { return finish() }
-  if @before.take() is some(earlier) { restore(earlier) }
 }
 
 pub fn undo_stroke() {

@@ -1,5 +1,6 @@
 // The pointers on the canvas. One draws with the tool in hand. Two fingers, another button or the
 // wheel move the camera, whatever the tool is. The keyboard can take the place of a pointer.
+import browser
 import shading { Vec2, vec2 }
 import extra/gestures
 import ./picture/camera { Camera }
@@ -15,6 +16,9 @@ const step_pixels: F32 = 8
 // The pointer picks out the richest neighbor within this many pixels, since a cell is hard to hit.
 const pick_pixels: F32 = 9
 
+// The first finger of a pinch may slide this far from where it landed.
+const slip_pixels: F32 = 24
+
 pub var camera = Camera()
 
 // Where the pointer is on the canvas, if it's there.
@@ -27,6 +31,12 @@ var pressed = gestures.Pointers.new()
 
 // The Follow tool waits for its pointer to lift, since a press may be the start of a pinch.
 var is_picking = false
+
+// A finger or a pen, and the places on the land where it has been.
+data Touch { id: Int, places: List<Vec2>, pixels_per_cell: F32 }
+
+// For the same reason, a touch draws nothing until it has lifted, or has slid too far for a pinch.
+var undecided: Touch? = none
 
 // The neighbor whom the readout names.
 pub fn picked_cell() -> Cell? {
@@ -55,16 +65,35 @@ pub fn press(event: PointerEvent) {
   @pressed.press(event)
   @is_picking = @pressed.count() == 1 and event.button == 0 and drawing.hand.tool == :follow
   if @pressed.count() > 1 {
-    drawing.interrupt()
+    break_off()
   } else if event.button == 0 and drawing.hand.tool is not :move | :follow {
-    drawing.begin(place, @camera.pixels_per_cell())
+    if event.touch or event.pen {
+      @undecided = Touch {
+        id: event.id,
+        places: [place],
+        pixels_per_cell: @camera.pixels_per_cell(),
+      }
+    } else {
+      drawing.begin(place, @camera.pixels_per_cell())
+    }
+  }
+}
+
+// One finger of a pinch may miss the land, so this hears every press on the page.
+pub fn press_anywhere(event: PointerEvent) {
+  if browser.event_of(event.handle)?.as<browser.PointerEvent>()?.is_primary == false {
+    (@undecided, @is_picking) = (none, false)
   }
 }
 
 pub fn move(event: PointerEvent) {
   end_keyed_stroke()
   (place, motion) = (track(event), @pressed.move(event))
-  if drawing.is_in_stroke {
+  if edit @undecided is some(touch) {
+    if touch.id != event.id { return }
+    touch.places.push(place)
+    if (place - touch.places[0]).length() * touch.pixels_per_cell > slip_pixels { draw_touch() }
+  } else if drawing.is_in_stroke {
     drawing.extend(place, @camera.pixels_per_cell())
   } else if not @is_picking and motion is some(moved) {
     follow(moved)
@@ -74,13 +103,26 @@ pub fn move(event: PointerEvent) {
 pub fn lift(event: PointerEvent) {
   @pressed.lift(event)
   if replace(edit @is_picking, false) { follow_picked() }
+  draw_touch()
   drawing.finish()
+}
+
+// Begins the stroke of a touch that was undecided, from where it landed.
+fn draw_touch() {
+  Touch { places, pixels_per_cell, .. } = @undecided.take() else return
+  drawing.begin(places[0], pixels_per_cell)
+  for place in places[1..] { drawing.extend(place, pixels_per_cell) }
 }
 
 pub fn cancel(event: PointerEvent) {
   @pressed.cancel(event)
-  @is_picking = false
-  drawing.interrupt()
+  break_off()
+}
+
+// What has been drawn stays, and what was still waiting never happens.
+fn break_off() {
+  (@undecided, @is_picking) = (none, false)
+  drawing.finish()
 }
 
 pub fn leave() { @pointer = none }

@@ -30,12 +30,14 @@ test "a pinch zooms, and leaves no paint where the first finger landed" {
   (x, y) = point_of(tab, 200.0, 125.0)
   tab.finger_down(css("canvas"), x, y)
   tab.finger_move(css("canvas"), x - 10.0, y)
-  expect becomes_true(10s, () => districts(tab).has("Azure"))
+  wait(1s)
+  expect not districts(tab).has("Azure")
   tab.finger_down(css("canvas"), x + 40.0, y, finger: 2)
   tab.finger_move(css("canvas"), x + 160.0, y, finger: 2)
   tab.finger_up(2)
   tab.finger_up()
-  expect becomes_true(10s, () => not districts(tab).has("Azure"))
+  wait(1s)
+  expect not districts(tab).has("Azure")
   expect tab.is_enabled("Zoom out") and tab.is_disabled("Undo")
 }
 
@@ -76,6 +78,7 @@ test "whatever interrupts a long stroke, all of it stays, and one Undo takes it 
   interrupt(tab, each(:second_finger, :canceled_touch, :wheel, :other_tool, :help))
   wait(1s)
   expect districts(tab).has("Azure") and holdings(tab, ["azure"]) == drawn
+  expect tab.stored(:local, "shelf") is not none
   tab.click("Undo")
   expect becomes_true(10s, () => not districts(tab).has("Azure")) and tab.is_disabled("Undo")
 }
