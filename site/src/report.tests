@@ -168,3 +168,37 @@ test "at the fast pace, Iris's line falls to nothing at each jubilee's own round
     expect 1.0 - y / 80.0 < 0.01
   }
 }
+
+// The rounds and indexes of Iris's line, as they're drawn.
+fn iris_counts(tab: BrowserTab) -> List<(Int, F64)> {
+  [first, last] = rounds_charted(tab) else panic("the chart has two ends")
+  lines(tab)[3].replace("M", "").split('L').list().map(point => {
+    [x, y] = point.split(',').list().filter_map(part => part.to_float()) else panic("no point")
+    (first + (x / 300.0 * F64(last - first)).round().to_int_clamped(), 1.0 - y / 80.0)
+  })
+}
+
+test "at the fast pace, both views show the whole rise before each of many jubilees" {
+  set_time_limit(6m)
+  (apart, peak) = each((20, 0.48), (60, 0.68))
+  tab = open_paused()
+  tab.click("Iris")
+  tab.type("Amount", "{apart / 20}")
+  tab.set_frame_rate(60)
+  for goal in [200, 950] {
+    tab.click("Fast")
+    expect becomes_true(60s, () => round_shown(tab) >= goal)
+    tab.click("Pause")
+    wait(600ms)
+    for shown in ["Recent", "Whole game"] {
+      tab.click(shown)
+      counts = iris_counts(tab)
+      falls = List
+        .filled_by(counts.size - 1, k => (counts[k], counts[k + 1]))
+        .filter(((a, b)) => a.1 - b.1 > 0.1)
+      expect falls.map(((a, b)) => (a.0, b.0))
+        == List.filled_by(round_shown(tab) / apart, k => ((k + 1) * apart - 1, (k + 1) * apart))
+      expect falls.all(((a, b)) => (a.1 - peak).abs() < 0.03 and b.1 < 0.005)
+    }
+  }
+}
