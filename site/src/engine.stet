@@ -47,10 +47,11 @@ export fn Engine.play(edit self, rounds: Size, watched: Area?, followed: [Cell] 
   claim before Game.play_round(_, land, _) { identical(land, old @land) }
   claim identical(@land, old @land)
 
-  // No jubilee's round is passed over.
+  // Neither the top nor the bottom of a jubilee's fall is passed over, wherever the run begins.
   claim every round in old @game.rounds + 1..=@game.rounds {
     if @land.has_jubilee_after(round) {
-      any census in result.jubilees { census.round == round }
+      (any census in result.jubilees { census.round == round - 1 })
+        and any census in result.jubilees { census.round == round }
     }
   }
 
