@@ -40,7 +40,7 @@ The brief left these open, so they're decided here. The owner has settled the re
 - The land is higher, and the water paler, where there are more shells nearby. Land with few shells nearby is sand. The close-up shows who owns them.
 - **"Whole game" always runs from round 0 to the latest count, and shows only counts that were really taken.** It's the view at first. It thins a long game to a fixed number of points, and keeps the highs, the lows and the gaps where a district was empty.
 - "Recent" shows the last 480 counts. That's two minutes of play, or eight at the slow pace, and less if jubilees or gifts add many counts.
-- **The chart has the count of each jubilee's own round,** at any pace, if anyone lives in its district.
+- **The chart has the count of each jubilee's own round, and of the round just before it,** at any pace, if anyone lives in its district. Thinning a long game may drop some of them from "Whole game". Counting changes nothing in the game.
 - A round that's counted again, as after a gift or painting a paused game, keeps only its last count.
 - Switching views changes nothing else. Whatever starts everyone equal clears both, and leaves the same one chosen.
 - The key says to zoom in only until the bets show plainly.
@@ -90,7 +90,7 @@ These are proved, for any fortunes, customs, walls and reach. The files are in s
 - **A district's tally of tosses is exact.** It counts each toss that one of its people called, if the partners were unequal just before it, and whether the poorer one won (game.stet).
 - **At most six people are followed, and none twice.** Only a seventh is refused. Everyone keeps their letter until they're dropped, and "Follow anyone" never picks someone who's already followed (site/src/party.stet).
 - **Thinning a chart never makes up a point.** A line of the fortune chart or of "Whole game" has at most 512 points, and each is the last figure that it was given for that round. "Whole game" runs from round 0 to the latest count, and never joins two points across a count that found the district empty (site/src/trail.stet, site/src/history.stet, site/src/timeline.stet). That the charts are given the right figures, which points they keep, and drawing them are only tested.
-- **The engine hands back a count for each jubilee's own round,** if anyone lives in its district (site/src/engine.stet). That the count is right, and reaches the chart, is only tested.
+- **The engine hands back a count for each jubilee's own round, and for the round before it,** if anyone lives in its district (site/src/engine.stet). That the counts are right, and reach the chart, is only tested.
 - **Betting never carries a shell into or out of a place that's closed in** by walls and shut gates (game.stet). A pot or a gift can.
 - **A wall from one corner to another has no gaps,** and building it opens no way through, though it walls up any gate on its line. Making a gate or erasing never changes open ground (walls.stet).
 - **Dragging a tool changes only what it's for.** Once a drag has begun, only Paint changes who lives in which district, only Wall, Gate and Erase change the walls, and none changes a custom or the reach (site/src/tools.stet).

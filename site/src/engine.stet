@@ -30,9 +30,9 @@ export fn Engine.set_land(edit self, take land: Land) {
 pub data Fortune { cell: Cell, round: Size, shells: Shells }
 
 // Everyone's shells after a round, and those of its bets that were lost in the watched area.
-// `jubilees` has a census for each round on the way that ended in one, since the equality that it
-// makes is gone within a few rounds. `fortunes` has those of the followed, at every round on the
-// way.
+// `jubilees` has a census for each round on the way that ended in one, and for the round before it,
+// since the chart would otherwise miss both ends of the fall. `fortunes` has those of the followed,
+// at every round on the way.
 pub data Outcome {
   round: Size,
   shells: List<Shells>,
@@ -57,6 +57,7 @@ export fn Engine.play(edit self, rounds: Size, watched: Area?, followed: [Cell] 
 
   var bets = List<Bet>(), jubilees = List<Census>(), fortunes = List<Fortune>()
   for _ in 0..rounds {
+    if @land.has_jubilee_after(@game.rounds + 1) { jubilees.push(@take_census()) }
     bets.clear()
     @game.play_round(@land, bet => if watched is some(area) and area.has(bet.loser) {
       bets.push(bet)

@@ -27,15 +27,35 @@ test "the engine plays its seed's game, and a new land changes only the rounds t
   expect engine.take_census() == Census.of(game.purses.shells, strips.homes, 5)
 }
 
-test "each jubilee's own round is counted, even in the middle of a run of rounds" {
+test "each jubilee's round and the one before are counted as they were, wherever a run begins" {
+  set_time_limit(2m)
+  var land = Lesson.five_customs.land()
+  var engine = Engine(1, land), twin = Engine(1, land)
+  first_run = each(0, 18, 19)
+  expect engine.play(first_run, none).jubilees.is_empty()
+
+  // The jubilee may be brought forward when it's only a round away.
+  land.set_custom(:iris, Custom { kind: :jubilee, amount: 1 })
+  engine.set_land(land)
+  twin.set_land(land)
+  var counts = List<Census>()
+  for round in 1..=49 {
+    _ = twin.play(1, none)
+    if round is 19 | 20 | 39 | 40 { counts.push(twin.take_census()) }
+  }
+
+  expect engine.play(49 - first_run, none).jubilees == counts
+}
+
+test "counting a jubilee changes nothing in the game" {
   var land = Lesson.five_customs.land()
   land.set_custom(:iris, Custom { kind: :jubilee, amount: 1 })
-  var engine = Engine(1, land), twin = Engine(1, land)
-  expect engine.play(19, none).jubilees.is_empty()
-  expect engine.play(30, none).jubilees == List.filled_by(2, _ => {
-    _ = twin.play(20, none)
-    twin.take_census()
-  })
+  var engine = Engine(1, land), game = Game(1)
+  for _ in 0..25 {
+    game.play_round(land, _ => {})
+  }
+
+  expect engine.play(25, none).shells == game.purses.shells
 }
 
 test "a pot adds no count, and nor does a jubilee where nobody lives" {
