@@ -59,3 +59,61 @@ test "a double click on Reset doesn't paint the land behind its dialog" {
   expect holdings(tab, ["pearl"]) == ["10,000,000 shells among 100,000 neighbors"]
   expect tab.is_disabled("Undo")
 }
+
+// All that a press can change at once.
+fn state_of(tab: BrowserTab) -> List<Text> {
+  tab.texts(css("[aria-pressed=true], [aria-selected=true], [role=tab], dialog h2, .reach"))
+    + [tab.stored(:local, "shelf") else "", "{tab.count(css(".pin"))}"]
+    + ["{tab.count(css("[aria-label=Pause]"))}", "{tab.count(css(":disabled"))}"]
+}
+
+test "a second click on any button changes nothing more, unless it's one that counts each" {
+  set_time_limit(6m)
+  (side, part) = each(
+    ("People and tosses", "main"),
+    ("People and tosses", ".page > header"),
+    ("People and tosses", "aside"),
+    ("Districts", "aside"),
+  )
+  tab = open_paused()
+  for _ in 0..3 { tab.click("Follow anyone") }
+  drag_through(tab, [(200.0, 125.0)])
+  tab.click("Zoom in")
+  var number = 0
+  loop {
+    tab.click(side)
+    wait(1s)
+    box = tab.bounding_boxes(css("{part} button")).get(number) else break
+    number += 1
+    if box == tab.bounding_box("Follow anyone") { continue }
+    tab.point_at(css(".page"), box.x + box.width / 2.0, box.y + box.height / 2.0)
+    click_here(tab)
+    wait(450ms)
+    once = state_of(tab)
+    click_here(tab)
+    expect (number, state_of(tab)) == (number, once)
+    if tab.count(css("dialog")) > 0 { tab.press("escape") }
+    if tab.is_visible("Pause") { tab.press("p") }
+  }
+
+  expect number > 7
+}
+
+test "a double tap with Follow anywhere on the land follows one person, and that's all" {
+  set_time_limit(8m)
+  (width, height) = each((390, 844), (1024, 768))
+  tab = open_touch_screen(width, height)
+  tab.tap("Follow")
+  (land, untouched) = (tab.bounding_box(css("canvas")), state_of(tab))
+  for k in 0..24 {
+    // The zoom buttons are at the right.
+    (x, y) = (20.0 + F64(k * 7 % 24) * 13.0, land.y + (F64(k) + 0.5) / 24.0 * land.height)
+    tap_at(tab, (x, y))
+    wait(150ms)
+    tap_at(tab, (x + 6.0, y))
+    wait(1s)
+    expect letters(tab) == ["A"] and card(tab)[5] == "Received 0 in gifts and gave 0."
+    for control in ["Drop A", "Districts", "Start equal"] { tab.tap(control) }
+    expect (k, state_of(tab)) == (k, untouched)
+  }
+}
