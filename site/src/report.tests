@@ -98,7 +98,8 @@ test "after three minutes the whole game still starts from equality, and the las
   expect whole.all(line => line.starts_with("M0.0,80.0L") and line.contains("L300.0,"))
 
   tab.click("Recent")
-  expect rounds_charted(tab) == [round - 479 * 5, round]
+  counted = List.filled_by(round + 1, k => k).filter(k => k % 5 == 0 or k % 600 == 599)
+  expect rounds_charted(tab) == [counted[counted.size - 480], round]
   expect lines(tab)[0].starts_with("M0.0,0.") and lines(tab)[0].split('L').list().size == 480
 
   tab.click("Whole game")
