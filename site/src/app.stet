@@ -9,6 +9,7 @@ import ./drawing
 import ./header { Header }
 import ./help { Help }
 import ./pointing
+import ./presses
 import ./report { Report }
 import ./stage { Stage }
 import ./toolbar { Toolbar }
@@ -56,6 +57,7 @@ view Page() {
 
   <div
     class="page dark"
+    on.mount={presses.listen()}
     on.pointerdown={pointing.press_anywhere(event)}
     on.keydown={
       // The only fields that count as text are lists, where a letter would pick another choice.

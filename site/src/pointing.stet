@@ -8,6 +8,7 @@ import ./drawing
 import ./following
 import ./rules/grid { Cell }
 import ./landmarks
+import ./presses
 import ./world
 
 // How far an arrow key moves the pointer.
@@ -102,7 +103,13 @@ pub fn move(event: PointerEvent) {
 
 pub fn lift(event: PointerEvent) {
   @pressed.lift(event)
-  if replace(edit @is_picking, false) { follow_picked() }
+  if replace(edit @is_picking, false) {
+    follow_picked()
+
+    // The page may have scrolled to the card, and even if not, a second tap could pick a neighbor.
+    presses.spend()
+  }
+
   draw_touch()
   drawing.finish()
 }

@@ -1,5 +1,7 @@
 import test_tabs { BrowserTab, css, wait }
-import ./helpers { card, drag_through, holdings, letters, open_paused, open_touch_screen }
+import ./helpers {
+  card, drag_through, holdings, letters, open_paused, open_touch_screen, point_of, round_shown,
+}
 
 with test_tabs
 
@@ -107,13 +109,69 @@ test "a double tap with Follow anywhere on the land follows one person, and that
   (land, untouched) = (tab.bounding_box(css("canvas")), state_of(tab))
   for k in 0..24 {
     // The zoom buttons are at the right.
-    (x, y) = (20.0 + F64(k * 7 % 24) * 13.0, land.y + (F64(k) + 0.5) / 24.0 * land.height)
-    tap_at(tab, (x, y))
+    (x, y) = point_of(tab, F64(k * 7 % 24 + 1) * 10.0, F64(k) * 10.0 + 10.0)
+    tap_at(tab, (x, land.y + y))
     wait(150ms)
-    tap_at(tab, (x + 6.0, y))
+    tap_at(tab, (x + 6.0, land.y + y))
     wait(1s)
     expect letters(tab) == ["A"] and card(tab)[5] == "Received 0 in gifts and gave 0."
-    for control in ["Drop A", "Districts", "Start equal"] { tab.tap(control) }
+    for control in ["Drop A", "Districts"] { tab.tap(control) }
+    tab.scroll_by(css(".toolbar"), 0.0, -2000.0)
+    wait(1s)
     expect (k, state_of(tab)) == (k, untouched)
   }
+}
+
+test "quick taps on a button that stays the same each count, and so do those on its neighbor" {
+  set_time_limit(2m)
+  tab = open_touch_screen(390, 844)
+  for control in ["Play one round", "Follow anyone", "Give B 100 shells", "Give B 1,000 shells"] {
+    for _ in 0..2 {
+      tab.tap(control)
+      wait(150ms)
+    }
+  }
+
+  wait(1s)
+  expect round_shown(tab) == 2 and card(tab)[5] == "Received 2,200 in gifts and gave 0."
+}
+
+test "after a click that's ignored, a key works at once, and a click after half a second" {
+  set_time_limit(2m)
+  tab = open_paused()
+  for _ in 0..4 { tab.click("Follow anyone") }
+  tab.click("Drop D")
+  wait(490ms)
+  tab.click("Drop A")
+  expect letters(tab) == ["A", "B", "C"]
+  tab.press("enter")
+  expect letters(tab) == ["B", "C"]
+  wait(20ms)
+  tab.click("Drop B")
+  expect letters(tab) == ["C"]
+}
+
+test "a second touch can't drag a slider that the first brought under it" {
+  set_time_limit(2m)
+  tab = open_touch_screen(390, 844)
+  tab.tap("Follow")
+  tap_at(tab, (244.0, 458.0))
+  slider = tab.bounding_box("Amount")
+  tab.finger_down("Amount", 244.0 - slider.x, 458.0 - slider.y)
+  tab.finger_move("Amount", 300.0 - slider.x, 458.0 - slider.y)
+  tab.finger_up()
+  expect tab.value("Amount") == "3"
+}
+
+test "a double click on one of a list's options doesn't paint the land behind the list" {
+  set_time_limit(2m)
+  tab = open_paused()
+  tab.click("Lesson")
+  tab.type("Lesson", "An open field")
+  drag_through(tab, [(100.0, 20.0)])
+  expect tab.is_disabled("Undo")
+
+  // It's no double click once the mouse has moved on.
+  drag_through(tab, [(200.0, 125.0)])
+  expect tab.is_enabled("Undo")
 }
