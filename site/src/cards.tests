@@ -2,7 +2,7 @@ import test_tabs { BrowserTab, becomes_true, css, open_blank_tab, wait }
 import ./helpers {
   balanced_figures, card, column, fairness, follow_richest, number_in, round_shown, drag_through,
   letters, new_account, open_paused, play_rounds, azure_row, click_member, give, holdings,
-  open_land,
+  open_land, is_on_screen,
 }
 import ./rules/customs { Custom }
 import ./rules/grid { Corner }
@@ -136,14 +136,6 @@ test "the richest of the open field won about half of their tosses, and so did t
   expect figures.shells == richest and figures.round == round and figures.won + figures.lost > 500
   expect share == "{(F64(figures.won) * 100.0 / F64(figures.won + figures.lost)).to_fixed(1)}%"
   expect "45.0%" <= share <= "60.0%" and fairness(tab, 3)[6] is "49.9%" | "50.0%" | "50.1%"
-}
-
-fn is_on_screen(tab: BrowserTab, selector: Str, width: F64, height: F64) -> Bool {
-  box = tab.bounding_box(css(selector))
-  box.x >= 0.0
-    and box.y >= 0.0
-    and box.x + box.width <= width
-    and box.y + box.height <= height + 1.0
 }
 
 test "on a laptop, a card and the fortune chart are beside the land, which keeps its size" {

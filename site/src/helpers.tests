@@ -91,6 +91,14 @@ pub fn open_touch_screen(width: Int, height: Int, browser: Str = "tab") -> Brows
   tab
 }
 
+pub fn is_on_screen(tab: BrowserTab, selector: Str, width: F64, height: F64) -> Bool {
+  box = tab.bounding_box(css(selector))
+  box.x >= 0.0
+    and box.y >= 0.0
+    and box.x + box.width <= width
+    and box.y + box.height <= height + 1.0
+}
+
 pub fn play_rounds(tab: BrowserTab, count: Int) {
   goal = round_shown(tab) + count
   for _ in 0..count { tab.click("Play one round") }
