@@ -33,3 +33,28 @@ test "on a phone that's held sideways, swipes at the edge reach everything and p
   tab.finger_up()
   expect tab.is_enabled("Undo")
 }
+
+// However a page is scrolled, one of the two ends of the window has half of what the land leaves.
+test "in a window of any shape the whole land fits, and leaves a strip of 44 pixels to swipe" {
+  set_time_limit(4m)
+  tab = open_touch_screen(1280, 800)
+  var traps = List<(Int, Int)>()
+  for width in [320, 390, 568, 667, 740, 844, 860, 861, 932, 1024, 1366] {
+    for height in [280, 320, 390, 430, 540, 600, 768, 844] {
+      tab.resize(width, height)
+      land = tab.bounding_box(css("canvas"))
+
+      // In a wide window, only the land and its tools scroll.
+      strip = (min(F64(height), tab.bounding_box(css("main")).height) - land.height) / 2.0
+      if strip < 44.0 or land.width > F64(width) { traps.push((width, height)) }
+    }
+  }
+
+  expect traps == []
+}
+
+test "on an upright phone, the land is as wide as the screen" {
+  set_time_limit(2m)
+  land = open_touch_screen(390, 844).bounding_box(css("canvas"))
+  expect (land.x, land.width, land.height) == (0.0, 390.0, 243.75)
+}
