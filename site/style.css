@@ -136,12 +136,14 @@ h2 small { font-weight: 400; font-size: 11.5px; }
   .fortunes { max-height: 190px; }
 }
 
-@media (max-width: 860px) {
+/* A large phone is wider than this when it's held sideways. */
+@media (max-width: 860px), (pointer: coarse) and (max-height: 480px) {
   .page { display: block; height: auto; }
   .tally { margin: 0; }
   .playback { --gap: 2px; }
   .playback button { padding-inline: 7px; }
-  .stage { flex: none; aspect-ratio: 8 / 5; }
+  /* A swipe on the land draws, so it leaves 44 pixels above or below it wherever the page is scrolled. */
+  .stage { flex: none; align-self: center; width: min(100%, (100svh - 88px) * 8 / 5); aspect-ratio: 8 / 5; }
   aside { border-left: 0; }
   .caption { font-size: 11px; padding: 1px 5px; }
   .caption small, .key { display: none; }
