@@ -58,3 +58,17 @@ test "on an upright phone, the land is as wide as the screen" {
   land = open_touch_screen(390, 844).bounding_box(css("canvas"))
   expect (land.x, land.width, land.height) == (0.0, 390.0, 243.75)
 }
+
+test "a swipe that begins on any of the toolbar's controls scrolls, and changes nothing" {
+  set_time_limit(4m)
+  tab = open_touch_screen(390, 844)
+  controls = css(".toolbar :is(button, input, select)")
+  for k in 0..tab.count(controls) {
+    box = tab.bounding_boxes(controls)[k]
+    swipe(tab, box.x + box.width * 0.8, box.y + box.height / 2.0, -60.0)
+    expect tab.bounding_boxes(controls)[k].y < box.y
+    expect ["Brush", "Reach", "Amount"].map(slider => tab.value(slider)) == ["40", "20", "3"]
+    expect tab.stored(:local, "shelf") is none
+    tab.scroll_by(css(".question"), 0.0, -2000.0)
+  }
+}
