@@ -34,6 +34,7 @@ The brief left these open, so they're decided here. The owner has settled the re
 - **Zooming, moving the view and scrolling never change the game or the land.** So a finger or a pen draws nothing until it lifts, or has slid more than 24 pixels from where it landed. If a second finger lands before that, anywhere on the page and however late, or the browser cancels the touch, it never draws. After that, a second finger on the land ends the stroke, which stays. The mouse draws at once.
 - **A double click or tap does nothing but what was aimed at.** A press that comes within half a second of the last, and within 12 pixels of it by mouse or 30 by finger, is ignored unless it lands on the same control, with the same name. So two quick presses on a gift give two gifts, but on "Drop C" they drop only C, and on Pause they only pause. With Follow they pick one person. Keys always count.
 - **On a phone that's held sideways, the whole land fits on the screen,** and there's always a strip at least 44 pixels across where a swipe scrolls the page and draws nothing.
+- A swipe that begins on a slider only scrolls. A finger sets one by a tap, or by sliding along it.
 - Tabs of one browser share their lands, and a change from another tab clears Undo.
 
 ## What the land and the chart show
@@ -111,7 +112,7 @@ These are only tested.
 - That each start draws a new seed and keeps the land, and that the customs, the reach, the gates, the tools, Undo and Redo reach the game. That a land outlasts a reload, another lesson and another tab, that the keyboard draws as the mouse does, and that the page works once its server has gone.
 - That a pinch or a canceled touch leaves one seed's game just as it would have been, with every tool, and that a finger's tap or stroke draws what the mouse's does. Touch is only emulated, and a pen is untried.
 - That a second click on any button, or a second tap on the land with Follow, does nothing that wasn't aimed at, and that quick presses on a button that stays the same each count.
-- That the land fits a touch screen of 88 sizes with room to swipe, and that on three sideways phones swipes reach everything.
+- That the land fits a touch screen of 88 sizes with room to swipe, and that on three sideways phones swipes reach everything. That a swipe from any of the toolbar's controls changes nothing.
 - That the brush paints what it covers, which is compared with a plain formula. That a fill stops where it should, that gates are made and walls erased under the pointer, that a wall keeps close to its line and stands nowhere else, even if the pointer leaves the land, and that the lessons make the land that they should.
 - That the stakes which fly in the close-up are the bets that were made.
 - The census, whose counts, Lorenz curve and Gini index are compared with slow, plain versions, and the words, figures and charts on the page.

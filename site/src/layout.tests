@@ -72,3 +72,15 @@ test "a swipe that begins on any of the toolbar's controls scrolls, and changes 
     tab.scroll_by(css(".question"), 0.0, -2000.0)
   }
 }
+
+test "a finger still sets a slider, by a tap or as it slides along" {
+  set_time_limit(2m)
+  tab = open_touch_screen(390, 844)
+  box = tab.bounding_box("Reach")
+  tab.finger_down("Reach", box.width - 1.0, box.height / 2.0)
+  tab.finger_up()
+  expect tab.texts(css(".reach")) == ["Reach 40"]
+  tab.finger_down("Reach", box.width / 2.0, box.height / 2.0)
+  tab.finger_move("Reach", -10.0, box.height / 2.0)
+  expect tab.texts(css(".reach")) == ["Reach 1"]
+}

@@ -5,6 +5,7 @@ import ./rules/districts { District }
 import ./drawing
 import ./rules/land { Reach }
 import ./rules/purses { Percent }
+import ./slider { Slider }
 import ./tools { Tool }
 import ./wording
 import ./world
@@ -34,12 +35,11 @@ view Tools() {
   <UndoButtons/>
   <label>
     "Brush"
-    <input
-      type="range"
+    <Slider
       min="4"
       max="120"
-      value={drawing.hand.brush_pixels}
-      on.input={drawing.size_brush(value)}
+      setting={drawing.hand.brush_pixels}
+      on.slide={drawing.size_brush(value)}
     />
   </label>
 }
@@ -82,14 +82,13 @@ view ToolIcon(tool: Tool) {
 view Settings() {
   <label>
     <span class="reach">"Reach {world.land.reach}"</span>
-    <input
-      type="range"
+    <Slider
       aria-label="Reach"
       data-tip="How many doors someone will try, in looking for a neighbor who isn't broke"
       min="1"
       max="40"
-      value={world.land.reach}
-      on.input={set_reach(value)}
+      setting={world.land.reach}
+      on.slide={set_reach(value)}
     />
   </label>
   <label>
@@ -142,14 +141,13 @@ view CustomEditor(district: District) {
         <option value={kind.name}>{kind.label}</option>
       }
     </select>
-    <input
-      type="range"
+    <Slider
       aria-label="Amount"
       min="1"
       max="100"
       disabled={@custom.kind == :all_in}
-      value={@custom.amount}
-      on.input={set_amount(value)}
+      setting={@custom.amount}
+      on.slide={set_amount(value)}
     />
     <p>"In " <strong>{district.label}</strong> ", {wording.rule_of(@custom)}"</p>
   </div>
