@@ -29,6 +29,7 @@ The brief left these open, so they're decided here. The owner has settled the re
 - A stake in percent is of the poorer partner's shells, rounded up, and a fixed stake is cut to what they have. With a pot or a jubilee, the stake is 20%. Across a border, the smaller of the two customs' stakes is used.
 - Someone who's broke can't bet, so only a pot, a jubilee or a gift brings them back.
 - A pot is shared after each round's bets. A jubilee is a pot of everything, every 20 rounds times its amount. Dues are rounded down to whole shells, so in a pot of 1% someone with 99 shells pays nothing. A pot's odd shells go one each to members who are chosen by lot.
+- A newly chosen custom begins at its usual amount, and choosing a lesson opens it at once.
 - Every start is a new game, with a random seed of its own.
 - A district is everyone of one color. Walls stop bets, but a pot is shared by its whole district, even one that's in pieces or has a wall through it.
 - **Zooming, moving the view and scrolling never change the game or the land.** So a finger or a pen draws nothing until it lifts, or has slid more than 24 pixels from where it landed. If a second finger lands before that, anywhere on the page and however late, or the browser cancels the touch, it never draws. After that, a second finger on the land ends the stroke, which stays. The mouse draws at once.
@@ -46,6 +47,8 @@ The brief left these open, so they're decided here. The owner has settled the re
 - **The chart has the count of each jubilee's own round, and of the round just before it,** at any pace, if anyone lives in its district. Thinning a long game may drop some of them from "Whole game". Counting changes nothing in the game.
 - A round that's counted again, as after a gift or painting a paused game, keeps only its last count.
 - Switching views changes nothing else. Whatever starts everyone equal clears both, and leaves the same one chosen.
+- **A tiny district's figures follow their formulas, and not quite their labels.** If one of n people has everything, the Gini index is 1 - 1/n, which is 0.92 for 12 people. "Top 1%" counts a part of a person, so there it's 0.12 of the richest, and shows 12%.
+- **Where everyone is broke, the Gini index is 0.00,** since they all have the same. The curve lies along "everyone equal", and "Top 1%" shows 1%. It's "Broke", at 100%, that tells this from a district where all are equally well off.
 - The key says to zoom in only until the bets show plainly.
 
 ## Accounts, following and the tosses
@@ -62,7 +65,7 @@ The brief left these open, so they're decided here. The owner has settled the re
 - Whatever starts everyone equal clears the accounts, the fortune chart and these tallies. The same people stay followed, under the same letters.
 
 ## Gifts
-The ticket asks for equal parts, and doesn't say what happens when those can't be paid. The first three rules here decide that, and the owner hasn't seen them yet.
+A gift is paid in equal parts. The first three rules here say what happens when those can't be paid, and the owner has settled them, though a gift can ruin its givers.
 
 - **Whoever can't afford their part gives all that they have,** and the others make up the difference, in equal parts. So the broke give nothing, and a gift can leave a giver broke.
 - **Odd shells are paid one each by givers who are chosen by lot,** as a pot's are received. In the open field, a gift of 100 is one shell each from 100 people.
@@ -126,7 +129,7 @@ These are only tested.
 Three rules are checked at run time: that a game's counts never go back to an earlier round, that the land has a home for every cell, after Undo has put them back, and that a saved land is well formed. If a saved land isn't, every lesson starts from its own land again.
 
 ## Speed
-"Five customs" keeps the fast pace, at 239 rounds a second, with six people followed. It did the same before there were accounts or gifts. With the pace's limit taken off, it plays 85% or more as many rounds as it did before accounts: about 590 a second over the first 2,000, against 635. A gift in the open field shows on its card in about 25 ms, and a run of them takes about 11 ms each. Those were measured on the built page, in Chromium with no GPU.
+"Five customs" keeps the fast pace, at 239 rounds a second, with six people followed. It did the same before there were accounts or gifts, and plays 238 with a jubilee every 20 rounds. With the pace's limit taken off, it plays 85% or more as many rounds as it did before accounts: about 590 a second over the first 2,000, against 635. A gift in the open field shows on its card in about 25 ms, and a run of them takes about 11 ms each. Those were measured on the built page, in Chromium with no GPU.
 
 ## The code
 - site/src/rules has the game, with nothing of the page in it. Start with game.stet.
