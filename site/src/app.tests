@@ -1,8 +1,11 @@
 import test_tabs { BrowserTab, TestColor, becomes_true, css, open_tab, wait }
-import ./helpers {
-  color_of, colors_across, colors_around, drag_through, draw, is_gold, is_meadow, is_sea, is_stone,
-  open_paused, open_world, point_of, richest_around, round_shown, zoom_in_on,
+import ./helpers/colors {
+  color_of, colors_across, colors_around, draw, is_gold, is_meadow, is_sea, is_stone,
 }
+import ./helpers/figures { round_shown }
+import ./helpers/opening { open_paused, open_world }
+import ./helpers/places { point_of }
+import ./helpers/pointers { drag_through, richest_around, zoom_in_on }
 
 with test_tabs
 

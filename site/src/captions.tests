@@ -1,5 +1,9 @@
 import test_tabs { css }
-import ./helpers { column, open_paused, play_rounds, point_at, point_of }
+import ./helpers/controls { play_rounds }
+import ./helpers/figures { column }
+import ./helpers/opening { open_paused }
+import ./helpers/places { point_of }
+import ./helpers/pointers { point_at }
 
 with test_tabs
 

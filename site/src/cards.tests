@@ -1,9 +1,12 @@
 import test_tabs { BrowserTab, becomes_true, css, open_blank_tab, wait }
-import ./helpers {
-  balanced_figures, card, column, fairness, follow_richest, number_in, round_shown, drag_through,
-  letters, new_account, open_paused, play_rounds, azure_row, click_member, give, holdings,
-  open_land, is_on_screen,
+import ./helpers/controls { follow_richest, give, play_rounds }
+import ./helpers/figures {
+  balanced_figures, card, column, fairness, holdings, letters, new_account, number_in, round_shown,
 }
+import ./helpers/lands { azure_row }
+import ./helpers/opening { open_land, open_paused }
+import ./helpers/places { is_on_screen }
+import ./helpers/pointers { click_member, drag_through }
 import ./rules/customs { Custom }
 import ./rules/grid { Corner }
 import ./rules/land { Land }

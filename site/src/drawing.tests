@@ -1,9 +1,9 @@
 import clock { FakeRandom }
 import test_tabs { BrowserTab, becomes_true, css, wait }
-import ./helpers {
-  card, column, fairness, follow_richest, holdings, open_touch_screen, play_rounds, point_of,
-  round_shown,
-}
+import ./helpers/controls { follow_richest, play_rounds }
+import ./helpers/figures { card, column, fairness, holdings, round_shown }
+import ./helpers/opening { open_touch_screen }
+import ./helpers/places { point_of }
 import ./tools { Tool }
 
 with test_tabs

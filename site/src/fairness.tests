@@ -1,5 +1,8 @@
 import test_tabs { css, wait }
-import ./helpers { drag_through, fairness, number_in, open_paused, play_rounds }
+import ./helpers/controls { play_rounds }
+import ./helpers/figures { fairness, number_in }
+import ./helpers/opening { open_paused }
+import ./helpers/pointers { drag_through }
 import ./rules/tallies { Tally, no_tosses }
 
 with test_tabs

@@ -1,8 +1,9 @@
 import test_tabs { BrowserTab, css, wait }
-import ./helpers {
-  balanced_figures, card, fairness, follow_richest, new_account, open_paused, play_rounds,
-  azure_row, click_member, give, open_land,
-}
+import ./helpers/controls { follow_richest, give, play_rounds }
+import ./helpers/figures { balanced_figures, card, fairness, new_account }
+import ./helpers/lands { azure_row }
+import ./helpers/opening { open_land, open_paused }
+import ./helpers/pointers { click_member }
 
 fn points_of(fortunes: [Int]) -> List<Point> {
   List.filled_by(fortunes.size, k => Point { round: 40 + k, value: F64(fortunes[k]), since: 40 })

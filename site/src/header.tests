@@ -1,5 +1,7 @@
 import test_tabs { BrowserTab, becomes_true, css, wait }
-import ./helpers { column, holdings, open_paused, play_rounds, round_shown }
+import ./helpers/controls { play_rounds }
+import ./helpers/figures { column, holdings, round_shown }
+import ./helpers/opening { open_paused }
 
 with test_tabs
 

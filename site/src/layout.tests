@@ -1,5 +1,7 @@
 import test_tabs { BrowserTab, css, wait }
-import ./helpers { holdings, is_on_screen, open_touch_screen }
+import ./helpers/figures { holdings }
+import ./helpers/opening { open_touch_screen }
+import ./helpers/places { is_on_screen }
 
 with test_tabs
 

@@ -1,6 +1,9 @@
 import shading { vec2 }
 import test_tabs { BrowserTab, css }
-import ./helpers { drag_through, follow_richest, open_paused, point_of }
+import ./helpers/controls { follow_richest }
+import ./helpers/opening { open_paused }
+import ./helpers/places { point_of }
+import ./helpers/pointers { drag_through }
 
 const canvas = vec2(390, 244)
 

@@ -1,8 +1,9 @@
 import test_tabs { BrowserTab, becomes_true, css, role, wait }
-import ./helpers {
-  balanced_figures, card, drag_through, holdings, letters, numbers_in, open_paused, play_rounds,
-  point_at, point_of,
-}
+import ./helpers/controls { play_rounds }
+import ./helpers/figures { balanced_figures, card, holdings, letters, numbers_in }
+import ./helpers/opening { open_paused }
+import ./helpers/places { point_of }
+import ./helpers/pointers { drag_through, point_at }
 import ./tools { Tool }
 
 with test_tabs

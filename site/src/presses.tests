@@ -1,7 +1,8 @@
 import test_tabs { BrowserTab, css, wait }
-import ./helpers {
-  card, drag_through, holdings, letters, open_paused, open_touch_screen, point_of, round_shown,
-}
+import ./helpers/figures { card, holdings, letters, round_shown }
+import ./helpers/opening { open_paused, open_touch_screen }
+import ./helpers/places { point_of }
+import ./helpers/pointers { drag_through }
 
 with test_tabs
 

@@ -1,8 +1,11 @@
 import test_tabs { BrowserTab, TestColor, becomes_true, css, wait }
-import ./helpers {
-  color_of, column, draw, is_gold, is_meadow, is_sea, open_world, play_rounds, point_at, point_of,
-  round_shown, azure_row, card, click_member, fairness, give, near_middle, visit_land,
-}
+import ./helpers/colors { color_of, draw, is_gold, is_meadow, is_sea }
+import ./helpers/controls { give, play_rounds }
+import ./helpers/figures { card, column, fairness, round_shown }
+import ./helpers/lands { azure_row, near_middle }
+import ./helpers/opening { open_world, visit_land }
+import ./helpers/places { point_of }
+import ./helpers/pointers { click_member, point_at }
 import ./rules/grid { Corner }
 import ./rules/lessons { Lesson }
 

@@ -1,5 +1,8 @@
 import test_tabs { BrowserTab, becomes_true, css }
-import ./helpers { column, drag_through, holdings, open_paused, play_rounds, round_shown }
+import ./helpers/controls { play_rounds }
+import ./helpers/figures { column, holdings, round_shown }
+import ./helpers/opening { open_paused }
+import ./helpers/pointers { drag_through }
 
 with test_tabs
 

@@ -1,5 +1,8 @@
 import test_tabs { BrowserTab, css, role, wait }
-import ./helpers { drag_through, holdings, open_paused, play_rounds }
+import ./helpers/controls { play_rounds }
+import ./helpers/figures { holdings }
+import ./helpers/opening { open_paused }
+import ./helpers/pointers { drag_through }
 
 with test_tabs
 

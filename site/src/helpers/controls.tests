@@ -1,0 +1,20 @@
+// Steps that press the page's buttons.
+import test_tabs { BrowserTab, becomes_true, css, wait }
+import ./figures { round_shown }
+
+pub fn play_rounds(tab: BrowserTab, count: Int) {
+  goal = round_shown(tab) + count
+  for _ in 0..count { tab.click("Play one round") }
+  expect becomes_true(20s, () => round_shown(tab) == goal)
+}
+
+pub fn follow_richest(tab: BrowserTab, district: Str) {
+  tab.click("Districts")
+  tab.click(css(".standings tr:has(.district-{district}) button"))
+}
+
+pub fn give(tab: BrowserTab, letter: Str, shells: Str) {
+  tab.click(css(".cards [role=tab]", text: letter))
+  tab.click("Give {letter} {shells} shells")
+  wait(500ms)
+}
