@@ -1,6 +1,6 @@
 import test_tabs { css }
 import ./helpers/controls { play_rounds }
-import ./helpers/figures { column }
+import ./helpers/figures { column, number_in, shells_pointed_at }
 import ./helpers/opening { open_paused }
 import ./helpers/places { point_of }
 import ./helpers/pointers { point_at }
@@ -27,8 +27,7 @@ test "once bets have been made, pointing picks out a winner and says what they h
   tab = open_paused()
   play_rounds(tab, 3)
   point_at(tab, 312.0, 78.0)
-  shells = tab.texts(css(".readout strong"))[0].cut(' ').0.replace(",", "").to_int() else 0
-  expect 100 < shells <= (column(tab, 5)[1].replace(",", "").to_int() else 0)
+  expect 100 < shells_pointed_at(tab) <= number_in(column(tab, 5)[1])
 }
 
 test "the key says to zoom in only until the bets can be seen" {

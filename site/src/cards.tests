@@ -1,10 +1,10 @@
-import test_tabs { BrowserTab, becomes_true, css, open_blank_tab, wait }
-import ./helpers/controls { follow_richest, give, play_rounds }
+import test_tabs { BrowserTab, becomes_true, css, wait }
+import ./helpers/controls { follow_richest, give, play_rounds, show_card }
 import ./helpers/figures {
   balanced_figures, card, column, fairness, holdings, letters, new_account, number_in, round_shown,
 }
 import ./helpers/lands { azure_row }
-import ./helpers/opening { open_land, open_paused }
+import ./helpers/opening { open_land, open_paused, open_touch_screen }
 import ./helpers/places { is_on_screen }
 import ./helpers/pointers { click_member, drag_through }
 import ./rules/customs { Custom }
@@ -14,7 +14,7 @@ import ./rules/land { Land }
 with test_tabs
 
 fn card_of(tab: BrowserTab, letter: Str) -> List<Text> {
-  tab.click(css(".cards [role=tab]", text: letter))
+  show_card(tab, letter)
   card(tab)
 }
 
@@ -75,7 +75,7 @@ test "six stay followed through a seventh, an Undo and a start, and none through
   tab.click("Undo")
   expect tab.is_disabled("Undo") and letters(tab) == six
 
-  _ = card_of(tab, "C")
+  show_card(tab, "C")
   tab.click("Drop C")
   five: List<Text> = ["A", "B", "D", "E", "F"]
   homes = five.map(letter => card_of(tab, letter)[0])
@@ -160,11 +160,7 @@ test "on a laptop, a card and the fortune chart are beside the land, which keeps
 
 test "on a touch screen of a laptop's size, the card, the chart and the tosses fit too" {
   set_time_limit(2m)
-  tab = open_blank_tab()
-  tab.add_touch_screen()
-  tab.resize(1366, 768)
-  tab.set_frame_rate(4)
-  tab.visit("/")
+  tab = open_touch_screen(1366, 768, is_paused: false)
   tab.tap("Follow anyone")
   expect card(tab).size == 7
   for part in [".cards", ".fortunes", ".fairness"] { expect is_on_screen(tab, part, 1366.0, 768.0) }
@@ -172,11 +168,7 @@ test "on a touch screen of a laptop's size, the card, the chart and the tosses f
 
 test "on a phone, a tap on the land brings the card into view, and others give a gift and drop it" {
   set_time_limit(2m)
-  tab = open_blank_tab()
-  tab.add_touch_screen()
-  tab.resize(360, 740)
-  tab.set_frame_rate(4)
-  tab.visit("/")
+  tab = open_touch_screen(360, 740, is_paused: false)
   tab.tap("Follow")
   tab.tap(css("canvas"))
   expect card(tab)[0].starts_with("A lives in Pearl") and is_on_screen(tab, ".cards", 360.0, 740.0)
@@ -213,7 +205,7 @@ test "a gift shows at once in a paused game, and comes from wherever its receive
   expect card(tab) == ["B lives in Azure row 126, column 206"] + gifted("50", "0", "50", "100")
 
   // The Undo comes before the engine has heard of the paint or the gift.
-  _ = card_of(tab, "A")
+  show_card(tab, "A")
   tab.click("Amber")
   tab.type("Brush", "4")
   click_member(tab, "Paint", 0)

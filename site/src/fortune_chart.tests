@@ -1,5 +1,5 @@
 import test_tabs { BrowserTab, css, wait }
-import ./helpers/controls { follow_richest, give, play_rounds }
+import ./helpers/controls { follow_richest, give, play_rounds, show_card }
 import ./helpers/figures { balanced_figures, card, fairness, new_account }
 import ./helpers/lands { azure_row }
 import ./helpers/opening { open_land, open_paused }
@@ -99,7 +99,7 @@ test "the chart has a round as its last gift left it, though a best fortune stay
   expect line_of(tab, "a") == [(0.0, 200.0)] and line_of(tab, "b") == [(0.0, 90.0)]
   give(tab, "B", "100")
   for (letter, best) in [("A", 200), ("B", 190)] {
-    tab.click(css(".cards [role=tab]", text: letter))
+    show_card(tab, letter)
     expect balanced_figures(tab).shells == 190
       and card(tab)[5..]
         == ["Received 100 in gifts and gave 10.", "Best fortune: {best} shells, first at round 0."]

@@ -1,14 +1,12 @@
 import test_tabs { BrowserTab, becomes_true, css, role, wait }
 import ./helpers/controls { play_rounds }
-import ./helpers/figures { balanced_figures, card, holdings, letters, numbers_in }
+import ./helpers/figures { balanced_figures, card, districts, holdings, letters, numbers_in }
 import ./helpers/opening { open_paused }
 import ./helpers/places { point_of }
 import ./helpers/pointers { drag_through, point_at }
 import ./tools { Tool }
 
 with test_tabs
-
-fn districts(tab: BrowserTab) -> List<Text> { tab.texts(css(".standings .name strong")) }
 
 test "a tool works on what's under it after the land has been zoomed and dragged" {
   set_time_limit(2m)
@@ -20,7 +18,7 @@ test "a tool works on what's under it after the land has been zoomed and dragged
   drag_through(tab, [(380.0, 40.0), (300.0, 80.0), (180.0, 134.0)])
   tab.click("Fill")
   drag_through(tab, [(200.0, 125.0)])
-  expect becomes_true(10s, () => districts(tab) == ["Pearl", "Jade", "Iris", "Amber"])
+  expect districts(tab) == ["Pearl", "Jade", "Iris", "Amber"]
 }
 
 test "a pinch zooms, and leaves no paint where the first finger landed" {
@@ -31,13 +29,11 @@ test "a pinch zooms, and leaves no paint where the first finger landed" {
   (x, y) = point_of(tab, 200.0, 125.0)
   tab.finger_down(css("canvas"), x, y)
   tab.finger_move(css("canvas"), x - 10.0, y)
-  wait(1s)
   expect not districts(tab).has("Azure")
   tab.finger_down(css("canvas"), x + 40.0, y, finger: 2)
   tab.finger_move(css("canvas"), x + 160.0, y, finger: 2)
   tab.finger_up(2)
   tab.finger_up()
-  wait(1s)
   expect not districts(tab).has("Azure")
   expect tab.is_enabled("Zoom out") and tab.is_disabled("Undo")
 }
@@ -77,11 +73,10 @@ test "whatever interrupts a long stroke, all of it stays, and one Undo takes it 
   wait(1s)
   drawn = holdings(tab, ["azure"])
   interrupt(tab, each(:second_finger, :canceled_touch, :wheel, :other_tool, :help))
-  wait(1s)
   expect districts(tab).has("Azure") and holdings(tab, ["azure"]) == drawn
   expect tab.stored(:local, "shelf") is not none
   tab.click("Undo")
-  expect becomes_true(10s, () => not districts(tab).has("Azure")) and tab.is_disabled("Undo")
+  expect not districts(tab).has("Azure") and tab.is_disabled("Undo")
 }
 
 // Presses Tab until the land has the focus.

@@ -1,7 +1,7 @@
-import test_tabs { BrowserTab, becomes_true, css, open_blank_tab, open_tab, wait }
+import test_tabs { BrowserTab, becomes_true, css, open_tab, wait }
 import ./helpers/controls { play_rounds }
-import ./helpers/figures { column, round_shown }
-import ./helpers/opening { open_paused }
+import ./helpers/figures { column, number_in, round_shown }
+import ./helpers/opening { open_paused, open_touch_screen }
 import ./helpers/pointers { drag_through }
 
 with test_tabs
@@ -72,9 +72,7 @@ test "a district's history ends at the index in the table, or stops when it's pa
 
 // The rounds at the two ends of the chart of the Gini index.
 fn rounds_charted(tab: BrowserTab) -> List<Int> {
-  tab.texts(css(".history text[y='95']")).map(
-    text => text.replace("Round ", "").replace(",", "").to_int() else panic("{text} isn't a round")
-  )
+  tab.texts(css(".history text[y='95']")).map(text => number_in(text.replace("Round ", "")))
 }
 
 // The lines of the districts in "Five customs".
@@ -140,10 +138,7 @@ test "whatever starts everyone equal clears both views, whichever is showing" {
 
 test "the keyboard and a finger switch views too, and the land stays where it is" {
   set_time_limit(2m)
-  tab = open_blank_tab()
-  tab.add_touch_screen()
-  tab.set_frame_rate(4)
-  tab.visit("/")
+  tab = open_touch_screen(1280, 800, is_paused: false)
   tab.click("Zoom in")
   name = tab.bounding_box(css(".caption.district-jade"))
   tab.press_in("Whole game", "arrowright")

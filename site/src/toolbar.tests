@@ -1,14 +1,10 @@
 import test_tabs { BrowserTab, becomes_true, css }
 import ./helpers/controls { play_rounds }
-import ./helpers/figures { column, holdings, round_shown }
+import ./helpers/figures { column, districts, holdings, number_in, round_shown }
 import ./helpers/opening { open_paused }
 import ./helpers/pointers { drag_through }
 
 with test_tabs
-
-fn has_districts(tab: BrowserTab, names: [Text]) -> Bool {
-  becomes_true(10s, () => tab.texts(css(".standings .name strong")) == names)
-}
 
 test "a painted district joins the game and keeps the custom that it's given, until it's undone" {
   set_time_limit(2m)
@@ -17,7 +13,7 @@ test "a painted district joins the game and keeps the custom that it's given, un
   expect tab.is_disabled("Undo")
   tab.click("Azure")
   drag_through(tab, [(100.0, 100.0), (200.0, 100.0)])
-  expect has_districts(tab, ["Pearl", "Azure"])
+  expect districts(tab) == ["Pearl", "Azure"]
 
   tab.type("Custom", "Shared pot")
   tab.type("Amount", "100")
@@ -28,7 +24,7 @@ test "a painted district joins the game and keeps the custom that it's given, un
   expect column(tab, 2)[0] > "0.10" and column(tab, 2)[1] == "0.00"
 
   tab.click("Undo")
-  expect has_districts(tab, ["Pearl"])
+  expect districts(tab) == ["Pearl"]
   expect tab.value("Amount") == "100"
   expect tab.texts(css(".tally span"))[1] == "10,000,000 shells"
 }
@@ -39,7 +35,7 @@ test "a fill takes over a whole town" {
   tab.press("f")
   tab.press("6")
   drag_through(tab, [(312.0, 78.0)])
-  expect has_districts(tab, ["Pearl", "Jade", "Iris", "Amber", "Azure"])
+  expect districts(tab) == ["Pearl", "Jade", "Iris", "Amber", "Azure"]
 }
 
 test "a fill takes only the town that was pressed, even if the pointer slips out and rests" {
@@ -50,7 +46,7 @@ test "a fill takes only the town that was pressed, even if the pointer slips out
 
   // A pen or a finger reports a move of no length whenever its pressure changes.
   drag_through(tab, [(312.0, 78.0), (200.0, 125.0), (200.0, 125.0)])
-  expect has_districts(tab, ["Pearl", "Jade", "Iris", "Amber", "Azure"])
+  expect districts(tab) == ["Pearl", "Jade", "Iris", "Amber", "Azure"]
 }
 
 test "the shortest reach leaves no great fortunes" {
@@ -59,7 +55,7 @@ test "the shortest reach leaves no great fortunes" {
   tab.type("Reach", "1")
   tab.click("Fast")
   expect becomes_true(30s, () => round_shown(tab) > 60)
-  expect (column(tab, 5)[1].replace(",", "").to_int() else 0) is 500..=5_000
+  expect number_in(column(tab, 5)[1]) is 500..=5_000
 }
 
 test "the longest reach leaves fewer than one in a thousand with any shells" {
@@ -124,11 +120,11 @@ test "strokes that were undone by mistake can be redone" {
   tab.click("Azure")
   drag_through(tab, [(300.0, 125.0)])
   for _ in 0..2 { tab.click("Undo") }
-  expect has_districts(tab, ["Pearl"])
+  expect districts(tab) == ["Pearl"]
   tab.press("control+shift+z")
-  expect has_districts(tab, ["Pearl", "Jade"])
+  expect districts(tab) == ["Pearl", "Jade"]
   tab.click("Redo")
-  expect has_districts(tab, ["Pearl", "Jade", "Azure"]) and tab.is_disabled("Redo")
+  expect districts(tab) == ["Pearl", "Jade", "Azure"] and tab.is_disabled("Redo")
 }
 
 test "a new lesson can't be undone into the last one's land" {

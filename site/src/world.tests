@@ -1,15 +1,10 @@
 import test_tabs { BrowserTab, css, role, wait }
-import ./helpers/controls { play_rounds }
-import ./helpers/figures { holdings }
+import ./helpers/controls { pause_at_start, play_rounds }
+import ./helpers/figures { districts, holdings }
 import ./helpers/opening { open_paused }
 import ./helpers/pointers { drag_through }
 
 with test_tabs
-
-fn districts(tab: BrowserTab) -> List<Text> {
-  wait(1s)
-  tab.texts(css(".standings .name strong"))
-}
 
 test "what's painted is still there after a look at another lesson, and after a reload" {
   set_time_limit(2m)
@@ -36,8 +31,7 @@ fn come_back(tab: BrowserTab, departure: Departure) -> BrowserTab {
     }
     :reload => {
       tab.reload()
-      tab.click("Pause")
-      tab.click("Start equal")
+      pause_at_start(tab)
     }
     :next_day => {
       tab.close()

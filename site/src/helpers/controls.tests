@@ -2,6 +2,11 @@
 import test_tabs { BrowserTab, becomes_true, css, wait }
 import ./figures { round_shown }
 
+pub fn pause_at_start(tab: BrowserTab) {
+  tab.click("Pause")
+  tab.click("Start equal")
+}
+
 pub fn play_rounds(tab: BrowserTab, count: Int) {
   goal = round_shown(tab) + count
   for _ in 0..count { tab.click("Play one round") }
@@ -13,8 +18,10 @@ pub fn follow_richest(tab: BrowserTab, district: Str) {
   tab.click(css(".standings tr:has(.district-{district}) button"))
 }
 
+pub fn show_card(tab: BrowserTab, letter: Str) { tab.click(css(".cards [role=tab]", text: letter)) }
+
 pub fn give(tab: BrowserTab, letter: Str, shells: Str) {
-  tab.click(css(".cards [role=tab]", text: letter))
+  show_card(tab, letter)
   tab.click("Give {letter} {shells} shells")
   wait(500ms)
 }

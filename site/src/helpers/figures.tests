@@ -1,20 +1,27 @@
 // What the page says, in its header, its tables and its cards.
-import test_tabs { BrowserTab, becomes_true, css }
+import test_tabs { BrowserTab, becomes_true, css, wait }
 
-pub fn number_in(text: Str) -> Int {
-  text.replace(",", "").to_int() else panic("{text} isn't a number")
-}
+// A whole number as the page writes it, such as "1,200".
+fn as_number(word: Str) -> Int? { word.replace(",", "").to_int() }
+
+pub fn number_in(text: Str) -> Int { as_number(text) else panic("{text} isn't a number") }
 
 // The whole numbers among some words.
 pub fn numbers_in(text: Str) -> List<Int> {
-  text.split(' ')
-    .list()
-    .filter_map(word => (word.strip_suffix(".") else word).replace(",", "").to_int())
+  text.split(' ').list().filter_map(word => as_number(word.strip_suffix(".") else word))
 }
 
-pub fn round_shown(tab: BrowserTab) -> Int {
-  tab.texts(css(".tally strong"))[0].replace(",", "").to_int()
-    else panic("the round isn't a number")
+pub fn round_shown(tab: BrowserTab) -> Int { number_in(tab.texts(css(".tally strong"))[0]) }
+
+// What the readout says that the neighbor under the pointer has.
+pub fn shells_pointed_at(tab: BrowserTab) -> Int {
+  number_in(tab.texts(css(".readout strong"))[0].cut(' ').0)
+}
+
+// The districts that anyone lives in, once there has been time to count them.
+pub fn districts(tab: BrowserTab) -> List<Text> {
+  wait(1s)
+  tab.texts(css(".standings .name strong"))
 }
 
 // A column of the table of districts, counting from 1.

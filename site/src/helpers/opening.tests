@@ -1,6 +1,7 @@
 // The ways to open the page.
 import json
 import test_tabs { BrowserTab, open_blank_tab, wait }
+import ./controls { pause_at_start }
 import ../rules/land { Land }
 import ../rules/sketch { Sketch }
 
@@ -9,20 +10,23 @@ pub fn open_paused() -> BrowserTab {
   tab = open_blank_tab()
   tab.set_frame_rate(4)
   tab.visit("/")
-  tab.click("Pause")
-  tab.click("Start equal")
+  pause_at_start(tab)
   tab
 }
 
 // The same, on a touch screen.
-pub fn open_touch_screen(width: Int, height: Int, browser: Str = "tab") -> BrowserTab {
+pub fn open_touch_screen(
+  width: Int,
+  height: Int,
+  browser: Str = "tab",
+  is_paused: Bool = true,
+) -> BrowserTab {
   tab = open_blank_tab(browser: browser)
   tab.add_touch_screen()
   tab.resize(width, height)
   tab.set_frame_rate(4)
   tab.visit("/")
-  tab.click("Pause")
-  tab.click("Start equal")
+  if is_paused { pause_at_start(tab) }
   tab
 }
 
@@ -48,8 +52,7 @@ pub fn visit_land(tab: BrowserTab, land: Land) {
   shelf = "\{\"lands\":[[\"open_field\",{json.encode(Sketch.of(land))}]],\"lesson\":\"open_field\"}"
   tab.store(:local, "shelf", shelf, is_heard: false)
   tab.reload()
-  tab.click("Pause")
-  tab.click("Start equal")
+  pause_at_start(tab)
 
   // The engine takes three frames to begin a game.
   wait(1s)

@@ -1,5 +1,6 @@
 // What a mouse or a finger does on the land.
 import test_tabs { BrowserTab, css }
+import ./figures { shells_pointed_at }
 import ./places { point_of }
 
 pub fn point_at(tab: BrowserTab, x: F64, y: F64) {
@@ -32,8 +33,7 @@ pub fn richest_around(tab: BrowserTab, x: F64, y: F64) -> (F64, F64) {
   var most = 0, found = (0.0, 0.0)
   for k in 0..64 {
     point_at(tab, x + (F64(k % 8) - 3.5) * 6.5, y + (F64(k / 8) - 3.5) * 6.5)
-    shells = tab.texts(css(".readout strong"))[0].cut(' ').0.replace(",", "").to_int()
-      else panic("no number")
+    shells = shells_pointed_at(tab)
     if shells <= most { continue }
     ring = tab.bounding_box(css(".ring.picked"))
     (most, found) =
