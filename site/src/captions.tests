@@ -1,6 +1,6 @@
 import test_tabs { css }
 import ./helpers/controls { play_rounds }
-import ./helpers/figures { column, number_in, shells_pointed_at }
+import ./helpers/figures { figure, number_in, shells_pointed_at }
 import ./helpers/opening { open_paused }
 import ./helpers/places { point_of }
 import ./helpers/pointers { point_at }
@@ -27,7 +27,7 @@ test "once bets have been made, pointing picks out a winner and says what they h
   tab = open_paused()
   play_rounds(tab, 3)
   point_at(tab, 312.0, 78.0)
-  expect 100 < shells_pointed_at(tab) <= number_in(column(tab, 5)[1])
+  expect 100 < shells_pointed_at(tab) <= number_in(figure(tab, "Coral", "Richest"))
 }
 
 test "the key says to zoom in only until the bets can be seen" {

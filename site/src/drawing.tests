@@ -1,7 +1,7 @@
 import clock { FakeRandom }
 import test_tabs { BrowserTab, becomes_true, css, wait }
 import ./helpers/controls { follow_richest, play_rounds }
-import ./helpers/figures { card, column, fairness, holdings, round_shown }
+import ./helpers/figures { card, column, figure, holdings, round_shown }
 import ./helpers/opening { open_touch_screen }
 import ./helpers/places { point_of }
 import ./tools { Tool }
@@ -32,7 +32,7 @@ test "a pinch on the richest person takes no dues from them, with Paint or Fill"
   expect becomes_true(60s, () => round_shown(tab) > 900)
   tab.click("Steady")
   tab.set_frame_rate(30)
-  broke = column(tab, 3)
+  broke = column(tab, "Broke")
   follow_richest(tab, "pearl")
   (pin, land) = (tab.bounding_box(css(".pin .point")), tab.bounding_box(css("canvas")))
   for tool in ["Paint", "Fill"] {
@@ -40,9 +40,10 @@ test "a pinch on the richest person takes no dues from them, with Paint or Fill"
     for delay in [50ms, 1s] { pinch(tab, (pin.x - land.x, pin.y - land.y), delay) }
   }
 
-  expect card(tab)[4] == "Paid 0 in dues and received 0 in shares." and fairness(tab, 2)[2] == "0"
+  expect card(tab).account.pots == "Paid 0 in dues and received 0 in shares."
+  expect figure(tab, "Jade", "Unequal tosses") == "0"
   tab.click("Districts")
-  expect column(tab, 3) >= broke and tab.attribute(css(".history .district-jade"), "d") == ""
+  expect column(tab, "Broke") >= broke and tab.attribute(css(".history .district-jade"), "d") == ""
   expect tab.is_disabled("Undo")
 }
 

@@ -1,6 +1,6 @@
 import test_tabs { css, wait }
 import ./helpers/controls { play_rounds }
-import ./helpers/figures { fairness, number_in }
+import ./helpers/figures { column, number_in }
 import ./helpers/opening { open_paused }
 import ./helpers/pointers { drag_through }
 import ./rules/tallies { Tally, no_tosses }
@@ -22,11 +22,14 @@ test "the tallies start as dashes, outlast a district that's painted away, and a
   set_time_limit(2m)
   tab = open_paused()
   tab.click("People and tosses")
-  expect fairness(tab, 1) == ["Pearl", "Coral", "Jade", "Iris", "Amber", "Azure", "Whole land"]
-  expect fairness(tab, 2) == List.filled(7, "0") and fairness(tab, 3) == List.filled(7, "—")
+  expect column(tab, "District")
+    == ["Pearl", "Coral", "Jade", "Iris", "Amber", "Azure", "Whole land"]
+  expect column(tab, "Unequal tosses") == List.filled(7, "0")
+    and column(tab, "The poorer won") == List.filled(7, "—")
 
   play_rounds(tab, 5)
-  (counts, shares) = (fairness(tab, 2).map(text => number_in(text)), fairness(tab, 3))
+  (counts, shares) =
+    (column(tab, "Unequal tosses").map(text => number_in(text)), column(tab, "The poorer won"))
   expect counts[..5].all(count => count > 5_000) and counts[6] == counts[..6].sum()
   expect 300_000 < counts[6] < 500_000 and "49.5%" <= shares[6] <= "50.5%" and shares[5] == "—"
 
@@ -34,13 +37,15 @@ test "the tallies start as dashes, outlast a district that's painted away, and a
   tab.click("Fill")
   drag_through(tab, [(312.0, 78.0)])
   wait(1s)
-  expect fairness(tab, 2).map(text => number_in(text)) == counts and fairness(tab, 3) == shares
+  expect column(tab, "Unequal tosses").map(text => number_in(text)) == counts
+    and column(tab, "The poorer won") == shares
   play_rounds(tab, 2)
-  later = fairness(tab, 2).map(text => number_in(text))
+  later = column(tab, "Unequal tosses").map(text => number_in(text))
   expect later[1] == counts[1] and later[2] > counts[2] and later[6] == later[..6].sum()
 
   tab.click("Start equal")
-  expect fairness(tab, 2) == List.filled(7, "0") and fairness(tab, 3) == List.filled(7, "—")
+  expect column(tab, "Unequal tosses") == List.filled(7, "0")
+    and column(tab, "The poorer won") == List.filled(7, "—")
 }
 
 test "the Lorenz curves are one press away, and the Gini chart keeps its view meanwhile" {

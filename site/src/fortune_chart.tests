@@ -1,6 +1,6 @@
 import test_tabs { BrowserTab, css, wait }
 import ./helpers/controls { follow_richest, give, play_rounds, show_card }
-import ./helpers/figures { balanced_figures, card, fairness, new_account }
+import ./helpers/figures { balanced_figures, card, column, new_account }
 import ./helpers/lands { azure_row }
 import ./helpers/opening { open_land, open_paused }
 import ./helpers/pointers { click_member }
@@ -42,7 +42,7 @@ test "each line begins when its person was picked, has what their card said, and
   tab.type("Lesson", "An open field")
   play_rounds(tab, 3)
   follow_richest(tab, "pearl")
-  expect rounds_charted(tab) == ["Round 3", "3"] and card(tab)[0].starts_with("A")
+  expect rounds_charted(tab) == ["Round 3", "3"] and card(tab).home.starts_with("A")
   var said = [balanced_figures(tab).shells].map(shells => F64(shells))
   for _ in 0..4 {
     play_rounds(tab, 1)
@@ -84,7 +84,7 @@ test "picking, dropping and starting again in full flight leave nothing of the l
   tab.click("Play one round")
   tab.click("Start equal")
   wait(1s)
-  expect card(tab)[1..] == new_account and fairness(tab, 2) == List.filled(7, "0")
+  expect card(tab).account == new_account and column(tab, "Unequal tosses") == List.filled(7, "0")
   play_rounds(tab, 2)
   for letter in ["a", "b"] {
     expect line_of(tab, letter).map(point => point.0) == [0.0, 125.0, 250.0]
@@ -101,8 +101,8 @@ test "the chart has a round as its last gift left it, though a best fortune stay
   for (letter, best) in [("A", 200), ("B", 190)] {
     show_card(tab, letter)
     expect balanced_figures(tab).shells == 190
-      and card(tab)[5..]
-        == ["Received 100 in gifts and gave 10.", "Best fortune: {best} shells, first at round 0."]
+    expect card(tab).account.gifts == "Received 100 in gifts and gave 10."
+    expect card(tab).account.best == "Best fortune: {best} shells, first at round 0."
   }
 
   // That's the height of 190, to a tenth of a pixel.
@@ -111,7 +111,7 @@ test "the chart has a round as its last gift left it, though a best fortune stay
   }
 
   click_member(tab, "Follow", 10)
-  expect card(tab)[1].starts_with("80 shells at round 0")
+  expect card(tab).account.fortune.starts_with("80 shells at round 0")
 }
 
 // Azure's pot of 100% undoes the gift in the very next round.

@@ -14,10 +14,10 @@ test "a paused game only moves a round at a time, and can be started equal again
   tab.press("n")
   expect becomes_true(10s, () => round_shown(tab) == 3)
   wait(2s)
-  expect round_shown(tab) == 3 and not column(tab, 2).has("0.00")
+  expect round_shown(tab) == 3 and not column(tab, "Gini").has("0.00")
 
   tab.click("Start equal")
-  expect round_shown(tab) == 0 and column(tab, 2).all(gini => gini == "0.00")
+  expect round_shown(tab) == 0 and column(tab, "Gini").all(gini => gini == "0.00")
 }
 
 test "a game that's started again in full flight leaves nothing of the last one" {
@@ -28,14 +28,14 @@ test "a game that's started again in full flight leaves nothing of the last one"
   tab.click("Play one round")
   tab.click("Start equal")
   wait(1s)
-  expect round_shown(tab) == 0 and column(tab, 5).all(richest => richest == "100")
+  expect round_shown(tab) == 0 and column(tab, "Richest").all(richest => richest == "100")
   play_rounds(tab, 1)
 }
 
 // What the report says of every district's fortunes, five rounds from now.
 fn fortunes_ahead(tab: BrowserTab) -> List<Text> {
   play_rounds(tab, 5)
-  column(tab, 5) + holdings(tab, ["pearl", "coral", "jade", "iris", "amber"])
+  column(tab, "Richest") + holdings(tab, ["pearl", "coral", "jade", "iris", "amber"])
 }
 
 test "each start is a new game, in which other people get rich" {
@@ -68,14 +68,14 @@ test "a lesson brings its own land and its own question" {
   play_rounds(tab, 1)
   tab.type("Lesson", "How large a pot?")
   expect round_shown(tab) == 0
-  expect column(tab, 1)
+  expect column(tab, "District")
     == ["Pearl Stakes of 20%", "Coral Pot of 1%", "Jade Pot of 3%", "Iris Pot of 10%"]
   expect tab.attribute(css(".standings .district-jade"), "data-tip")
     == "2,500,000 shells among 25,000 neighbors"
   expect tab.has_text(css(".question"), "How much sharing is enough?")
 
   play_rounds(tab, 8)
-  ginis = column(tab, 2)
+  ginis = column(tab, "Gini")
   expect ginis[0] > ginis[2] > ginis[3]
 }
 
@@ -87,7 +87,7 @@ test "the bolder a strip's stakes, the sooner it grows unequal" {
 
   // After ten bets each, fortunes spread by about the stake times three, and a bell curve's Gini
   // index is 0.56 of its spread. It's less for bold stakes, which follow the poorer partner.
-  [five, ten, twenty, fifty] = column(tab, 2) else panic("there are four strips")
+  [five, ten, twenty, fifty] = column(tab, "Gini") else panic("there are four strips")
   expect "0.07" <= five <= "0.09" and "0.14" <= ten <= "0.18"
   expect "0.25" <= twenty <= "0.33" and "0.50" <= fifty
 }

@@ -208,7 +208,7 @@ test "the Follow tool picks the neighbor whom the readout names, and leaves the 
   }
 
   home = if device == :keyboard { "in Pearl" } else { "in Coral" }
-  expect card(tab)[0].contains(home) and readout.contains(home)
+  expect card(tab).home.contains(home) and readout.contains(home)
   expect [balanced_figures(tab).shells] == numbers_in(readout)
   point = tab.bounding_box(css(".pin .point"))
   expect (point.x + point.width / 2.0 - ring.x - ring.width / 2.0).abs() < 0.5

@@ -45,7 +45,7 @@ test "a double click gives two gifts, but drops only one person" {
   tab.type("Lesson", "An open field")
   for _ in 0..3 { tab.click("Follow anyone") }
   click_twice(tab, "Give C 100 shells")
-  expect card(tab)[5] == "Received 200 in gifts and gave 0."
+  expect card(tab).account.gifts == "Received 200 in gifts and gave 0."
   click_twice(tab, "Drop C")
   expect letters(tab) == ["A", "B"] and tab.count(css(".life")) == 2
   tab.click("Drop A")
@@ -115,7 +115,7 @@ test "a double tap with Follow anywhere on the land follows one person, and that
     wait(150ms)
     tap_at(tab, (x + 6.0, land.y + y))
     wait(1s)
-    expect letters(tab) == ["A"] and card(tab)[5] == "Received 0 in gifts and gave 0."
+    expect letters(tab) == ["A"] and card(tab).account.gifts == "Received 0 in gifts and gave 0."
     for control in ["Drop A", "Districts"] { tab.tap(control) }
     tab.scroll_by(css(".toolbar"), 0.0, -2000.0)
     wait(1s)
@@ -134,7 +134,7 @@ test "quick taps on a button that stays the same each count, and so do those on 
   }
 
   wait(1s)
-  expect round_shown(tab) == 2 and card(tab)[5] == "Received 2,200 in gifts and gave 0."
+  expect round_shown(tab) == 2 and card(tab).account.gifts == "Received 2,200 in gifts and gave 0."
 }
 
 test "after a click that's ignored, a key works at once, and a click after half a second" {

@@ -1,6 +1,6 @@
 import test_tabs { BrowserTab, becomes_true, css, open_tab, wait }
 import ./helpers/controls { play_rounds }
-import ./helpers/figures { column, number_in, round_shown }
+import ./helpers/figures { column, figure, number_in, round_shown }
 import ./helpers/opening { open_paused, open_touch_screen }
 import ./helpers/pointers { drag_through }
 
@@ -10,24 +10,24 @@ test "the report starts equal, and then follows each district's own fortunes" {
   set_time_limit(2m)
   tab = open_tab("/")
   tab.set_frame_rate(4)
-  expect column(tab, 1) == [
+  expect column(tab, "District") == [
     "Pearl Stakes of 20%",
     "Coral All in",
     "Jade Pot of 3%",
     "Iris Jubilee",
     "Amber Stakes of 5 shells",
   ]
-  expect column(tab, 2) == ["0.00", "0.00", "0.00", "0.00", "0.00"]
-  expect column(tab, 3) == ["0%", "0%", "0%", "0%", "0%"]
-  expect column(tab, 4) == ["1%", "1%", "1%", "1%", "1%"]
-  expect column(tab, 5) == ["100", "100", "100", "100", "100"]
+  expect column(tab, "Gini") == ["0.00", "0.00", "0.00", "0.00", "0.00"]
+  expect column(tab, "Broke") == ["0%", "0%", "0%", "0%", "0%"]
+  expect column(tab, "Top 1%") == ["1%", "1%", "1%", "1%", "1%"]
+  expect column(tab, "Richest") == ["100", "100", "100", "100", "100"]
   expect tab.texts(css(".tally span")) == ["Round 0", "10,000,000 shells"]
 
   expect becomes_true(10s, () => round_shown(tab) >= 40)
   expect tab.texts(css(".tally span"))[1] == "10,000,000 shells"
-  [pearl, coral, jade, _, amber] = column(tab, 2) else panic("there are five districts")
+  [pearl, coral, jade, _, amber] = column(tab, "Gini") else panic("there are five districts")
   expect amber < jade < pearl < "0.9" < coral
-  expect column(tab, 3)[1].starts_with("9") and column(tab, 3)[2] == "0%"
+  expect figure(tab, "Coral", "Broke").starts_with("9") and figure(tab, "Jade", "Broke") == "0%"
 
   // Halfway along, Coral's curve is still on the floor, and Jade's has left it.
   expect (tab.attribute(css(".lorenz .district-coral"), "points") else "").contains(" 150.0,210.0 ")
@@ -62,7 +62,7 @@ test "a district's history ends at the index in the table, or stops when it's pa
   play_rounds(tab, 2)
   for row, district in ["pearl", "jade", "iris", "amber"] {
     (x, y) = end_of_history(tab, district) else panic("no line")
-    gini = column(tab, 2)[row].to_float() else panic("no index")
+    gini = column(tab, "Gini")[row].to_float() else panic("no index")
     expect x == 300.0 and (1.0 - y / 80.0 - gini).abs() < 0.006
   }
 

@@ -1,7 +1,7 @@
 import test_tabs { BrowserTab, TestColor, becomes_true, css, wait }
 import ./helpers/colors { color_of, draw, is_gold, is_meadow, is_sea }
 import ./helpers/controls { give, play_rounds }
-import ./helpers/figures { card, column, fairness, round_shown }
+import ./helpers/figures { card, column, round_shown }
 import ./helpers/lands { azure_row, near_middle }
 import ./helpers/opening { open_world, visit_land }
 import ./helpers/places { point_of }
@@ -39,7 +39,7 @@ fn percent_sea(colors: [TestColor]) -> Int { colors.count(is_sea) * 100 / colors
 
 // What the table says of each district.
 fn percents_broke(tab: BrowserTab) -> List<F64> {
-  column(tab, 3).map(
+  column(tab, "Broke").map(
     text => text.replace("%", "").replace("<", "").replace(">", "").to_float()
       else panic("{text} isn't a share")
   )
@@ -170,7 +170,7 @@ test "a gift from a district that's in pieces, with a wall through it, raises a 
   expect colors_in(tab, 200.5, 125.5, 8.0).any(is_gold) and round_shown(tab) == 0
 
   tab.click("Districts")
-  expect column(tab, 5) == ["100", "10,100"] and column(tab, 2) == ["0.00", "0.50"]
+  expect column(tab, "Richest") == ["100", "10,100"] and column(tab, "Gini") == ["0.00", "0.50"]
 
   // These are beyond the wall, and in the far piece.
   for (x, y) in [(206.5, 130.5), (55.0, 30.0)] { expect shells_at(tab, x, y) == "50 shells" }
@@ -190,12 +190,13 @@ test "someone who's broke is land again after a gift, and the tosses stay as the
   across = List.filled_by(10, k => is_sea(color_of(tab, 200.5 + F64(k), 125.5))).find(true)
     else panic("nobody there is broke")
   click_member(tab, "Follow", across)
-  expect card(tab)[1].starts_with("0 shells")
-  tosses = fairness(tab, 2) + fairness(tab, 3)
+  expect card(tab).account.fortune.starts_with("0 shells")
+  tosses = column(tab, "Unequal tosses") + column(tab, "The poorer won")
 
   give(tab, "A", "100")
   wait(2s)
   draw(tab)
   expect not is_sea(color_of(tab, 200.5 + F64(across), 125.5))
-  expect card(tab)[1].starts_with("100 shells") and fairness(tab, 2) + fairness(tab, 3) == tosses
+  expect card(tab).account.fortune.starts_with("100 shells")
+    and column(tab, "Unequal tosses") + column(tab, "The poorer won") == tosses
 }

@@ -1,6 +1,6 @@
 import test_tabs { BrowserTab, becomes_true, css }
 import ./helpers/controls { play_rounds }
-import ./helpers/figures { column, districts, holdings, number_in, round_shown }
+import ./helpers/figures { column, districts, figure, holdings, number_in, round_shown }
 import ./helpers/opening { open_paused }
 import ./helpers/pointers { drag_through }
 
@@ -21,7 +21,7 @@ test "a painted district joins the game and keeps the custom that it's given, un
     "In Azure, they stake 20%, and after each round pay 100% into a shared pot. Dues are rounded down to whole shells.",
   ]
   play_rounds(tab, 3)
-  expect column(tab, 2)[0] > "0.10" and column(tab, 2)[1] == "0.00"
+  expect figure(tab, "Pearl", "Gini") > "0.10" and figure(tab, "Azure", "Gini") == "0.00"
 
   tab.click("Undo")
   expect districts(tab) == ["Pearl"]
@@ -55,7 +55,7 @@ test "the shortest reach leaves no great fortunes" {
   tab.type("Reach", "1")
   tab.click("Fast")
   expect becomes_true(30s, () => round_shown(tab) > 60)
-  expect number_in(column(tab, 5)[1]) is 500..=5_000
+  expect number_in(figure(tab, "Coral", "Richest")) is 500..=5_000
 }
 
 test "the longest reach leaves fewer than one in a thousand with any shells" {
@@ -70,7 +70,7 @@ test "the longest reach leaves fewer than one in a thousand with any shells" {
 
   // After 120 rounds, about 80 people are left. With a reach of 20 it's about 220.
   expect becomes_true(30s, () => round_shown(tab) > 150)
-  expect column(tab, 3) == [">99.9%"]
+  expect column(tab, "Broke") == [">99.9%"]
 }
 
 const strips: List<Text> = ["pearl", "coral", "jade", "iris"]

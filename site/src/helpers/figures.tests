@@ -24,14 +24,17 @@ pub fn districts(tab: BrowserTab) -> List<Text> {
   tab.texts(css(".standings .name strong"))
 }
 
-// A column of the table of districts, counting from 1.
-pub fn column(tab: BrowserTab, number: Int) -> List<Text> {
-  tab.texts(css(".standings tbody td:nth-child({number})"))
+// A column of the table that's showing, which is that of the districts or that of the tosses.
+pub fn column(tab: BrowserTab, heading: Str) -> List<Text> {
+  index = tab.texts(css("aside th")).find(heading) else panic("no column is headed {heading}")
+  tab.texts(css("aside tbody td:nth-child({index + 1})"))
 }
 
-// A column of "Were the tosses fair?", whose last row is the whole land's.
-pub fn fairness(tab: BrowserTab, number: Int) -> List<Text> {
-  tab.texts(css(".fairness tbody td:nth-child({number})"))
+// One figure of that table, as in `figure(tab, "Jade", "Gini")`.
+pub fn figure(tab: BrowserTab, row: Str, heading: Str) -> Text {
+  index = column(tab, "District").find_where(name => name.starts_with(row))
+    else panic("there's no row for {row}")
+  column(tab, heading)[index]
 }
 
 // What the table says that each of these districts holds, such as "900 shells among 9 neighbors".
@@ -43,20 +46,34 @@ pub fn holdings(tab: BrowserTab, districts: [Text]) -> List<Text> {
 
 pub fn letters(tab: BrowserTab) -> List<Text> { tab.texts(css(".cards [role=tab]")) }
 
-// The lines of the card that's showing, once its figures have come.
-pub fn card(tab: BrowserTab) -> List<Text> {
-  expect becomes_true(2s, () => not tab.has_text(css(".cards"), "Counting"))
-  tab.texts(css(".cards h2, .cards [role=tabpanel] p"))
+// The lines of a card: its heading, and then those of the account.
+pub data CardText { home: Text, account: AccountText }
+
+pub data AccountText {
+  fortune: Text,
+  tosses: Text,
+  bets: Text,
+  pots: Text,
+  gifts: Text,
+  best: Text,
 }
 
-pub const new_account: List<Text> = [
-  "100 shells at round 0, from 100 at the start",
-  "Won 0 tosses and lost 0. Share won: —",
-  "Won 0 shells in bets and lost 0.",
-  "Paid 0 in dues and received 0 in shares.",
-  "Received 0 in gifts and gave 0.",
-  "Best fortune: 100 shells, first at round 0.",
-]
+// The card that's showing, once its figures have come.
+pub fn card(tab: BrowserTab) -> CardText {
+  expect becomes_true(2s, () => not tab.has_text(css(".cards"), "Counting"))
+  [home, fortune, tosses, bets, pots, gifts, best] =
+    tab.texts(css(".cards h2, .cards [role=tabpanel] p")) else panic("that isn't a card")
+  CardText { home, account: AccountText { fortune, tosses, bets, pots, gifts, best } }
+}
+
+pub const new_account = AccountText {
+  fortune: "100 shells at round 0, from 100 at the start",
+  tosses: "Won 0 tosses and lost 0. Share won: —",
+  bets: "Won 0 shells in bets and lost 0.",
+  pots: "Paid 0 in dues and received 0 in shares.",
+  gifts: "Received 0 in gifts and gave 0.",
+  best: "Best fortune: 100 shells, first at round 0.",
+}
 
 // What the card that's showing says, which has to balance.
 pub data Figures { shells: Int, round: Int, won: Int, lost: Int, shares: Int }
