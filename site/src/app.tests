@@ -1,6 +1,6 @@
 import test_tabs { BrowserTab, TestColor, becomes_true, css, open_tab, wait }
 import ./helpers/colors {
-  color_of, colors_across, colors_around, draw, is_gold, is_meadow, is_sea, is_stone,
+  color_of, colors_across, colors_in, draw, is_gold, is_meadow, is_stone, percent_sea,
 }
 import ./helpers/figures { round_shown }
 import ./helpers/opening { open_paused, open_world }
@@ -13,14 +13,14 @@ test "a green plain turns into golden peaks in a sea, except where a pot is shar
   set_time_limit(8m)
   tab = open_world()
   draw(tab)
-  expect colors_around(tab, 312.0, 78.0).all(is_meadow)
+  expect colors_in(tab, 312.0, 78.0, 30.0).all(is_meadow)
 
   // Coral goes all in, and Jade shares a pot.
   wait(3s)
   draw(tab)
-  coral = colors_around(tab, 312.0, 78.0) + colors_around(tab, 335.0, 78.0)
-  expect coral.count(is_sea) > 20 and coral.any(is_gold)
-  expect colors_around(tab, 82.0, 72.0).all(is_meadow)
+  coral = colors_in(tab, 312.0, 78.0, 30.0) + colors_in(tab, 335.0, 78.0, 30.0)
+  expect percent_sea(coral) > 26 and coral.count(is_gold) >= 5
+  expect colors_in(tab, 82.0, 72.0, 30.0).all(is_meadow)
 }
 
 test "the richest neighbor stands on a golden peak, under a star" {
@@ -127,7 +127,7 @@ test "the game outlasts the GPU, and is drawn again when there's another" {
   tab.lose_gpu(missing_for: 1s)
   wait(7s)
   draw(tab)
-  expect colors_around(tab, 312.0, 78.0).count(is_sea) > 8
+  expect percent_sea(colors_in(tab, 312.0, 78.0, 30.0)) > 22
   expect colors_across(tab, 168.0, 180.0).any(is_stone)
 }
 

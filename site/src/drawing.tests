@@ -2,6 +2,7 @@ import clock { FakeRandom }
 import test_tabs { BrowserTab, becomes_true, css, wait }
 import ./helpers/controls { follow_richest, play_rounds }
 import ./helpers/figures { card, column, figure, holdings, round_shown }
+import ./helpers/gini_chart { gini_path }
 import ./helpers/opening { open_touch_screen }
 import ./helpers/places { point_of }
 import ./tools { Tool }
@@ -43,7 +44,7 @@ test "a pinch on the richest person takes no dues from them, with Paint or Fill"
   expect card(tab).account.pots == "Paid 0 in dues and received 0 in shares."
   expect figure(tab, "Jade", "Unequal tosses") == "0"
   tab.click("Districts")
-  expect column(tab, "Broke") >= broke and tab.attribute(css(".history .district-jade"), "d") == ""
+  expect column(tab, "Broke") >= broke and gini_path(tab, "jade") == ""
   expect tab.is_disabled("Undo")
 }
 
@@ -114,10 +115,7 @@ fn game_after(browser: Str, take_turn: fn(BrowserTab)) -> List<Text> {
 
   play_rounds(tab, 1)
   var said = tab.texts(css(".tally, .standings td")) + holdings(tab, ["coral", "jade"])
-  for district in ["coral", "jade", "azure"] {
-    said.push(tab.attribute(css(".history .district-{district}"), "d") else panic("no line"))
-  }
-
+  for district in ["coral", "jade", "azure"] { said.push(gini_path(tab, district)) }
   tab.click("People and tosses")
   said.extend(tab.texts(css(".cards, .fairness td")))
   said.push(tab.stored(:local, "shelf") else panic("nothing was saved"))

@@ -1,6 +1,7 @@
 import test_tabs { BrowserTab, css, wait }
 import ./helpers/controls { follow_richest, give, play_rounds, show_card }
 import ./helpers/figures { balanced_figures, card, column, new_account }
+import ./helpers/gini_chart { gini_path }
 import ./helpers/lands { azure_row }
 import ./helpers/opening { open_land, open_paused }
 import ./helpers/pointers { click_member }
@@ -133,6 +134,6 @@ test "both charts have a gift's own round, even if the game plays straight on" w
   tab.click("Districts")
   for period in ["Whole game", "Recent"] {
     tab.click(period)
-    expect (tab.attribute(css(".history .district-azure"), "d") else "").starts_with("M0.0,41.9L")
+    expect gini_path(tab, "azure").starts_with("M0.0,41.9L")
   }
 }

@@ -1,6 +1,7 @@
 import test_tabs { BrowserTab, becomes_true, css, open_tab, wait }
 import ./helpers/controls { play_rounds }
-import ./helpers/figures { column, figure, number_in, round_shown }
+import ./helpers/figures { column, figure, round_shown }
+import ./helpers/gini_chart { gini_path, gini_points, gini_rounds }
 import ./helpers/opening { open_paused, open_touch_screen }
 import ./helpers/pointers { drag_through }
 
@@ -34,7 +35,7 @@ test "the report starts equal, and then follows each district's own fortunes" {
   expect not (tab.attribute(css(".lorenz .district-jade"), "points") else "").contains(
     " 150.0,210.0 "
   )
-  expect (tab.attribute(css(".history .district-coral"), "d") else "").starts_with("M0.0,80.0L")
+  expect gini_path(tab, "coral").starts_with("M0.0,80.0L")
 }
 
 test "a district's line gives its own shares" {
@@ -46,13 +47,6 @@ test "a district's line gives its own shares" {
     == ["0.760", "0.600", "0.045"]
 }
 
-// Where a district's line ends on the chart of the Gini index, which is 300 wide and 80 high.
-fn end_of_history(tab: BrowserTab, district: Str) -> (F64, F64)? {
-  path = try tab.attribute(css(".history .district-{district}"), "d")
-  (x, y) = (try path.replace("M", "L").cut_last('L').1).cut(',')
-  (try x.to_float(), try (try y).to_float())
-}
-
 test "a district's history ends at the index in the table, or stops when it's painted over" {
   set_time_limit(2m)
   tab = open_paused()
@@ -61,25 +55,18 @@ test "a district's history ends at the index in the table, or stops when it's pa
   drag_through(tab, [(312.0, 78.0)])
   play_rounds(tab, 2)
   for row, district in ["pearl", "jade", "iris", "amber"] {
-    (x, y) = end_of_history(tab, district) else panic("no line")
+    end = gini_points(tab, district).last() else panic("no line")
     gini = column(tab, "Gini")[row].to_float() else panic("no index")
-    expect x == 300.0 and (1.0 - y / 80.0 - gini).abs() < 0.006
+    expect end.x == 300.0 and (end.gini - gini).abs() < 0.006
   }
 
-  expect end_of_history(tab, "coral") is some((x, _)) and x <= 150.0
-  expect end_of_history(tab, "azure") is none
-}
-
-// The rounds at the two ends of the chart of the Gini index.
-fn rounds_charted(tab: BrowserTab) -> List<Int> {
-  tab.texts(css(".history text[y='95']")).map(text => number_in(text.replace("Round ", "")))
+  expect gini_points(tab, "coral").last() is some(end) and end.x <= 150.0
+  expect gini_points(tab, "azure").is_empty()
 }
 
 // The lines of the districts in "Five customs".
 fn lines(tab: BrowserTab) -> List<Text> {
-  ["pearl", "coral", "jade", "iris", "amber"].map(
-    name => tab.attribute(css(".history .district-{name}"), "d") else panic("no line")
-  )
+  ["pearl", "coral", "jade", "iris", "amber"].map(district => gini_path(tab, district))
 }
 
 fn shown_period(tab: BrowserTab) -> List<Text> {
@@ -95,17 +82,17 @@ test "after three minutes the whole game still starts from equality, and the las
   wait(1s)
   (round, whole, figures) = (round_shown(tab), lines(tab), tab.texts(css(".standings td")))
   expect shown_period(tab) == ["Whole game"] and round > 3500
-  expect rounds_charted(tab) == [0, round]
+  expect gini_rounds(tab) == [0, round]
   expect whole.all(line => line.starts_with("M0.0,80.0L") and line.contains("L300.0,"))
 
   tab.click("Recent")
   counted = List.filled_by(round + 1, k => k).filter(k => k % 5 == 0 or k % 600 == 599)
-  expect rounds_charted(tab) == [counted[counted.size - 480], round]
-  expect lines(tab)[0].starts_with("M0.0,0.") and lines(tab)[0].split('L').list().size == 480
+  expect gini_rounds(tab) == [counted[counted.size - 480], round]
+  expect gini_path(tab, "pearl").starts_with("M0.0,0.") and gini_points(tab, "pearl").size == 480
 
   tab.click("Whole game")
   wait(1s)
-  expect rounds_charted(tab) == [0, round] and lines(tab) == whole
+  expect gini_rounds(tab) == [0, round] and lines(tab) == whole
   expect tab.texts(css(".standings td")) == figures and tab.is_visible("Play")
 }
 
@@ -129,7 +116,7 @@ test "whatever starts everyone equal clears both views, whichever is showing" {
       expect shown_period(tab) == [showing]
       for period in [showing, other] {
         tab.click(period)
-        expect rounds_charted(tab) == [0, 0]
+        expect gini_rounds(tab) == [0, 0]
         expect lines(tab).all(line => line.replace("h1", "") == "M0.0,80.0")
       }
     }
@@ -161,20 +148,11 @@ test "at the fast pace, Iris's line falls to nothing at each jubilee's own round
   wait(1s)
   last = F64(round_shown(tab))
   for jubilee in [600.0, 1_200.0, 1_800.0] {
-    place = "L{(jubilee / last * 300.0).to_fixed(1)},"
-    after = lines(tab)[3].cut_text(place).1 else panic("round {jubilee} isn't charted")
-    y = after.cut('L').0.to_float() else panic("no height")
-    expect 1.0 - y / 80.0 < 0.01
+    x = (jubilee / last * 300.0).to_fixed(1)
+    point = gini_points(tab, "iris").first_where(drawn => drawn.x.to_fixed(1) == x)
+      else panic("round {jubilee} isn't charted")
+    expect point.gini < 0.01
   }
-}
-
-// The rounds and indexes of Iris's line, as they're drawn.
-fn iris_counts(tab: BrowserTab) -> List<(Int, F64)> {
-  [first, last] = rounds_charted(tab) else panic("the chart has two ends")
-  lines(tab)[3].replace("M", "").split('L').list().map(point => {
-    [x, y] = point.split(',').list().filter_map(part => part.to_float()) else panic("no point")
-    (first + (x / 300.0 * F64(last - first)).round().to_int_clamped(), 1.0 - y / 80.0)
-  })
 }
 
 test "at the fast pace, both views show the whole rise before each of many jubilees" {
@@ -191,13 +169,13 @@ test "at the fast pace, both views show the whole rise before each of many jubil
     wait(600ms)
     for shown in ["Recent", "Whole game"] {
       tab.click(shown)
-      counts = iris_counts(tab)
+      counts = gini_points(tab, "iris")
       falls = List
         .filled_by(counts.size - 1, k => (counts[k], counts[k + 1]))
-        .filter(((a, b)) => a.1 - b.1 > 0.1)
-      expect falls.map(((a, b)) => (a.0, b.0))
+        .filter(((a, b)) => a.gini - b.gini > 0.1)
+      expect falls.map(((a, b)) => (a.round, b.round))
         == List.filled_by(round_shown(tab) / apart, k => ((k + 1) * apart - 1, (k + 1) * apart))
-      expect falls.all(((a, b)) => (a.1 - peak).abs() < 0.03 and b.1 < 0.005)
+      expect falls.all(((a, b)) => (a.gini - peak).abs() < 0.03 and b.gini < 0.005)
     }
   }
 }

@@ -1,10 +1,9 @@
-import test_tabs { BrowserTab, TestColor, becomes_true, css, wait }
-import ./helpers/colors { color_of, draw, is_gold, is_meadow, is_sea }
+import test_tabs { BrowserTab, becomes_true, css, wait }
+import ./helpers/colors { color_of, colors_in, draw, is_gold, is_meadow, is_sea, percent_sea }
 import ./helpers/controls { give, play_rounds }
 import ./helpers/figures { card, column, round_shown }
 import ./helpers/lands { azure_row, near_middle }
 import ./helpers/opening { open_world, visit_land }
-import ./helpers/places { point_of }
 import ./helpers/pointers { click_member, point_at }
 import ./rules/grid { Corner }
 import ./rules/lessons { Lesson }
@@ -21,21 +20,6 @@ fn pause_at(tab: BrowserTab, round: Int) {
   wait(2s)
   draw(tab)
 }
-
-// The colors of 200 places that are spread evenly over a square.
-fn colors_in(tab: BrowserTab, x: F64, y: F64, side: F64) -> List<TestColor> {
-  (left, top) = point_of(tab, x - side / 2.0, y - side / 2.0)
-  pixels = point_of(tab, x + side / 2.0, y).0 - left
-  List.filled_by(200, k => {
-    tab.color_at(
-      css("canvas"),
-      left + pixels * F64(k) / 200.0,
-      top + pixels * F64(k * 123 % 200) / 200.0,
-    )
-  })
-}
-
-fn percent_sea(colors: [TestColor]) -> Int { colors.count(is_sea) * 100 / colors.size }
 
 // What the table says of each district.
 fn percents_broke(tab: BrowserTab) -> List<F64> {

@@ -13,18 +13,17 @@ pub fn color_of(tab: BrowserTab, x: F64, y: F64) -> TestColor {
   tab.color_at(css("canvas"), across, down)
 }
 
-// The colors of forty places in a square that's thirty cells wide.
-pub fn colors_around(tab: BrowserTab, x: F64, y: F64) -> List<TestColor> {
-  (across, down) = point_of(tab, x - 15.0, y - 15.0)
-  side = point_of(tab, x + 15.0, y).0 - across
-  List.filled_by(
-    40,
-    k => tab.color_at(
+// The colors of 200 places that are spread evenly over a square, whose middle is at (x, y).
+pub fn colors_in(tab: BrowserTab, x: F64, y: F64, side: F64) -> List<TestColor> {
+  (left, top) = point_of(tab, x - side / 2.0, y - side / 2.0)
+  pixels = point_of(tab, x + side / 2.0, y).0 - left
+  List.filled_by(200, k => {
+    tab.color_at(
       css("canvas"),
-      across + side * F64(k) / 40.0,
-      down + side * F64(k * 11 % 40) / 40.0,
-    ),
-  )
+      left + pixels * F64(k) / 200.0,
+      top + pixels * F64(k * 123 % 200) / 200.0,
+    )
+  })
 }
 
 // The colors across a line that runs north and south, from two cells west of it to two cells east.
@@ -41,3 +40,5 @@ pub fn is_gold(color: TestColor) -> Bool { color.r > 130 and color.r > color.g >
 pub fn is_stone(color: TestColor) -> Bool {
   color.b > 150 and 0 <= color.r - color.b < 40 and color.r >= color.g
 }
+
+pub fn percent_sea(colors: [TestColor]) -> Int { colors.count(is_sea) * 100 / colors.size }
