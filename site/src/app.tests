@@ -167,11 +167,3 @@ test "each tool's key picks it up and changes nothing else, whichever field has 
     }
   }
 }
-
-test "the page fits a phone" {
-  set_time_limit(2m)
-  tab = open_paused()
-  tab.resize(390, 800)
-  expect not tab.overflows_horizontally(css("html"))
-  expect tab.bounding_box(css("canvas")).width == 390.0
-}

@@ -1,6 +1,6 @@
 import test_tabs { BrowserTab, css, wait }
 import ./helpers/figures { holdings }
-import ./helpers/opening { open_touch_screen }
+import ./helpers/opening { open_paused, open_touch_screen }
 import ./helpers/places { is_on_screen }
 
 with test_tabs
@@ -53,6 +53,14 @@ test "in a window of any shape the whole land fits, and leaves a strip of 44 pix
   }
 
   expect traps == []
+}
+
+test "the page fits a phone" {
+  set_time_limit(2m)
+  tab = open_paused()
+  tab.resize(390, 800)
+  expect not tab.overflows_horizontally(css("html"))
+  expect tab.bounding_box(css("canvas")).width == 390.0
 }
 
 test "on an upright phone, the land is as wide as the screen" {

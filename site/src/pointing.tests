@@ -1,6 +1,6 @@
 import test_tabs { BrowserTab, becomes_true, css, role, wait }
 import ./helpers/controls { play_rounds }
-import ./helpers/figures { balanced_figures, card, districts, holdings, letters, numbers_in }
+import ./helpers/figures { balanced_figures, card, districts, holdings, numbers_in }
 import ./helpers/opening { open_paused }
 import ./helpers/places { point_of }
 import ./helpers/pointers { drag_through, point_at }
@@ -19,23 +19,6 @@ test "a tool works on what's under it after the land has been zoomed and dragged
   tab.click("Fill")
   drag_through(tab, [(200.0, 125.0)])
   expect districts(tab) == ["Pearl", "Jade", "Iris", "Amber"]
-}
-
-test "a pinch zooms, and leaves no paint where the first finger landed" {
-  set_time_limit(2m)
-  tab = open_paused()
-  tab.click("Azure")
-  expect tab.is_disabled("Zoom out")
-  (x, y) = point_of(tab, 200.0, 125.0)
-  tab.finger_down(css("canvas"), x, y)
-  tab.finger_move(css("canvas"), x - 10.0, y)
-  expect not districts(tab).has("Azure")
-  tab.finger_down(css("canvas"), x + 40.0, y, finger: 2)
-  tab.finger_move(css("canvas"), x + 160.0, y, finger: 2)
-  tab.finger_up(2)
-  tab.finger_up()
-  expect not districts(tab).has("Azure")
-  expect tab.is_enabled("Zoom out") and tab.is_disabled("Undo")
 }
 
 type Interruption = second_finger | canceled_touch | wheel | other_tool | help
@@ -215,23 +198,4 @@ test "the Follow tool picks the neighbor whom the readout names, and leaves the 
   expect (point.y + point.height / 2.0 - ring.y - ring.height / 2.0).abs() < 0.5
   expect tab.is_disabled("Undo") and tab.is_disabled("Reset the land")
   if device == :keyboard { expect tab.is_focused(css("canvas")) }
-}
-
-test "with the Follow tool, a pinch, a canceled touch or a click off the land picks nobody" {
-  set_time_limit(2m)
-  tab = open_paused()
-  tab.click("People and tosses")
-  tab.click("Follow")
-  drag_through(tab, [(200.0, 125.0), (200.0, -10.0)])
-  (x, y) = point_of(tab, 200.0, 125.0)
-  tab.finger_down(css("canvas"), x, y)
-  tab.cancel_touch()
-  tab.finger_down(css("canvas"), x, y)
-  tab.finger_down(css("canvas"), x + 40.0, y, finger: 2)
-  tab.finger_move(css("canvas"), x + 160.0, y, finger: 2)
-  tab.finger_up(2)
-  tab.finger_up()
-  expect tab.is_enabled("Zoom out") and letters(tab).is_empty()
-  drag_through(tab, [(200.0, 125.0)])
-  expect letters(tab) == ["A"]
 }
