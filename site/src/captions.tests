@@ -39,3 +39,20 @@ test "the key says to zoom in only until the bets can be seen" {
   tab.click("Show all")
   expect tab.texts(css(".key em")) == ["Zoom in to see the bets"]
 }
+
+test "the districts' names make way for a close look, and for a stroke" {
+  set_time_limit(2m)
+  tab = open_paused()
+  names = css(".caption")
+  expect tab.count(names) == 5
+  for (control, count) in [("Zoom in", 5), ("Zoom in", 0), ("Show all", 5)] {
+    tab.click(control)
+    expect tab.count(names) == count
+  }
+
+  point_at(tab, 82.0, 72.0)
+  tab.pointer_down()
+  expect tab.count(names) == 0
+  tab.pointer_up()
+  expect tab.count(names) == 5
+}

@@ -314,3 +314,25 @@ test "the keyboard gives gifts, which aren't saved and can't be undone" {
   expect tab.is_disabled("Undo") and tab.stored(:local, "shelf") == saved
   expect tab.texts(css(".tally span")) == ["Round 0", "10,000,000 shells"]
 }
+
+test "each gift has a fresh lot, so any of three givers may be the one who pays the odd shell" {
+  set_time_limit(10m)
+  tab = open_land(azure_row(4))
+  for across in 0..4 { click_member(tab, "Follow", across) }
+  var times_paid = [0; 3]
+  for _ in 0..60 {
+    tab.click("Start equal")
+    wait(1s)
+    give(tab, "A", "100")
+    expect balanced_figures(tab).shells == 200
+    givers = ["B", "C", "D"].map(letter => {
+      show_card(tab, letter)
+      balanced_figures(tab).shells
+    })
+
+    expect givers.sorted() == [66, 67, 67]
+    times_paid[givers.find(66) else panic("nobody paid it")] += 1
+  }
+
+  expect times_paid.all(times => times >= 5)
+}

@@ -83,7 +83,7 @@ test "a swipe that begins on any of the toolbar's controls scrolls, and changes 
   }
 }
 
-test "a finger still sets a slider, by a tap or as it slides along" {
+test "a finger sets a slider, by a tap or as it slides along" {
   set_time_limit(2m)
   tab = open_touch_screen(390, 844)
   box = tab.bounding_box("Reach")

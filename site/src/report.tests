@@ -1,9 +1,10 @@
 import test_tabs { BrowserTab, becomes_true, css, open_tab, wait }
-import ./helpers/controls { play_rounds }
-import ./helpers/figures { column, figure, round_shown }
+import ./helpers/controls { give, play_rounds }
+import ./helpers/figures { column, figure, holdings, round_shown }
 import ./helpers/gini_chart { gini_path, gini_points, gini_rounds }
-import ./helpers/opening { open_paused, open_touch_screen }
-import ./helpers/pointers { drag_through }
+import ./helpers/lands { azure_row }
+import ./helpers/opening { open_land, open_paused, open_touch_screen }
+import ./helpers/pointers { click_member, drag_through }
 
 with test_tabs
 
@@ -178,4 +179,28 @@ test "at the fast pace, both views show the whole rise before each of many jubil
       expect falls.all(((a, b)) => (a.gini - peak).abs() < 0.03 and b.gini < 0.005)
     }
   }
+}
+
+fn figures_of_azure(tab: BrowserTab) -> List<Text> {
+  ["Gini", "Broke", "Top 1%", "Richest"].map(heading => figure(tab, "Azure", heading))
+}
+
+test "a tiny district's figures follow their formulas, when one has everything and when all are broke" {
+  set_time_limit(3m)
+  tab = open_land(azure_row(12))
+  click_member(tab, "Follow", 0)
+  for _ in 0..11 { give(tab, "A", "100") }
+  expect tab.count(css(".toast")) == 0
+  give(tab, "A", "100")
+  refusal = "No gift was made, since the rest of Azure has fewer than 100 shells."
+  expect tab.has_text(css(".toast"), refusal)
+  tab.click("Districts")
+  expect figures_of_azure(tab) == ["0.92", "92%", "12%", "1,200"]
+
+  tab.click("Pearl")
+  tab.type("Brush", "4")
+  click_member(tab, "Paint", 0)
+  wait(1s)
+  expect holdings(tab, ["azure"]) == ["0 shells among 11 neighbors"]
+  expect figures_of_azure(tab) == ["0.00", "100%", "1%", "0"]
 }

@@ -158,3 +158,23 @@ test "a pot of 1% says that its dues are rounded down, and saying so doesn't mov
   )
   expect tab.bounding_box(css("canvas")) == canvas
 }
+
+test "a newly chosen custom begins at its usual amount, and only All in has none to set" {
+  set_time_limit(2m)
+  tab = open_paused()
+  tab.type("Lesson", "Does caution help?")
+  tab.click("Pearl")
+  swatch = css(".swatches .district-pearl small")
+  expect tab.texts(swatch) == ["Stakes of 5%"] and tab.is_enabled("Amount")
+  for (custom, name) in [
+    ("Shared pot", "Pot of 3%"),
+    ("Jubilee", "Jubilee"),
+    ("All in", "All in"),
+    ("Fixed stakes", "Stakes of 5 shells"),
+    ("Proportional stakes", "Stakes of 20%"),
+  ] {
+    tab.type("Custom", custom)
+    expect tab.texts(swatch) == [name] and tab.is_disabled("Amount") == (custom == "All in")
+    expect tab.has_text(css(".custom p"), "every 600 rounds") == (custom == "Jubilee")
+  }
+}

@@ -211,12 +211,21 @@ test "in play, neither wealth nor where someone lives makes them likelier to win
   }
 }
 
-test "a seed's game is just as it was before anyone had an account" {
-  set_time_limit(2m)
-  var game = Game(7)
-  play(edit game, Lesson.five_customs.land(), 620)
+test "a lesson and a seed always give the same game" {
+  set_time_limit(4m)
+  (lesson, seed, rounds, checksum) = each(
+    (Lesson.five_customs, 7, 620, 5_202_443_852),
+    (Lesson.five_customs, 4242, 700, 4_958_268_066),
+    (Lesson.open_field, 4242, 700, 4_771_309_951),
+    (Lesson.stakes, 4242, 700, 5_065_784_705),
+    (Lesson.pots, 4242, 700, 5_018_634_811),
+    (Lesson.next_door, 4242, 700, 5_037_224_957),
+  )
+
+  var game = Game(seed)
+  play(edit game, lesson.land(), rounds)
   expect List.filled_by(population, cell => (cell % 1009 + 1) * game.purses.shells[cell]).sum()
-    == 5_202_443_852
+    == checksum
 }
 
 // Walls off the first cells of the top row, from one column up to another.
@@ -430,7 +439,7 @@ test "those with a head start win half of their tosses, and far more of them end
   // The lead is within four standard deviations of none.
   expect won + lost > 50_000 and (won - lost) * (won - lost) < 16 * (won + lost)
 
-  // The owner's model gives about half of them, against fewer than one in a hundred of the rest.
+  // That's about half of them, against fewer than one in a hundred of the rest.
   expect 35 <= favored.count(cell => game.purses.shells[cell] > 1_000) <= 65
   expect game.purses.shells.count(shells => shells > 1_000) < 1_000
 }
