@@ -1,6 +1,4 @@
 // The state of the game and of the land, which the rest of the page reads.
-import json { Json }
-import storage
 import worker
 import widgets/dialog
 import widgets/toasts
@@ -15,24 +13,16 @@ import ./rules/land { Land }
 import ./rules/lessons { Lesson }
 import ./pace { Metronome, Pace }
 import ./rules/purses { starting_shells }
-import ./rules/sketch { Sketch }
+import ./shelf { saved_lands }
 import ./wording
 
 const ms_between_censuses = 250.0
 
-// What the browser keeps between visits: the land of each lesson that the class has changed, and
-// the lesson that was opened last.
-data Shelf { lands: Map<Lesson, Sketch> = Map(), lesson: Lesson = :five_customs }
+live shelf = saved_lands(on.outside_change: adopt_other_tabs_land())
 
-Shelf is Json
-
-fn Shelf.land_of(self, chosen: Lesson) -> Land { @lands.get(chosen)?.land() else chosen.land() }
-
-live shelf = storage.slot("shelf", Shelf {}, on.outside_change: follow_other_tab())
-
-pub var lesson = @shelf.value.lesson
-pub var land = @shelf.value.land_of(@lesson)
-pub live is_land_changed = @shelf.value.lands.has(@lesson)
+pub var lesson = @shelf.last_lesson
+pub var land = @shelf.land_of(@lesson)
+pub live is_land_changed = @shelf.has(@lesson)
 
 // This goes up at each change to the land, so that whatever is made from it can be made again.
 pub var revision = 0
@@ -92,8 +82,8 @@ pub fn start_over() {
 pub fn open(chosen: Lesson) {
   drawing.finish()
   @lesson = chosen
-  @shelf.change(it => it.lesson = chosen)
-  replace_land(@shelf.value.land_of(chosen))
+  @shelf.note_opened(chosen)
+  replace_land(@shelf.land_of(chosen))
   start_over()
 }
 
@@ -105,15 +95,14 @@ pub action reset_land() {
   is_sure =
     await dialog.confirm("Reset the land?", detail: detail, accept: "Reset", is_destructive: true)
   if not is_sure { return }
-  current = @lesson
-  @shelf.change(it => it.lands.retain((other, _) => other != current))
-  replace_land(current.land())
+  @shelf.forget(@lesson)
+  replace_land(@lesson.land())
   start_over()
 }
 
 // Otherwise this tab's next save would erase what the other has drawn.
-fn follow_other_tab() {
-  theirs = @shelf.value.land_of(@lesson)
+fn adopt_other_tabs_land() {
+  theirs = @shelf.land_of(@lesson)
   if theirs != @land { replace_land(theirs) }
 }
 
@@ -134,10 +123,7 @@ pub fn preview(make_change: fn(edit Land)) {
   @revision += 1
 }
 
-pub fn save() {
-  (current, sketch) = (@lesson, Sketch.of(@land))
-  @shelf.change(it => it.lands[current] = sketch)
-}
+pub fn save() { @shelf.keep(@lesson, @land) }
 
 // The rounds are played in a worker, so that the picture stays smooth at any pace. One worker plays
 // every game, since starting another would need the network.
