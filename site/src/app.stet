@@ -8,6 +8,7 @@ import ./rules/districts { District }
 import ./drawing
 import ./header { Header }
 import ./help { Help }
+import ./playing
 import ./pointing
 import ./presses
 import ./report { Report }
@@ -43,8 +44,8 @@ var shows_help = false
 fn obey(order: Order) {
   match order {
     :help => @shows_help = true
-    :pause => world.toggle_pause()
-    :step => world.step()
+    :pause => playing.toggle_pause()
+    :step => playing.step()
     :undo => drawing.undo_stroke()
     :redo => drawing.redo_stroke()
     :pick_up(tool) => drawing.pick_up(tool)

@@ -3,6 +3,7 @@ import widgets/tabs
 import ./following
 import ./rules/gifts
 import ./party { Person }
+import ./playing
 import ./wording
 import ./world
 import ./rules/grid
@@ -68,7 +69,7 @@ view GiftButtons(person: Person) {
       <button
         class="small"
         aria-label="Give {person.letter.label} {shells} shells"
-        on.click={world.give(person.cell, size)}
+        on.click={playing.give(person.cell, size)}
       >
         {shells}
       </button>

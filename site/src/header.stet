@@ -1,7 +1,9 @@
 // The bar along the top, which chooses the lesson and runs the clock.
 import icons { Icon }
+import widgets/dialog
 import ./rules/lessons { Lesson }
 import ./pace { Pace }
+import ./playing
 import ./world
 
 pub view Header(on.help) {
@@ -21,9 +23,19 @@ pub view Header(on.help) {
   </header>
 }
 
+// A reset can't be undone, so it asks first.
+action ask_to_reset() {
+  skip if running
+
+  detail = "All that's been drawn or chosen in this lesson will be lost."
+  is_sure =
+    await dialog.confirm("Reset the land?", detail: detail, accept: "Reset", is_destructive: true)
+  if is_sure { playing.reset_lesson() }
+}
+
 view Lessons() {
   <div class="row lessons">
-    <select aria-label="Lesson" value={world.lesson} on.change={world.open(value)}>
+    <select aria-label="Lesson" value={world.lesson} on.change={playing.open_lesson(value)}>
       for lesson in Lesson.all {
         <option value={lesson.name}>{lesson.title}</option>
       }
@@ -33,7 +45,7 @@ view Lessons() {
       aria-label="Reset the land"
       data-tip="Put this lesson's land back as it first was"
       disabled={not world.is_land_changed}
-      on.click={world.reset_land()}
+      on.click={ask_to_reset()}
     >
       <Icon name={icons.trash_2}/>
     </button>
@@ -41,7 +53,7 @@ view Lessons() {
 }
 
 view Playback() {
-  live action_label = if world.is_paused { "Play" } else { "Pause" }
+  live action_label = if playing.is_paused { "Play" } else { "Pause" }
 
   <div class="row playback">
     <button
@@ -49,22 +61,22 @@ view Playback() {
       aria-label={@action_label}
       data-tip={@action_label}
       data-tip-keys="P"
-      on.click={world.toggle_pause()}
+      on.click={playing.toggle_pause()}
     >
-      <Icon name={if world.is_paused { icons.play } else { icons.pause }}/>
+      <Icon name={if playing.is_paused { icons.play } else { icons.pause }}/>
     </button>
     <button
       class="icon ghost"
       aria-label="Play one round"
       data-tip="Play one round"
       data-tip-keys="N"
-      on.click={world.step()}
+      on.click={playing.step()}
     >
       <Icon name={icons.step_forward}/>
     </button>
     <div class="segmented" role="group" aria-label="Pace">
       for pace in Pace.all {
-        <button aria-pressed={world.pace == pace} on.click={world.set_pace(pace)}>
+        <button aria-pressed={playing.pace == pace} on.click={playing.set_pace(pace)}>
           {pace.label}
         </button>
       }
@@ -72,7 +84,7 @@ view Playback() {
     <button
       class="ghost"
       data-tip="Give everyone 100 shells again, and keep the land as it is"
-      on.click={world.start_over()}
+      on.click={playing.start_over()}
     >
       <Icon name={icons.rotate_ccw}/>
       "Start equal"

@@ -9,6 +9,7 @@ import ./captions { DistrictNames, Readout }
 import ./picture/close_up
 import ./drawing
 import ./pins { Pins }
+import ./playing
 import ./pointing
 import ./picture/scene { Scene }
 import ./world
@@ -48,7 +49,7 @@ task draw {
     if replace(edit surveyed, world.revision) != world.revision { scene.survey(world.land) }
     graphics.resize_to_display(canvas)
     is_close = close_up.closeness(pointing.camera.pixels_per_cell()) > 0
-    world.watch(if is_close { pointing.camera.cells_in_sight() } else { none })
+    playing.watch(if is_close { pointing.camera.cells_in_sight() } else { none })
     scene.advance(world.latest, (now - last_frame) / 1000.0)
     scene.draw(canvas, pointing.camera)
     last_frame = now
@@ -85,7 +86,7 @@ pub view Stage() {
       on.zoom={pointing.zoom_by(value)}
     />
     <Pins/>
-    if world.has_failed {
+    if playing.has_failed {
       <p class="notice">"The game couldn't be loaded. Please reload the page."</p>
     } else if @has_gpu == false {
       <p class="notice">"This page needs WebGPU to draw the land."</p>
