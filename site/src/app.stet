@@ -13,6 +13,7 @@ import ./pointing
 import ./presses
 import ./report { Report }
 import ./stage { Stage }
+import ./steering
 import ./toolbar { Toolbar }
 import ./tools { Tool }
 import ./world
@@ -65,7 +66,7 @@ view Page() {
       if @listener.press(KeyEvent { ..event, in_text_field: false }, commands) is some(order) {
         obey(order)
       } else {
-        pointing.press_key(event)
+        steering.move_view(event)
       }
     }
   >

@@ -3,7 +3,7 @@ import ./picture/close_up
 import ./drawing
 import ./rules/grid
 import ./landmarks
-import ./pointing
+import ./viewport
 import ./wording
 import ./world
 
@@ -11,9 +11,9 @@ pub view DistrictNames() {
   live hearts = landmarks.hearts(world.land.homes)
 
   // A name would only get in the way of a stroke, or of a close look.
-  if drawing.is_in_stroke or pointing.camera.zoom > 3 { return }
+  if drawing.is_in_stroke or viewport.camera.zoom > 3 { return }
   for heart in @hearts {
-    point = pointing.camera.point_of(heart.place)
+    point = viewport.camera.point_of(heart.place)
     <p
       class="caption name district-{heart.district.name}"
       style.left="{point.x}px"
@@ -27,8 +27,8 @@ pub view DistrictNames() {
 }
 
 pub view Readout() {
-  if pointing.picked_cell() is some(cell) {
-    point = pointing.camera.point_of(grid.center_of(cell))
+  if viewport.picked_cell() is some(cell) {
+    point = viewport.camera.point_of(grid.center_of(cell))
     <div
       class="ring picked"
       style.left="{point.x}px"
@@ -44,7 +44,7 @@ pub view Readout() {
       <span class="sea">"Broke"</span>
       <span class="plain-land">"Has some shells"</span>
       <span class="peak">"A great fortune"</span>
-      if close_up.closeness(pointing.camera.pixels_per_cell()) < 1 {
+      if close_up.closeness(viewport.camera.pixels_per_cell()) < 1 {
         <em>"Zoom in to see the bets"</em>
       }
     </p>

@@ -3,6 +3,7 @@ import widgets/toasts
 import ./engine { Fortune }
 import ./rules/grid { Cell }
 import ./party { Letter, Party }
+import ./viewport
 import ./world
 
 // The two sides of the report.
@@ -42,6 +43,8 @@ pub fn follow_richest(cell: Cell) {
   follow(cell)
   if @side == :people { Window.focus("cards") }
 }
+
+pub fn follow_picked() { follow(viewport.picked_cell() else return) }
 
 pub fn follow_anyone() { follow(@party.stranger(() => Random.below(grid.population))) }
 

@@ -3,7 +3,7 @@ import shading { Vec2 }
 import ./following
 import ./rules/grid
 import ./landmarks
-import ./pointing
+import ./viewport
 
 const pin_pixels: F32 = 27
 const head_radius: F32 = 10
@@ -29,8 +29,8 @@ fn is_in_sight(point: Vec2, canvas_size: Vec2, margin: F32) -> Bool {
 
 pub view Pins() {
   people = following.party.people()
-  points = people.map(person => pointing.camera.point_of(grid.center_of(person.cell)))
-  heads = heads_of(points, pointing.camera.canvas_size)
+  points = people.map(person => viewport.camera.point_of(grid.center_of(person.cell)))
+  heads = heads_of(points, viewport.camera.canvas_size)
 
   <svg class="pins" aria-hidden="true">
     for k, person in people {

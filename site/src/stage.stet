@@ -12,6 +12,8 @@ import ./pins { Pins }
 import ./playing
 import ./pointing
 import ./picture/scene { Scene }
+import ./steering
+import ./viewport
 import ./world
 
 var screen: HTMLCanvasElement? = none
@@ -34,7 +36,7 @@ task fit_camera {
   run while @screen is some(canvas)
 
   loop {
-    pointing.resize(vec2(F32(canvas.client_width), F32(canvas.client_height)))
+    viewport.resize(vec2(F32(canvas.client_width), F32(canvas.client_height)))
     _ = await Window.next_frame()
   }
 }
@@ -48,10 +50,10 @@ task draw {
     now = await Window.next_frame()
     if replace(edit surveyed, world.revision) != world.revision { scene.survey(world.land) }
     graphics.resize_to_display(canvas)
-    is_close = close_up.closeness(pointing.camera.pixels_per_cell()) > 0
-    playing.watch(if is_close { pointing.camera.cells_in_sight() } else { none })
+    is_close = close_up.closeness(viewport.camera.pixels_per_cell()) > 0
+    playing.watch(if is_close { viewport.camera.cells_in_sight() } else { none })
     scene.advance(world.latest, (now - last_frame) / 1000.0)
-    scene.draw(canvas, pointing.camera)
+    scene.draw(canvas, viewport.camera)
     last_frame = now
   }
 }
@@ -61,7 +63,7 @@ pub view Stage() {
     <canvas
       role="application"
       tabindex="0"
-      class.steered={pointing.is_steered}
+      class.steered={steering.is_steered}
       class.movable={drawing.hand.tool == :move}
       aria-label="The land. It's sea where people are broke, green where they have some shells, and golden peaks where they have great fortunes."
       on.mount={@screen = element}
@@ -69,11 +71,11 @@ pub view Stage() {
       on.pointermove={pointing.move(event)}
       on.pointerup={pointing.lift(event)}
       on.pointercancel={pointing.cancel(event)}
-      on.pointerleave={pointing.leave()}
+      on.pointerleave={viewport.hide_pointer()}
       on.wheel.prevent={pointing.turn_wheel(event)}
-      on.keydown={pointing.steer(event)}
-      on.keyup={pointing.release_key(event)}
-      on.blur={pointing.lose_focus()}
+      on.keydown={steering.steer(event)}
+      on.keyup={steering.release_key(event)}
+      on.blur={steering.lose_focus()}
       on.contextmenu.prevent={}
     ></canvas>
     <DistrictNames/>
@@ -81,9 +83,9 @@ pub view Stage() {
     <BrushRing/>
     <Steering/>
     <buttons.Buttons
-      can_zoom_in={pointing.camera.zoom < camera.most_zoom}
-      can_zoom_out={pointing.camera.zoom > 1}
-      on.zoom={pointing.zoom_by(value)}
+      can_zoom_in={viewport.camera.zoom < camera.most_zoom}
+      can_zoom_out={viewport.camera.zoom > 1}
+      on.zoom={viewport.zoom_by(value)}
     />
     <Pins/>
     if playing.has_failed {
@@ -96,14 +98,14 @@ pub view Stage() {
 
 // The style sheet shows these only while the keyboard is moving the pointer.
 view Steering() {
-  point = pointing.pointer else return
+  point = viewport.pointer else return
 
   <div class="steering ring" style.left="{point.x}px" style.top="{point.y}px"></div>
   <p class="steering hint">"The arrows move, Shift and an arrow drags, and Enter clicks."</p>
 }
 
 view BrushRing() {
-  point = pointing.pointer else return
+  point = viewport.pointer else return
   radius = drawing.hand.radius()
 
   if radius > 0 {

@@ -25,3 +25,10 @@ pub fn give(tab: BrowserTab, letter: Str, shells: Str) {
   tab.click("Give {letter} {shells} shells")
   wait(500ms)
 }
+
+// Presses Tab until the land has the focus.
+pub fn tab_to_land(tab: BrowserTab) {
+  tab.focus("How it works")
+  tab.press("tab")
+  expect tab.is_focused(css("canvas"))
+}

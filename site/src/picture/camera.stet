@@ -49,7 +49,7 @@ pub fn Camera.point_of(self, place: Vec2) -> Vec2 {
 }
 
 // Zooms by `scale`, and moves so that what was under the point `from` is under the point `to`.
-pub fn Camera.follow(edit self, from: Vec2, to: Vec2, scale: F32) {
+pub fn Camera.pan_and_zoom(edit self, from: Vec2, to: Vec2, scale: F32) {
   held = @place_under(from)
   @zoom = clamp(@zoom * scale, 1, most_zoom)
   @center += held - @place_under(to)

@@ -28,7 +28,7 @@ const margin_cells: F32 = 10
 // `dryness` is 0 for someone who's broke, and 1 for anyone else.
 pub data Heap { at: Vec2, fortune: F32, dryness: F32 = 1 }
 
-// The heaps follow the shells a moment behind, so that the land swells and doesn't flicker.
+// The heaps lag a moment behind the shells, so that the land swells and doesn't flicker.
 pub type Relief { pub readonly heaps: g.Grid<Heap> }
 
 pub fn Relief.new() -> Relief {
@@ -37,7 +37,7 @@ pub fn Relief.new() -> Relief {
   Relief { heaps }
 }
 
-pub fn Relief.follow(edit self, shells: [Shells], seconds: F32) {
+pub fn Relief.ease_toward(edit self, shells: [Shells], seconds: F32) {
   (counts, catch_up) = (gpu.Buffer.of(shells), 1 - exp(seconds * -5))
   @heaps.cells.each((cell, edit heap) => {
     fortune = F32(counts.items()[cell]) / F32(purses.starting_shells)

@@ -18,8 +18,8 @@ test "a peak's volume follows its owner's shells, from a small fortune to all th
 test "the sea comes in over a moment, so someone who's broke for only a frame stays dry" {
   var relief = Relief(), shells = List.filled(grid.population, Shells(1))
   shells[0] = 0
-  relief.follow(shells, 1.0 / 60.0)
+  relief.ease_toward(shells, 1.0 / 60.0)
   expect relief.heaps.at(0, 0).dryness > 0.9
-  relief.follow(shells, 1)
+  relief.ease_toward(shells, 1)
   expect relief.heaps.at(0, 0).dryness < 0.01 and relief.heaps.at(1, 0).dryness == 1
 }

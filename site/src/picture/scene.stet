@@ -41,7 +41,7 @@ pub fn Scene.survey(edit self, land: Land) {
 
 pub fn Scene.advance(edit self, latest: Outcome, seconds: F64) {
   @time += seconds
-  @relief.follow(latest.shells, F32(seconds))
+  @relief.ease_toward(latest.shells, F32(seconds))
   @flights.advance(latest.round, latest.bets, seconds)
 }
 
