@@ -1,5 +1,5 @@
 // The pointers on the canvas. One draws with the tool in hand. Two fingers, another button or the
-// wheel move the camera, whatever the tool is.
+// wheel move the view, whatever the tool is.
 import browser
 import shading { Vec2, vec2 }
 import extra/gestures
@@ -12,16 +12,23 @@ import ./viewport
 // The first finger of a pinch may slide this far from where it landed.
 const slip_pixels: F32 = 24
 
-var pressed = gestures.Pointers.new()
-
-// The Follow tool waits for its pointer to lift, since a press may be the start of a pinch.
-var is_picking = false
+// What the press on the land is doing.
+type Job =
+  // Any pointers that are down only move the view. This is also the job between presses.
+  | viewing
+  // The Follow tool waits for its pointer to lift, since a press may be the start of a pinch.
+  | picking
+  // For the same reason, a touch draws nothing until it lifts, or has slid too far for a pinch.
+  | undecided(Touch)
+  | stroking
 
 // A finger or a pen, and the places on the land where it has been.
 data Touch { id: Int, places: List<Vec2>, pixels_per_cell: F32 }
 
-// For the same reason, a touch draws nothing until it has lifted, or has slid too far for a pinch.
-var undecided: Touch? = none
+var job = Job.viewing
+
+// This only turns the pointers' moves into pans and zooms.
+var pointers = gestures.Pointers.new()
 
 // Notes where the pointer is, and returns the place on the land that's under it.
 fn track(event: PointerEvent) -> Vec2 {
@@ -34,72 +41,82 @@ fn track(event: PointerEvent) -> Vec2 {
 pub fn press(event: PointerEvent) {
   steering.give_way()
   place = track(event)
-  @pressed.press(event)
-  @is_picking = @pressed.count() == 1 and event.button == 0 and drawing.hand.tool == :follow
-  if @pressed.count() > 1 {
+  pixels_per_cell = viewport.camera.pixels_per_cell()
+  @pointers.press(event)
+  if @pointers.count() > 1 {
     break_off()
-  } else if event.button == 0 and drawing.hand.tool is not :move | :follow {
-    if event.touch or event.pen {
-      @undecided = Touch {
-        id: event.id,
-        places: [place],
-        pixels_per_cell: viewport.camera.pixels_per_cell(),
-      }
-    } else {
-      drawing.begin(place, viewport.camera.pixels_per_cell())
-    }
+  } else if event.button != 0 or drawing.hand.tool == :move {
+    @job = :viewing
+  } else if drawing.hand.tool == :follow {
+    @job = :picking
+  } else if event.touch or event.pen {
+    @job = :undecided(Touch { id: event.id, places: [place], pixels_per_cell })
+  } else {
+    begin_stroke([place], pixels_per_cell)
   }
 }
 
-// One finger of a pinch may miss the land, so this hears every press on the page.
+// One finger of a pinch may miss the land, so this hears every press on the page. A stroke that has
+// begun goes on.
 pub fn press_anywhere(event: PointerEvent) {
-  if browser.event_of(event.handle)?.as<browser.PointerEvent>()?.is_primary == false {
-    (@undecided, @is_picking) = (none, false)
-  }
+  is_second = browser.event_of(event.handle)?.as<browser.PointerEvent>()?.is_primary == false
+  if is_second and @job is not :stroking { @job = :viewing }
 }
 
 pub fn move(event: PointerEvent) {
   steering.end_keyed_stroke()
-  (place, motion) = (track(event), @pressed.move(event))
-  if edit @undecided is some(touch) {
-    if touch.id != event.id { return }
-    touch.places.push(place)
-    if (place - touch.places[0]).length() * touch.pixels_per_cell > slip_pixels { draw_touch() }
-  } else if drawing.is_in_stroke {
-    drawing.extend(place, viewport.camera.pixels_per_cell())
-  } else if not @is_picking and motion is some(moved) {
-    viewport.move_by(moved)
+  (place, motion) = (track(event), @pointers.move(event))
+
+  // Undo, or a change from another tab, can end a stroke whose pointer is still down.
+  if @job is :stroking and not drawing.is_in_stroke { @job = :viewing }
+  match edit @job {
+    :viewing => viewport.move_by(motion else return)
+    :picking => {}
+    :undecided(touch) => if touch.id == event.id { touch.places.push(place) }
+    :stroking => drawing.extend(place, viewport.camera.pixels_per_cell())
   }
+
+  if @job is :undecided(touch) and touch.has_slid() {
+    begin_stroke(touch.places, touch.pixels_per_cell)
+  }
+}
+
+fn Touch.has_slid(self) -> Bool {
+  (@places[@places.size - 1] - @places[0]).length() * @pixels_per_cell > slip_pixels
 }
 
 pub fn lift(event: PointerEvent) {
-  @pressed.lift(event)
-  if replace(edit @is_picking, false) {
-    following.follow_picked()
+  @pointers.lift(event)
+  match @job {
+    :picking => {
+      following.follow_picked()
 
-    // The page may have scrolled to the card, and even if not, a second tap could pick a neighbor.
-    presses.spend()
+      // The page may have scrolled to the card, and even if not, a second tap could pick a
+      // neighbor.
+      presses.spend()
+    }
+    :undecided(touch) => begin_stroke(touch.places, touch.pixels_per_cell)
+    :viewing | :stroking => {}
   }
 
-  draw_touch()
-  drawing.finish()
-}
-
-// Begins the stroke of a touch that was undecided, from where it landed.
-fn draw_touch() {
-  Touch { places, pixels_per_cell, .. } = @undecided.take() else return
-  drawing.begin(places[0], pixels_per_cell)
-  for place in places[1..] { drawing.extend(place, pixels_per_cell) }
+  break_off()
 }
 
 pub fn cancel(event: PointerEvent) {
-  @pressed.cancel(event)
+  @pointers.cancel(event)
   break_off()
+}
+
+// Draws through all the places where the pointer has been so far.
+fn begin_stroke(places: [Vec2], pixels_per_cell: F32) {
+  drawing.begin(places[0], pixels_per_cell)
+  for place in places[1..] { drawing.extend(place, pixels_per_cell) }
+  @job = :stroking
 }
 
 // What has been drawn stays, and what was still waiting never happens.
 fn break_off() {
-  (@undecided, @is_picking) = (none, false)
+  @job = :viewing
   drawing.finish()
 }
 

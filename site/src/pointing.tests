@@ -1,7 +1,7 @@
 import test_tabs { BrowserTab, css, wait }
 import ./helpers/controls { play_rounds, tab_to_land }
 import ./helpers/figures { balanced_figures, card, districts, holdings, numbers_in }
-import ./helpers/opening { open_paused }
+import ./helpers/opening { open_paused, open_touch_screen }
 import ./helpers/places { point_of }
 import ./helpers/pointers { drag_through, point_at }
 
@@ -97,4 +97,31 @@ test "the Follow tool picks the neighbor whom the readout names, and leaves the 
   expect (point.y + point.height / 2.0 - ring.y - ring.height / 2.0).abs() < 0.5
   expect tab.is_disabled("Undo") and tab.is_disabled("Reset the land")
   if device == :keyboard { expect tab.is_focused(css("canvas")) }
+}
+
+test "a stroke that's undone while the mouse is down paints nothing more" {
+  set_time_limit(2m)
+  tab = open_paused()
+  tab.type("Lesson", "An open field")
+  point_at(tab, 100.0, 125.0)
+  tab.pointer_down()
+  expect districts(tab) == ["Pearl", "Jade"]
+  tab.press("control+z")
+  point_at(tab, 300.0, 125.0)
+  tab.pointer_up()
+  expect districts(tab) == ["Pearl"] and tab.is_disabled("Undo")
+}
+
+test "a finger that lands off the land doesn't end a stroke that has begun" {
+  set_time_limit(2m)
+  tab = open_touch_screen(1024, 768)
+  tab.type("Lesson", "An open field")
+  tab.finger_down(css("canvas"), 100.0, 200.0)
+  tab.finger_move(css("canvas"), 150.0, 200.0)
+  expect districts(tab) == ["Pearl", "Jade"]
+  drawn = holdings(tab, ["jade"])
+  tab.finger_down(css(".question"), 100.0, 10.0, finger: 2)
+  tab.finger_move(css("canvas"), 300.0, 200.0)
+  wait(1s)
+  expect holdings(tab, ["jade"]) != drawn
 }
