@@ -93,7 +93,7 @@ pub fn lift(event: PointerEvent) {
 
       // The page may have scrolled to the card, and even if not, a second tap could pick a
       // neighbor.
-      presses.spend()
+      presses.ignore_rest_of_press()
     }
     :undecided(touch) => begin_stroke(touch.places, touch.pixels_per_cell)
     :viewing | :stroking => {}
