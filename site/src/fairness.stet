@@ -6,25 +6,37 @@ import ./rules/tallies { Tallies }
 import ./wording
 import ./world
 
-// `place` is a district's name, or else it stands for the whole land.
-data Line { place: Text, tosses: Int, won_by_poorer: Int }
+type Place = district(District) | whole_land
 
-Line is fields.Fields
+fn Place.label(self) -> Str {
+  match self {
+    :district(district) => district.label
+    :whole_land => "Whole land"
+  }
+}
 
-// Every district has a line, even if nobody lives there now, so that the lines add up.
-fn lines_of(tallies: Tallies) -> List<Line> {
-  lines = District.all.map(district => {
+data TallyRow { place: Place, tosses: Int, won_by_poorer: Int }
+
+TallyRow is fields.Fields
+
+// Every district has a row, even if nobody lives there now, so that the rows add up.
+fn rows_of(tallies: Tallies) -> List<TallyRow> {
+  rows = District.all.map(district => {
     tally = tallies[Int(district)]
-    Line { place: district.name, tosses: tally.tosses, won_by_poorer: tally.won_by_poorer }
+    TallyRow {
+      place: :district(district),
+      tosses: tally.tosses,
+      won_by_poorer: tally.won_by_poorer,
+    }
   })
 
-  whole = Line {
-    place: "whole",
-    tosses: lines.sum(line => line.tosses),
-    won_by_poorer: lines.sum(line => line.won_by_poorer),
+  whole = TallyRow {
+    place: :whole_land,
+    tosses: rows.sum(row => row.tosses),
+    won_by_poorer: rows.sum(row => row.won_by_poorer),
   }
 
-  lines + [whole]
+  rows + [whole]
 }
 
 pub view Fairness() {
@@ -39,8 +51,12 @@ pub view Fairness() {
       numeric: true,
     ),
   ]
-  live table =
-    data_table.table(lines_of(world.audit.tallies), line => line.place, @columns, is_paged: false)
+  live table = data_table.table(
+    rows_of(world.audit.tallies),
+    row => row.place.label(),
+    @columns,
+    is_paged: false,
+  )
 
   <section>
     <h2>
@@ -48,21 +64,20 @@ pub view Fairness() {
       <small class="muted">" Between richer and poorer, since round 0"</small>
     </h2>
     <data_table.Table table={@table} label="Were the tosses fair?" cards={false} class="fairness">
-      view cell(line, field) {
+      view cell(row, field) {
         match field {
-          "place" => <Place line={line}/>
-          "tosses" => "{line.tosses.with_commas()}"
-          else => "{wording.share_won(line.won_by_poorer, line.tosses)}"
+          "place" => <PlaceName place={row.place}/>
+          "tosses" => "{row.tosses.with_commas()}"
+          else => "{wording.share_won(row.won_by_poorer, row.tosses)}"
         }
       }
     </data_table.Table>
   </section>
 }
 
-view Place(line: Line) {
-  if District.from_name(line.place) is some(district) {
-    <strong class="district-{district.name}">{district.label}</strong>
-  } else {
-    <strong>"Whole land"</strong>
+view PlaceName(place: Place) {
+  match place {
+    :district(district) => <strong class="district-{district.name}">{place.label()}</strong>
+    :whole_land => <strong>{place.label()}</strong>
   }
 }

@@ -7,14 +7,14 @@ import ./rules/tallies { Tally, no_tosses }
 
 with test_tabs
 
-test "each district's line has its own tally, and the whole land's is their sum" {
+test "each district's row has its own tally, and the whole land's is their sum" {
   var counted = no_tosses
   counted[Int(District.coral)] = Tally { tosses: 10, won_by_poorer: 1 }
   counted[Int(District.azure)] = Tally { tosses: 5_000_000_000, won_by_poorer: 30 }
-  expect lines_of(counted).filter(line => line.tosses > 0) == [
-    Line { place: "coral", tosses: 10, won_by_poorer: 1 },
-    Line { place: "azure", tosses: 5_000_000_000, won_by_poorer: 30 },
-    Line { place: "whole", tosses: 5_000_000_010, won_by_poorer: 31 },
+  expect rows_of(counted).filter(row => row.tosses > 0) == [
+    TallyRow { place: :district(:coral), tosses: 10, won_by_poorer: 1 },
+    TallyRow { place: :district(:azure), tosses: 5_000_000_000, won_by_poorer: 30 },
+    TallyRow { place: :whole_land, tosses: 5_000_000_010, won_by_poorer: 31 },
   ]
 }
 

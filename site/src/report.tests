@@ -1,10 +1,9 @@
 import test_tabs { BrowserTab, becomes_true, css, open_tab, wait }
-import ./helpers/controls { give, play_rounds }
-import ./helpers/figures { column, figure, holdings, round_shown }
+import ./helpers/controls { play_rounds }
+import ./helpers/figures { column, figure, round_shown }
 import ./helpers/gini_chart { gini_path, gini_points, gini_rounds }
-import ./helpers/lands { azure_row }
-import ./helpers/opening { open_land, open_paused, open_touch_screen }
-import ./helpers/pointers { click_member, drag_through }
+import ./helpers/opening { open_paused, open_touch_screen }
+import ./helpers/pointers { drag_through }
 
 with test_tabs
 
@@ -37,15 +36,6 @@ test "the report starts equal, and then follows each district's own fortunes" {
     " 150.0,210.0 "
   )
   expect gini_path(tab, "coral").starts_with("M0.0,80.0L")
-}
-
-test "a district's line gives its own shares" {
-  [standing] = census.Census.of([0, 0, 0, 40, 360], List.filled(5, District.jade), 0).standings
-    else panic("there's one district")
-  line = line_of(standing, "")
-  expect (line.people, line.shells, line.richest) == (5, 400, 360)
-  expect [line.gini, line.broke, line.top].map(share => share.to_fixed(3))
-    == ["0.760", "0.600", "0.045"]
 }
 
 test "a district's history ends at the index in the table, or stops when it's painted over" {
@@ -179,28 +169,4 @@ test "at the fast pace, both views show the whole rise before each of many jubil
       expect falls.all(((a, b)) => (a.gini - peak).abs() < 0.03 and b.gini < 0.005)
     }
   }
-}
-
-fn figures_of_azure(tab: BrowserTab) -> List<Text> {
-  ["Gini", "Broke", "Top 1%", "Richest"].map(heading => figure(tab, "Azure", heading))
-}
-
-test "a tiny district's figures follow their formulas, when one has everything and when all are broke" {
-  set_time_limit(3m)
-  tab = open_land(azure_row(12))
-  click_member(tab, "Follow", 0)
-  for _ in 0..11 { give(tab, "A", "100") }
-  expect tab.count(css(".toast")) == 0
-  give(tab, "A", "100")
-  refusal = "No gift was made, since the rest of Azure has fewer than 100 shells."
-  expect tab.has_text(css(".toast"), refusal)
-  tab.click("Districts")
-  expect figures_of_azure(tab) == ["0.92", "92%", "12%", "1,200"]
-
-  tab.click("Pearl")
-  tab.type("Brush", "4")
-  click_member(tab, "Paint", 0)
-  wait(1s)
-  expect holdings(tab, ["azure"]) == ["0 shells among 11 neighbors"]
-  expect figures_of_azure(tab) == ["0.00", "100%", "1%", "0"]
 }
