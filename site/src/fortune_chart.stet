@@ -45,7 +45,7 @@ fn Frame.polyline(self, points: [Point]) -> Text {
 pub view FortuneChart(followed: Party, shown: Letter?) {
   lines = Letter.all.filter_map(letter => Line {
     letter,
-    points: (try followed.trail_of(letter)).points(),
+    points: (try followed.fortunes_of(letter)).points(),
   })
 
   frame = Frame.around(lines.flat_map(line => line.points)) else return

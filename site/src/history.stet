@@ -3,7 +3,7 @@ import ./rules/census { Census }
 import ./rules/districts { District, district_count }
 import ./timeline { Point, Timeline }
 
-// That's two minutes' worth.
+// That's two minutes of play, or eight at the slow pace, and less if jubilees or gifts add counts.
 const most_recent_counts = 480
 
 pub table Period | label: Str {
@@ -14,76 +14,65 @@ pub table Period | label: Str {
 // The Gini index of each district that anyone lived in.
 data Count { round: Size, ginis: List<F64?> } where ginis.size == district_count
 
-// The latest count goes into the timelines only once a later round has been counted, since a paused
-// game is counted again and again, and may be painted meanwhile.
-pub type History { latest: Count, earlier: List<Count>, timelines: List<Timeline> }
-  claim @earlier.size < most_recent_counts and @timelines.size == district_count
-  claim every line in @timelines {
-    line.first_round == 0 and every count in line.counts { count.0 < @latest.round }
-  }
+// Each district has a timeline, and the latest counts are also kept unthinned.
+pub type History { recent: List<Count>, timelines: List<Timeline> }
+  claim 1 <= @recent.size <= most_recent_counts and @timelines.size == district_count
+  claim every line in @timelines { line.last_round == @recent[@recent.size - 1].round }
 
-// Every count of a district in this game, though most of them are no longer kept.
-spec fn History.counts_of(self, district: District) -> [(Size, F64?)] {
-  @timelines[Int(district)].counts + [(@latest.round, @latest.ginis[Int(district)])]
-}
+fn History.last_round(self) -> Size { @recent[@recent.size - 1].round }
 
 pub fn History.new() -> History {
-  claim every district: District { identical(result.counts_of(district), [(0, none)]) }
+  claim every line in result.timelines { identical(line.counts(), [(0, none)]) }
 
   History {
-    latest: Count { round: 0, ginis: List.filled(district_count, none) },
-    earlier: [],
-    timelines: List.filled(district_count, Timeline()),
+    recent: [Count { round: 0, ginis: List.filled(district_count, none) }],
+    timelines: List.filled(district_count, Timeline(0, none)),
   }
 }
 
 pub fn History.add(edit self, census: Census) {
-  require census.round >= @latest.round
+  require census.round >= @last_round()
   claim every district: District {
-    identical(
-      @counts_of(district),
-      (old self).counts_of(district).filter(count => count.0 < census.round)
-        + [(census.round, census.standings.first_where(found => found.district == district)?.gini)],
+    timeline.is_added(
+      (old @timelines)[Int(district)],
+      @timelines[Int(district)],
+      census.round,
+      census.standings.first_where(found => found.district == district)?.gini,
     )
-  }
-
-  if census.round > @latest.round {
-    for district, gini in @latest.ginis { @timelines[district].add(@latest.round, gini) }
-    @earlier.push(@latest)
-    if @earlier.size >= most_recent_counts { _ = @earlier.remove(0) }
   }
 
   ginis = District.all.map(
     district => census.standings.first_where(found => found.district == district)?.gini
   )
-  @latest = Count { round: census.round, ginis }
+  if census.round == @last_round() { _ = @recent.pop() }
+  @recent.push(Count { round: census.round, ginis })
+  if @recent.size > most_recent_counts { _ = @recent.remove(0) }
+  for district, gini in ginis { @timelines[district].add(census.round, gini) }
 }
 
 // The first and last rounds of a period.
 pub fn History.rounds(self, period: Period) -> (Size, Size) {
-  claim result.1 == @latest.round and (period == :recent or result.0 == 0)
+  claim result.1 == @last_round() and (period == :recent or result.0 == 0)
 
   match period {
-    :whole_game => (0, @latest.round)
-    :recent => (@earlier.first()?.round else @latest.round, @latest.round)
+    :whole_game => (0, @last_round())
+    :recent => (@recent[0].round, @last_round())
   }
 }
 
 pub fn History.points(self, period: Period, district: District) -> List<Point> {
-  claim result.size <= 512
+  claim result.size <= timeline.most_points
   claim if period == :whole_game {
-    every point in result { timeline.is_true_to(@counts_of(district), point) }
+    every point in result {
+      timeline.is_true_to(@timelines[Int(district)].counts(), point)
+    }
   }
 
   match period {
-    :whole_game => {
-      var whole = copy @timelines[Int(district)]
-      whole.add(@latest.round, @latest.ginis[Int(district)])
-      whole.points()
-    }
+    :whole_game => @timelines[Int(district)].points()
     :recent => {
       var since: Size? = none
-      (@earlier + [@latest]).filter_map(
+      @recent.filter_map(
         count => timeline.next_point(edit since, count.round, count.ginis[Int(district)])
       )
     }

@@ -2,7 +2,7 @@
 import ./engine { Fortune }
 import ./rules/grid { Cell }
 import ./rules/purses { starting_shells }
-import ./trail { Trail }
+import ./timeline { Timeline }
 
 pub table Letter | label: Str {
   a              | "A"
@@ -17,7 +17,8 @@ pub const most_followed = 6
 
 pub data Person { key letter: Letter, cell: Cell }
 
-data Place { cell: Cell, trail: Trail }
+// `fortunes` begins at the round when following did.
+data Place { cell: Cell, fortunes: Timeline }
 
 // There's a place for each letter, so nobody's letter changes when someone else is dropped.
 pub type Party { places: List<Place?> } where places.size == most_followed
@@ -39,7 +40,7 @@ pub fn Party.people(self) -> List<Person> {
 
 pub fn Party.cells(self) -> List<Cell> { @places.filter_map(place => place?.cell) }
 
-pub fn Party.trail_of(self, letter: Letter) -> read Trail? { @places[Int(letter)]?.trail }
+pub fn Party.fortunes_of(self, letter: Letter) -> read Timeline? { @places[Int(letter)]?.fortunes }
 
 // Follows someone from this fortune on. Returns their letter, or none if they'd be a seventh.
 pub fn Party.pick(edit self, now: Fortune) -> Letter? {
@@ -55,9 +56,14 @@ pub fn Party.pick(edit self, now: Fortune) -> Letter? {
       or (result == letter and (old self).cell_of(letter) is none)
   }
 
+  // A newcomer's line begins with this fortune.
+  claim if not was_followed and result is some(letter) and @places[Int(letter)] is some(place) {
+    identical(place.fortunes.counts(), [(now.round, some(F64(now.shells)))])
+  }
+
   if @letter_of(now.cell) is some(known) { return known }
   letter = try @letter_of(none)
-  @places[Int(letter)] = Place { cell: now.cell, trail: Trail(now.round, now.shells) }
+  @places[Int(letter)] = Place { cell: now.cell, fortunes: Timeline(now.round, F64(now.shells)) }
   letter
 }
 
@@ -74,12 +80,22 @@ pub fn Party.drop(edit self, letter: Letter) {
   @places[Int(letter)] = none
 }
 
+// The fortune may be of someone who isn't followed, or from before following began.
 pub fn Party.note(edit self, fortune: Fortune) {
   claim every letter: Letter { @cell_of(letter) == (old self).cell_of(letter) }
+  claim every k, place in @places {
+    if place is some(after) and (old @places)[k] is some(before) {
+      if after.cell == fortune.cell {
+        timeline.is_added(before.fortunes, after.fortunes, fortune.round, F64(fortune.shells))
+      } else {
+        identical(after, before)
+      }
+    }
+  }
 
   for edit place in @places {
     if edit place is some(taken) and taken.cell == fortune.cell {
-      taken.trail.add(fortune.round, fortune.shells)
+      taken.fortunes.add(fortune.round, F64(fortune.shells))
     }
   }
 }
@@ -89,7 +105,7 @@ pub fn Party.start_over(edit self) {
   claim every letter: Letter { @cell_of(letter) == (old self).cell_of(letter) }
 
   for edit place in @places {
-    if edit place is some(taken) { taken.trail = Trail(0, starting_shells) }
+    if edit place is some(taken) { taken.fortunes = Timeline(0, F64(starting_shells)) }
   }
 }
 

@@ -29,7 +29,7 @@ test "a lot that falls on someone who's followed is drawn again" {
 }
 
 fn line_of(party: Party, letter: Letter) -> List<(Int, F64)> {
-  (party.trail_of(letter) else panic("nobody has that letter")).points()
+  (party.fortunes_of(letter) else panic("nobody has that letter")).points()
     .map(point => (Int(point.round), point.value))
 }
 

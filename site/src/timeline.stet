@@ -3,11 +3,63 @@
 
 const stretch_count = 128
 
-const most_points = stretch_count * 4
+pub const most_points = stretch_count * 4
+
+claim most_points == 512
 
 // A count that found a value. `since` is the first count after the last that found none, so two
 // points may be joined by a line just if they have the same one.
 pub data Point { round: Size, value: F64, since: Size }
+
+// The last count is only thinned with the others once there's a later one, since a gift or a stroke
+// may change it meanwhile. A value is none for a district where nobody lived.
+pub type Timeline { earlier: Thinned, pub readonly last_round: Size, last_value: F64? }
+  claim @earlier.first_round <= @last_round
+  claim every count in @earlier.counts { count.0 < @last_round }
+
+// Its value at each round that was counted, though most of them are no longer kept.
+pub spec fn Timeline.counts(self) -> [(Size, F64?)] {
+  @earlier.counts + [(@last_round, @last_value)]
+}
+
+pub fn Timeline.new(round: Size, value: F64?) -> Timeline {
+  claim identical(result.counts(), [(round, value)])
+
+  Timeline { earlier: Thinned { first_round: round }, last_round: round, last_value: value }
+}
+
+// A new count of the last round takes the place of the old, and one of an earlier round is ignored.
+pub spec fn is_added(before: Timeline, after: Timeline, round: Size, value: F64?) -> Bool {
+  if round < before.last_round { return identical(after, before) }
+  identical(after.counts(), before.counts().filter(count => count.0 < round) + [(round, value)])
+}
+
+pub fn Timeline.add(edit self, round: Size, value: F64?) {
+  claim is_added(old self, self, round, value)
+
+  if round < @last_round { return }
+  if round > @last_round { @earlier.add(@last_round, @last_value) }
+  (@last_round, @last_value) = (round, value)
+}
+
+// The point is one of the counts, and none was without a value from its `since` up to it.
+pub spec fn is_true_to(counts: [(Size, F64?)], point: Point) -> Bool {
+  (any count in counts { identical(count, (point.round, some(point.value))) })
+    and point.since <= point.round
+    and every count in counts {
+      if point.since <= count.0 <= point.round { count.1 is not none }
+    }
+}
+
+// The points that have been kept, in order.
+pub fn Timeline.points(self) -> List<Point> {
+  claim result.size <= most_points
+  claim every point in result { is_true_to(@counts(), point) }
+
+  var whole = copy @earlier
+  whole.add(@last_round, @last_value)
+  whole.points()
+}
 
 // What's kept of the counts in some rounds. The low and the high keep a jubilee's rise and fall.
 data Stretch { first: Point, low: Point, high: Point, last: Point }
@@ -31,12 +83,12 @@ fn joined(earlier: Stretch?, later: Stretch?) -> Stretch? {
 // whenever it outgrows them. They go by rounds, as the chart does, so a change of pace leaves no
 // part of it coarser. `counts` has every round and value that was added. It's only for the claims,
 // and is never built.
-pub type Timeline {
-  pub readonly first_round: Size,
+type Thinned {
+  first_round: Size,
   stretches: List<Stretch?> = List.filled(stretch_count, none),
   span: Size = 1,
   since: Size? = none,
-  pub readonly counts: ProofOnly<List<(Size, F64?)>> = proof_only([]),
+  counts: ProofOnly<List<(Size, F64?)>> = proof_only([]),
 }
   claim @stretches.size == stretch_count and @span >= 1
   claim every kept in @stretches {
@@ -52,19 +104,8 @@ pub type Timeline {
       and every count in @counts { count.0 < since or count.1 is not none }
   }
 
-// The point is one of the counts, and none was without a value from its `since` up to it.
-pub spec fn is_true_to(counts: [(Size, F64?)], point: Point) -> Bool {
-  (any count in counts { identical(count, (point.round, some(point.value))) })
-    and point.since <= point.round
-    and every count in counts {
-      if point.since <= count.0 <= point.round { count.1 is not none }
-    }
-}
-
-pub fn Timeline.new(first_round: Size = 0) -> Timeline { Timeline { first_round } }
-
-// The counts have to come in order. `value` is none for a district where nobody lived.
-pub fn Timeline.add(edit self, round: Size, value: F64?) {
+// The counts have to come in order.
+fn Thinned.add(edit self, round: Size, value: F64?) {
   proved require round >= @first_round
   proved require every count in @counts { count.0 < round }
   claim identical(@counts, old @counts + [(round, value)])
@@ -91,8 +132,7 @@ pub fn next_point(edit since: Size?, round: Size, value: F64?) -> Point? {
   Point { round, value: try value, since: try since }
 }
 
-// The points that have been kept, in order.
-pub fn Timeline.points(self) -> List<Point> {
+fn Thinned.points(self) -> List<Point> {
   claim result.size <= most_points
   claim every point in result { is_true_to(@counts, point) }
 

@@ -1,6 +1,6 @@
 // Counts are five rounds apart, as at the steady pace.
 fn points_after(counts: Size, gini_at: fn(Size) -> F64?) -> List<Point> {
-  var timeline = Timeline()
+  var timeline = Timeline(0, none)
   for count in 0..counts { timeline.add(count * 5, gini_at(count)) }
   timeline.points()
 }
@@ -35,7 +35,7 @@ data Spell { counts: u8, rounds_apart: u8, gini: u8?, climb: i8 }
 test "any game's points are its own counts, with its ends, its extremes and its gaps" (
   spells: List<Spell>,
 ) {
-  var timeline = Timeline(), counts = List<(Size, F64?)>(), next_round: Size = 0
+  var timeline = Timeline(0, none), counts = List<(Size, F64?)>(), next_round: Size = 0
   for spell in spells {
     for k in 0..=Int(spell.counts) {
       gini = spell.gini.map(start => F64((Int(start) + k * spell.climb).floor_mod(256)) / 256.0)
@@ -70,7 +70,7 @@ test "any game's points are its own counts, with its ends, its extremes and its 
 }
 
 test "a line that begins late in a long game is as fine as one that begins at round 0" {
-  var timeline = Timeline(first_round: 20_000_000)
+  var timeline = Timeline(20_000_000, none)
   for k in 0..500 { timeline.add(20_000_000 + k, F64(k % 3)) }
   points = timeline.points()
   expect points[0].round == 20_000_000 and points.last()?.round == 20_000_499 and points.size > 400
