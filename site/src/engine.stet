@@ -30,14 +30,14 @@ export fn Engine.set_land(edit self, take land: Land) {
 pub data Fortune { cell: Cell, round: Size, shells: Shells }
 
 // Everyone's shells after a round, and those of its bets that were lost in the watched area.
-// `jubilees` has a census for each round on the way that ended in one, and for the round before it,
-// since the chart would otherwise miss both ends of the fall. `fortunes` has those of the followed,
-// at every round on the way.
+// `censuses` has one for each round on the way that ended in a jubilee, and for the round before
+// it, since the chart would otherwise miss both ends of the fall. `fortunes` has those of the
+// followed, at every round on the way.
 pub data Outcome {
   round: Size,
   shells: List<Shells>,
   bets: List<Bet>,
-  jubilees: List<Census> = [],
+  censuses: List<Census> = [],
   fortunes: List<Fortune> = [],
 }
 
@@ -50,26 +50,26 @@ export fn Engine.play(edit self, rounds: Size, watched: Area?, followed: [Cell] 
   // Neither the top nor the bottom of a jubilee's fall is passed over, wherever the run begins.
   claim every round in old @game.rounds + 1..=@game.rounds {
     if @land.has_jubilee_after(round) {
-      (any census in result.jubilees { census.round == round - 1 })
-        and any census in result.jubilees { census.round == round }
+      (any census in result.censuses { census.round == round - 1 })
+        and any census in result.censuses { census.round == round }
     }
   }
 
-  var bets = List<Bet>(), jubilees = List<Census>(), fortunes = List<Fortune>()
+  var bets = List<Bet>(), censuses = List<Census>(), fortunes = List<Fortune>()
   for _ in 0..rounds {
-    if @land.has_jubilee_after(@game.rounds + 1) { jubilees.push(@take_census()) }
+    if @land.has_jubilee_after(@game.rounds + 1) { censuses.push(@take_census()) }
     bets.clear()
     @game.play_round(@land, bet => if watched is some(area) and area.has(bet.loser) {
       bets.push(bet)
     })
 
-    if @land.has_jubilee_after(@game.rounds) { jubilees.push(@take_census()) }
+    if @land.has_jubilee_after(@game.rounds) { censuses.push(@take_census()) }
     for cell in followed {
       fortunes.push(Fortune { cell, round: @game.rounds, shells: @game.purses.shells[cell] })
     }
   }
 
-  Outcome { round: @game.rounds, shells: @game.purses.shells, bets, jubilees, fortunes }
+  Outcome { round: @game.rounds, shells: @game.purses.shells, bets, censuses, fortunes }
 }
 
 // `homes` is where everyone lived when it was asked for, which may have changed by the time it

@@ -32,7 +32,7 @@ test "each jubilee's round and the one before are counted as they were, wherever
   var land = Lesson.five_customs.land()
   var engine = Engine(1, land), twin = Engine(1, land)
   first_run = each(0, 18, 19)
-  expect engine.play(first_run, none).jubilees.is_empty()
+  expect engine.play(first_run, none).censuses.is_empty()
 
   // The jubilee may be brought forward when it's only a round away.
   land.set_custom(:iris, Custom { kind: :jubilee, amount: 1 })
@@ -44,7 +44,7 @@ test "each jubilee's round and the one before are counted as they were, wherever
     if round is 19 | 20 | 39 | 40 { counts.push(twin.take_census()) }
   }
 
-  expect engine.play(49 - first_run, none).jubilees == counts
+  expect engine.play(49 - first_run, none).censuses == counts
 }
 
 test "counting a jubilee changes nothing in the game" {
@@ -63,7 +63,7 @@ test "a pot adds no count, and nor does a jubilee where nobody lives" {
   land.set_custom(:pearl, Custom { kind: :pot, amount: 100 })
   land.set_custom(:iris, Custom { kind: :jubilee, amount: 1 })
   var engine = Engine(1, land)
-  expect engine.play(21, none).jubilees.is_empty()
+  expect engine.play(21, none).censuses.is_empty()
 }
 
 test "an audit has each person's own figures, and begins as the page supposes" {

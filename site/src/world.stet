@@ -77,7 +77,7 @@ pub fn show_opening() {
 }
 
 pub fn record_outcome(take outcome: Outcome) {
-  for jubilee in outcome.jubilees { @history.add(jubilee) }
+  for counted in outcome.censuses { @history.add(counted) }
   @uncharted.extend(outcome.fortunes)
   @latest = outcome
 }
