@@ -8,7 +8,8 @@ import ./rules/game { Game }
 import ./rules/gifts { GiftSize }
 import ./rules/grid { Area, Cell }
 import ./rules/land { Land }
-import ./rules/purses { Bet, Shells, starting_shells }
+import ./rules/purses { Bet }
+import ./rules/shells { Shells, starting_shells }
 import ./rules/tallies { Tallies, no_tosses }
 
 pub unique type Engine { game: Game, land: Land }

@@ -2,7 +2,7 @@
 import shading { Vec2, direction }
 import ./rules/districts { District }
 import ./rules/grid { Cell, Stroke }
-import ./rules/purses { Shells }
+import ./rules/shells { Shells }
 
 // `room` is about how many cells it is from `place` to the district's nearest border.
 pub data Heart { key district: District, place: Vec2, room: Int }

@@ -1,7 +1,7 @@
 // The people whom the class follows. The game knows nothing of them.
 import ./engine { Fortune }
 import ./rules/grid { Cell }
-import ./rules/purses { starting_shells }
+import ./rules/shells { starting_shells }
 import ./timeline { Timeline }
 
 pub table Letter | label: Str {

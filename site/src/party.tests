@@ -1,4 +1,4 @@
-import ./rules/purses { Shells }
+import ./rules/shells { Shells }
 
 fn at_first(cell: Cell) -> Fortune { Fortune { cell, round: 0, shells: 100 } }
 

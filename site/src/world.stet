@@ -8,7 +8,7 @@ import ./rules/grid
 import ./history { History }
 import ./rules/land { Land }
 import ./rules/lessons { Lesson }
-import ./rules/purses { Shells, starting_shells }
+import ./rules/shells { Shells, starting_shells }
 import ./shelf { saved_lands }
 
 live shelf = saved_lands(on.outside_change: adopt_other_tabs_land())

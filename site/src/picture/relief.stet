@@ -10,7 +10,7 @@ import shading {
 }
 import ./camera { land_size }
 import ../rules/grid
-import ../rules/purses { Shells }
+import ../rules/shells { Shells, starting_shells }
 
 // A fortune of 1 is what everyone starts with. Up to this much of it raises the ground, and the
 // rest is piled on top as a peak.
@@ -40,7 +40,7 @@ pub fn Relief.new() -> Relief {
 pub fn Relief.ease_toward(edit self, shells: [Shells], seconds: F32) {
   (counts, catch_up) = (gpu.Buffer.of(shells), 1 - exp(seconds * -5))
   @heaps.cells.each((cell, edit heap) => {
-    fortune = F32(counts.items()[cell]) / F32(purses.starting_shells)
+    fortune = F32(counts.items()[cell]) / F32(starting_shells)
     heap.fortune += (fortune - heap.fortune) * catch_up
     heap.dryness += ((if fortune > 0 { 1 } else { 0 }) - heap.dryness) * catch_up
   })

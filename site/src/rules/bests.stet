@@ -2,7 +2,7 @@
 must only panic explicitly
 
 import ./grid { Cell, population }
-import ./purses { Shells, starting_shells }
+import ./shells { Shells, starting_shells }
 
 // `round` is the first at whose end they had that many.
 pub data Best { shells: Shells, round: Size }

@@ -5,7 +5,8 @@ import ./customs
 import ./grid { Cell, Heading }
 import ./land { Land, Reach }
 import ./luck { Luck }
-import ./purses { Bet, Purses, Shells }
+import ./purses { Bet, Purses }
+import ./shells { Shells }
 import ./walls { Walls }
 
 // A straight walk. It goes `ahead`, and `lean` of every 256 steps go `aside`, which is to the left

@@ -1,7 +1,7 @@
 // How evenly each district's shells are spread.
 import ./districts { District }
 import ./grid { Cell }
-import ./purses { Shells }
+import ./shells { Shells }
 
 // `curve` is the Lorenz curve: its item k is the share of the shells that the poorest k percent
 // hold. `gini` is twice the area between that curve and the diagonal, so it's 0 when all are equal

@@ -2,7 +2,8 @@
 must only panic explicitly
 
 import json { Json }
-import ./purses { Percent, Shells }
+import ./purses { Percent }
+import ./shells { Shells }
 
 pub table Kind | label: Str {
   proportional | "Proportional stakes"

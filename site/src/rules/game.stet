@@ -11,7 +11,8 @@ import ./gifts { GiftSize }
 import ./grid { Cell, population }
 import ./land { Land }
 import ./luck { Luck, Lots, draw_lots }
-import ./purses { Bet, Purses, Shells }
+import ./purses { Bet, Purses }
+import ./shells { Shells }
 import ./tallies { Tallies, Tally, no_tosses }
 
 pub type Game {

@@ -2,7 +2,8 @@
 must only panic explicitly
 
 import ./grid { population }
-import ./purses { Shells }
+import ./lot { Lot, wins_lot }
+import ./shells { Shells }
 
 pub type GiftSize = Shells where it >= 1
 
@@ -10,8 +11,8 @@ pub type GiftSize = Shells where it >= 1
 pub const sizes: List<GiftSize> = [100, 1_000, 10_000]
 
 // `means` is the most that each person could give. Whoever can't afford an equal part gives all of
-// that, and the others make up the rest. The odd shells are paid by givers who are evenly spaced
-// among those, and `draw` decides which. It's none if all of them together have too little.
+// that, and the others make up the rest. The odd shells fall among those by the lot of this `draw`.
+// It's none if all of them together have too little.
 pub fn split(gift: GiftSize, means: [Shells], draw: u32) -> List<Shells>? {
   proved require means.size <= population
   claim (result is none) == (means.sum() < gift)
@@ -37,19 +38,11 @@ pub fn split(gift: GiftSize, means: [Shells], draw: u32) -> List<Shells>? {
 
   top = try largest_part(gift, means)
   able = means.count(most => most >= top)
-  left_over = gift - collect(means, top - 1)
-
-  // Each who's able adds `left_over` to this, and pays an odd shell whenever it reaches `able`.
-  var carry = Int(draw) % able, parts = List<Shells>()
-  spec var odd_shells = 0
   proof one_more_each(means, top)
+  var lot = Lot(draw, gift - collect(means, top - 1), able), parts = List<Shells>()
   for k, most in means {
-    spec served = means[..k].count(held => held >= top)
-
-    invariant parts.size == k and 0 <= carry < able
-    invariant odd_shells * able + carry == served * left_over + draw % able
-    invariant carry == (draw + served * left_over) % able
-    invariant parts.sum() == raised(means[..k], top - 1) + odd_shells
+    invariant parts.size == k and lot.served == means[..k].count(held => held >= top)
+    invariant parts.sum() == raised(means[..k], top - 1) + lot.dealt
     invariant every j, part in parts {
       part
         == if means[j] < top {
@@ -59,20 +52,9 @@ pub fn split(gift: GiftSize, means: [Shells], draw: u32) -> List<Shells>? {
         }
     }
 
-    if most < top {
-      parts.push(most)
-      continue
-    }
-
-    carry += left_over
-    odd_shell = if carry >= able { 1 } else { 0 }
-    carry -= odd_shell * able
-    parts.push(Shells(top - 1 + odd_shell))
-    spec odd_shells += odd_shell
+    parts.push(if most < top { most } else { Shells(top - 1 + lot.deal()) })
   }
 
-  prove odd_shells * able + carry == able * left_over + draw % able
-  prove odd_shells == left_over
   parts
 }
 
@@ -81,7 +63,7 @@ spec fn pays_odd_shell(k: Int, gift: GiftSize, means: [Shells], top: Int, draw: 
 
   rank = means[..k].count(most => most >= top)
   able = max(means.count(most => most >= top), 1)
-  purses.wins_lot(draw, rank, gift - raised(means, top - 1), able)
+  wins_lot(draw, rank, gift - raised(means, top - 1), able)
 }
 
 // The least that everyone could be asked for, and still raise the gift.

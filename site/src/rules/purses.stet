@@ -6,13 +6,9 @@ import ./accounts { Accounts }
 import ./districts { District }
 import ./gifts { GiftSize }
 import ./grid { Cell, population }
+import ./lot { Lot, wins_lot }
+import ./shells { Shells, starting_shells, total_shells }
 
-pub const starting_shells = 100
-pub const total_shells = population * starting_shells
-
-claim population == 100_000 and total_shells == 10_000_000
-
-pub type Shells = u32
 pub type Percent = Int where 1 <= it <= 100
 
 // A bet whose coin has been tossed.
@@ -180,19 +176,12 @@ spec fn dues_before(
   rate: Percent,
 ) -> Int {
   require 0 <= count <= shells.size == homes.size
-  claim result >= 0
+  claim 0 <= result <= shells[..count].sum()
   decreases count
 
   if count == 0 { return 0 }
   dues = if homes[count - 1] == district { dues_of(shells[count - 1], rate) } else { 0 }
   dues_before(count - 1, shells, homes, district, rate) + dues
-}
-
-// Whether this draw gives an odd shell to the member who has `rank` others before them.
-pub spec fn wins_lot(draw: Int, rank: Int, left_over: Int, members: Int) -> Bool {
-  require members > 0
-
-  (draw + rank * left_over) % members + left_over >= members
 }
 
 // What a member of the district has once its pot has been shared.
@@ -214,8 +203,7 @@ pub spec fn after_pot(
 }
 
 // Everyone whose home is `district` pays their dues into a pot, which is then shared out among
-// them. The shells that don't divide evenly go one each to members who are evenly spaced through
-// the district, and `draw` decides which members those are.
+// them. The shells that don't divide evenly go by the lot of this `draw`.
 pub fn Purses.share_pot(
   edit self,
   homes: [District],
@@ -254,17 +242,12 @@ pub fn Purses.share_pot(
 
   (pot, members) = @count_pot(homes, district, rate)
   if members == 0 { return }
-  (share, left_over) = (pot / members, pot % members)
-
-  // Each member adds `left_over` to this, and gets an odd shell whenever it reaches `members`.
-  var carry = Int(draw) % members
-  spec var served = 0
-  spec var odd_shells = 0
+  share = pot / members
+  var lot = Lot(draw, pot % members, members)
   for cell in 0..population {
-    invariant served == homes[..cell].count(home => home == district) and 0 <= carry < members
-    invariant odd_shells * members + carry == served * left_over + draw % members
+    invariant lot.served == homes[..cell].count(home => home == district)
     invariant @shells.sum() + dues_before(cell, before, homes, district, rate)
-      == total_shells + served * share + odd_shells
+      == total_shells + lot.served * share + lot.dealt
 
     // The members who've been passed have had their share, and nobody else has been touched.
     invariant every other in 0..population {
@@ -275,7 +258,6 @@ pub fn Purses.share_pot(
       }
     }
 
-    invariant carry == (draw + served * left_over) % members
     invariant every other in 0..population {
       @shells[other] == @accounts.balance(other)
         and @accounts.dues.at(other)
@@ -288,15 +270,11 @@ pub fn Purses.share_pot(
     }
 
     if homes[cell] != district { continue }
-    carry += left_over
-    odd_shell = if carry >= members { 1 } else { 0 }
-    carry -= odd_shell * members
+    odd_shell = lot.deal()
     paid = dues_of(@shells[cell], rate)
     @shells[cell] = Shells(Int(@shells[cell] - paid) + share + odd_shell)
     @accounts.dues.add(cell, paid)
     @accounts.shares.add(cell, Shells(share + odd_shell))
-    spec served += 1
-    spec odd_shells += odd_shell
   }
 }
 
@@ -314,28 +292,4 @@ fn Purses.count_pot(self, homes: [District], district: District, rate: Percent) 
   }
 
   (pot, members)
-}
-
-// The lot favors no member. Of as many draws as there are members, each member wins an odd shell
-// in just as many as there are odd shells.
-pub proof fn lot_is_fair(rank: Size, left_over: Size, members: Size) {
-  require left_over <= members and members > 0
-  claim range_list(0, members).count(draw => wins_lot(draw, rank, left_over, members)) == left_over
-
-  lots_won(members, rank, left_over, members)
-}
-
-// A member's winning draws are one run of `left_over`, which may wrap around.
-proof fn lots_won(draws: Int, rank: Size, left_over: Size, members: Size) {
-  require left_over <= members and members > 0 and 0 <= draws <= members
-
-  spec offset = rank * left_over % members
-  spec first = members - left_over
-  claim range_list(0, draws).count(draw => wins_lot(draw, rank, left_over, members))
-    == max(min(draws + offset, members) - max(offset, first), 0)
-      + max(draws + offset - members - first, 0)
-
-  decreases draws
-
-  if draws > 0 { lots_won(draws - 1, rank, left_over, members) }
 }

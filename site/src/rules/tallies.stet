@@ -2,7 +2,7 @@
 must only panic explicitly
 
 import ./districts { district_count }
-import ./purses { Shells }
+import ./shells { Shells }
 
 // It only counts tosses between partners who were unequal.
 pub data Tally { tosses: Size = 0, won_by_poorer: Size = 0 } where won_by_poorer <= tosses
