@@ -68,3 +68,23 @@ pub spec fn Accounts.is_empty(self, cell: Cell) -> Bool {
     and @gifts_received.at(cell) == 0
     and @gifts_given.at(cell) == 0
 }
+
+// The next three are these accounts, with one kind of entry as it is in `later`. A claim uses them
+// to say that nothing else has changed.
+pub spec fn Accounts.with_bets_of(self, later: Accounts) -> Accounts {
+  Accounts {
+    ..self,
+    tosses_won: later.tosses_won,
+    tosses_lost: later.tosses_lost,
+    shells_won: later.shells_won,
+    shells_lost: later.shells_lost,
+  }
+}
+
+pub spec fn Accounts.with_pots_of(self, later: Accounts) -> Accounts {
+  Accounts { ..self, dues: later.dues, shares: later.shares }
+}
+
+pub spec fn Accounts.with_gifts_of(self, later: Accounts) -> Accounts {
+  Accounts { ..self, gifts_received: later.gifts_received, gifts_given: later.gifts_given }
+}

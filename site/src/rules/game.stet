@@ -65,9 +65,11 @@ pub fn Game.play_round(edit self, land: Land, watch: fn(Bet)) {
       @tallies,
     )
 
-  // No bet or pot is recorded as a gift.
-  claim identical(@purses.accounts.gifts_received, old @purses.accounts.gifts_received)
-  claim identical(@purses.accounts.gifts_given, old @purses.accounts.gifts_given)
+  // Only bets and pots are recorded, and so never a gift.
+  claim identical(
+    @purses.accounts,
+    (old @purses.accounts).with_bets_of(@purses.accounts).with_pots_of(@purses.accounts),
+  )
 
   // Everyone's dues are recorded. Their shares are what's left, since every account balances.
   claim last Luck.draw returned coins and every cell in 0..population {
@@ -151,12 +153,7 @@ fn share_pots(edit purses: Purses, land: Land, round: Size, lots: Lots) {
   }
 
   spec before = old purses.accounts
-  claim identical(purses.accounts, Accounts {
-    ..before,
-    dues: purses.accounts.dues,
-    shares: purses.accounts.shares,
-  })
-
+  claim identical(purses.accounts, before.with_pots_of(purses.accounts))
   claim every cell in 0..population {
     purses.accounts.dues.at(cell)
       == before.dues.at(cell) + dues_owed(cell, old purses.shells, land, round)
@@ -256,9 +253,7 @@ fn place_bets(edit purses: Purses, edit tallies: Tallies, land: Land, luck: Luck
     purses.accounts,
   )
   claim are_tallied(tosses_made(population, old purses.shells, land, luck), old tallies, tallies)
-  claim identical(purses.accounts.dues, old purses.accounts.dues)
-  claim identical(purses.accounts.gifts_received, old purses.accounts.gifts_received)
-  claim identical(purses.accounts.gifts_given, old purses.accounts.gifts_given)
+  claim identical(purses.accounts, (old purses.accounts).with_bets_of(purses.accounts))
 
   // Nobody who's broke gets a shell by betting.
   claim every cell in 0..population {

@@ -64,9 +64,7 @@ pub fn Purses.settle(edit self, bet: Bet) {
         == before.shells_lost.at(cell) + (if cell == bet.loser { bet.stake } else { 0 })
   }
 
-  claim identical(@accounts.dues, before.dues) and identical(@accounts.shares, before.shares)
-  claim identical(@accounts.gifts_received, before.gifts_received)
-  claim identical(@accounts.gifts_given, before.gifts_given)
+  claim identical(@accounts, before.with_bets_of(@accounts))
 
   @shells[bet.loser] -= bet.stake
   @shells[bet.winner] += bet.stake
@@ -99,11 +97,7 @@ pub spec fn is_gift(
 
   // It's in no other part of an account. Given the shells and what's received, the balance leaves
   // no choice of what's recorded as given.
-  is_recorded = identical(after.accounts, Accounts {
-    ..before.accounts,
-    gifts_received: after.accounts.gifts_received,
-    gifts_given: after.accounts.gifts_given,
-  })
+  is_recorded = identical(after.accounts, before.accounts.with_gifts_of(after.accounts))
     and every cell in 0..population {
       after.accounts.gifts_received.at(cell)
         == before.accounts.gifts_received.at(cell) + (if cell == receiver { gift } else { 0 })
@@ -228,12 +222,7 @@ pub fn Purses.share_pot(
   }
 
   // Only dues and shares are recorded. Given the dues, the balance leaves no choice of shares.
-  claim identical(@accounts, Accounts {
-    ..old @accounts,
-    dues: @accounts.dues,
-    shares: @accounts.shares,
-  })
-
+  claim identical(@accounts, (old @accounts).with_pots_of(@accounts))
   claim every cell in 0..population {
     @accounts.dues.at(cell)
       == (old @accounts).dues.at(cell)
