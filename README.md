@@ -1,139 +1,157 @@
 # A Field of Fair Bets
 
-A hundred thousand neighbors start with 100 shells each, and bet them on fair tosses. Their wealth is drawn as sunlit terrain. An equal land is a green plain. As the bets go on, the sea covers the broke, and a few fortunes rise into glittering golden peaks. Beside the land are each district's Lorenz curve, its figures, and its Gini index over time. One press away are the accounts of up to six neighbors, and a count of how fairly the tosses fell.
+This page lets a teacher show how fair bets can still produce unequal fortunes. A hundred thousand neighbors start equal, and bet their shells on fair tosses. Their wealth is drawn as terrain, which begins as a green plain. The sea then covers the broke, and a few fortunes rise into golden peaks. The class paints districts with different customs, draws walls and gates between them, and compares the results in the charts beside the land.
 
-    stet run     # serves it at http://127.0.0.1:8080, for a browser that has WebGPU
+## Running it
+
+    stet run     # serves the page at http://127.0.0.1:8080, for a browser that has WebGPU
     stet prove   # proves the claims
-    stet test    # runs the tests, which need Chromium and take some minutes
-                 # with --scripts it also runs test/offline.py, which needs Python 3
+    stet test    # runs the tests, which need Chromium and take about ten minutes
 
-## What you can do
-- **Paint** six districts, and give each a custom: fixed stakes, proportional stakes, all in, a shared pot, or a jubilee that shares everything out now and then. Paint a pot over the peaks, and they melt.
-- **Draw walls,** make gates in them, and open or shut the gates.
-- **Zoom in** until each neighbor is a shell, and watch the stakes fly from the losers to the winners. Point at anyone to see what they have.
-- **Follow up to six neighbors,** with the Follow tool, a district's "Richest" figure or "Follow anyone". Each gets a pin, a card with their account, and a line on a chart of fortunes.
-- **Give someone a head start.** "Give a gift" on their card hands them 100, 1,000 or 10,000 shells, from the rest of their district.
-- **Check the tosses.** "Were the tosses fair?" says how often the poorer partner has won.
-- **Pause,** play one round, change the pace, or start everyone equal again on the same land.
-- **Look back.** The chart of the Gini index shows the whole game, or only what's recent.
-- **Choose a lesson.** There are five lands to start from, and each asks a question.
-- **Come back to it.** The browser keeps each lesson's land as you left it, with its customs, reach and gates, until you reset it. The shells aren't kept, so each visit or change of lesson starts everyone equal. Undo and Redo cover the last 30 strokes since the lesson was opened.
-- **Use only a keyboard.** Tab to the land. The arrows move the pointer, Shift and an arrow drags it, and Enter clicks. Press ? for the other keys.
+`stet test --scripts` also runs test/offline.py, which needs Python 3. It checks that once the page has loaded, it needs no network.
 
-Once the page has loaded, it needs no network.
+## A first lesson
+Every game is different, but these steps give much the same figures each time. A test follows them.
 
-## How the game goes
-The brief left these open, so they're decided here. The owner has settled the reach, the dues, a pot's passing through walls, the sea and the chart.
+1. Press Pause, and choose "An open field" from the list of lessons. The table shows a Gini index of 0.00, and the richest neighbor has 100 shells. Ask the class what fair bets will do to them.
+2. Press Fast, and pause at about round 1,000. About 98% are now broke, and the index is over 0.99, though there are still 10,000,000 shells.
+3. Press the figure under "Richest". That neighbor has over 10,000 shells, but their card shows that they won only about half of their tosses. The table below it shows that the poorer partner won half of the time.
+4. Press "Districts", pick up Fill, and click on the land. Everyone now lives in Jade, which shares a pot of 3%. Press Play, and the peaks melt. After 200 rounds nobody is broke, and the index is about 0.4.
 
-- In each round, everyone takes a turn, row by row. Whoever has shells walks off in a random direction, and bets with the first neighbor who isn't broke. That's the one next door at first. They give up at a wall, at a shut gate, or after as many doors as the *reach*, which starts at 20. With a reach of 1 only next-door neighbors bet, and fortunes stay small.
-- A stake in percent is of the poorer partner's shells, rounded up, and a fixed stake is cut to what they have. With a pot or a jubilee, the stake is 20%. Across a border, the smaller of the two customs' stakes is used.
-- Someone who's broke can't bet, so only a pot, a jubilee or a gift brings them back.
-- A pot is shared after each round's bets. A jubilee is a pot of everything, every 20 rounds times its amount. Dues are rounded down to whole shells, so in a pot of 1% someone with 99 shells pays nothing. A pot's odd shells go one each to members who are chosen by lot.
-- A newly chosen custom begins at its usual amount, and choosing a lesson opens it at once.
-- Every start is a new game, with a random seed of its own.
-- A district is everyone of one color. Walls stop bets, but a pot is shared by its whole district, even one that's in pieces or has a wall through it.
-- **Zooming, moving the view and scrolling never change the game or the land.** So a finger or a pen draws nothing until it lifts, or has slid more than 24 pixels from where it landed. If a second finger lands before that, anywhere on the page and however late, or the browser cancels the touch, it never draws. After that, a second finger on the land ends the stroke, which stays. The mouse draws at once.
-- **A double click or tap does nothing but what was aimed at.** A press that comes within half a second of the last, and within 12 pixels of it by mouse or 30 by finger, is ignored unless it lands on the same control, with the same name. So two quick presses on a gift give two gifts, but on "Drop C" they drop only C, and on Pause they only pause. With Follow they pick one person. Keys always count.
-- **On a phone that's held sideways, the whole land fits on the screen,** and there's always a strip at least 44 pixels across where a swipe scrolls the page and draws nothing.
-- A swipe that begins on a slider only scrolls. A finger sets one by a tap, or by sliding along it.
-- Tabs of one browser share their lands, and a change from another tab clears Undo.
+There are five lessons, and each asks a question. Press ? on the page for its help and its keys.
 
-## What the land and the chart show
-- **The land never looks equal where most people are broke.** Someone who's broke is sea, and anyone else is land, even if it's only an islet. An islet can be smaller than its owner's cell, so a district that's 68% broke is nearly 80% water.
-- Only the peak of a great fortune, which is over 1,000 shells, can cover the broke. Its volume follows its owner's shells, and it may spread over a wall. Such peaks cover about a fifth of a district where nearly everyone is broke.
-- The land is higher, and the water paler, where there are more shells nearby. Land with few shells nearby is sand. The close-up shows who owns them.
-- **"Whole game" always runs from round 0 to the latest count, and shows only counts that were really taken.** It's the view at first. It thins a long game to a fixed number of points, and keeps the highs, the lows and the gaps where a district was empty.
-- "Recent" shows the last 480 counts. That's two minutes of play, or eight at the slow pace, and less if jubilees or gifts add many counts.
-- **The chart has the count of each jubilee's own round, and of the round just before it,** at any pace, if anyone lives in its district. Thinning a long game may drop some of them from "Whole game". Counting changes nothing in the game.
-- A round that's counted again, as after a gift or painting a paused game, keeps only its last count.
-- Switching views changes nothing else. Whatever starts everyone equal clears both, and leaves the same one chosen.
-- **A tiny district's figures follow their formulas, and not quite their labels.** If one of n people has everything, the Gini index is 1 - 1/n, which is 0.92 for 12 people. "Top 1%" counts a part of a person, so there it's 0.12 of the richest, and shows 12%.
-- **Where everyone is broke, the Gini index is 0.00,** since they all have the same. The curve lies along "everyone equal", and "Top 1%" shows 1%. It's "Broke", at 100%, that tells this from a district where all are equally well off.
-- The key says to zoom in only until the bets show plainly.
+## The rules
+Each rule is listed as proved or as only tested. A proved rule holds for any fortunes, customs, walls and reach. The *engine* is the part that runs the game and hands its figures to the page.
 
-## Accounts, following and the tosses
-- **Everyone has an account from round 0,** whether followed or not: tosses won and lost, shells won and lost in bets, dues paid, shares received with their odd shells, gifts received and given, and their best fortune at the end of a round, with the first round at which they had it. Painting never changes one.
-- **Every account balances.** 100, plus shells won, less shells lost, plus shares, less dues, plus gifts received, less gifts given, is exactly what that person has.
-- **Every toss is recorded once as a win and once as a loss,** for the two who really bet.
-- **Following changes nothing.** From the same seed and land, the game is just as it was. Following isn't saved, and Undo ignores it.
-- The Follow tool picks whoever the readout names as the pointer lifts, or at Enter, so a finger can slide to the right person. A pinch picks nobody.
-- "Richest" picks whoever had the figure that it shows, and of several the first, row by row. "Follow anyone" draws among all who aren't followed, broke or not.
-- A newcomer gets the first free letter from A to F, and keeps it until they're dropped. Picking them again shows their card. A seventh is refused, with a reason.
-- A card's figures are all from the round that it names. Its district is where the person lives now.
-- The fortune chart has each person from the round when following began. It shows only fortunes that they had at the end of a round, and thins a long line as "Whole game" does. Each step up is ten times the last, and being broke has a line of its own below 1.
-- "Were the tosses fair?" counts the tosses between partners who were unequal just before the toss, under the district where the caller then lived. All six districts always have a row, so the rows add up. A share of no tosses is a dash.
-- Whatever starts everyone equal clears the accounts, the fortune chart and these tallies. The same people stay followed, under the same letters.
+### Bets
+These are proved.
 
-## Gifts
-A gift is paid in equal parts. The first three rules here say what happens when those can't be paid, and the owner has settled them, though a gift can ruin its givers.
-
-- **Whoever can't afford their part gives all that they have,** and the others make up the difference, in equal parts. So the broke give nothing, and a gift can leave a giver broke.
-- **Odd shells are paid one each by givers who are chosen by lot,** as a pot's are received. In the open field, a gift of 100 is one shell each from 100 people.
-- **A gift is made in full or not at all.** If the rest of the district has too few shells, or nobody else lives there, it's refused with a reason, and nothing changes.
-- The givers are everyone else who lives in the receiver's district when the button is pressed, whatever walls stand between them. **Nothing changes for anyone outside it.**
-- A gift plays no round, and shows at once, even in a paused game. Gifts and "Play one round" take effect in the order that they were pressed.
-- It belongs to the end of the round that was last played. It can set the receiver's best fortune at that round, and never lowers anyone's. Both charts take the figures after it for that round.
-- **A gift changes no count of tosses, and no later coin.** Its lot isn't drawn from the game's seed. With no gifts, a seed's game is just as it was.
-- Gifts aren't bets, dues or shares, and have a line of their own on the card.
-- Whatever starts everyone equal clears them, even one that has only just been asked for. They aren't saved, and Undo ignores them.
-
-## The rules that it keeps
-These are proved, for any fortunes, customs, walls and reach. The files are in site/src/rules, unless a path is given. The *engine* is the part that runs the game and hands its figures to the page.
-
-- **There are always 10,000,000 shells,** everyone starts with 100, and nobody has fewer than none (purses.stet, game.stet).
-- **A round is its bets and then its pots, and nothing else.** Everyone has one turn, every bet is paid as it fell, and each pot that's due is shared once. Everyone's shells follow exactly from the coins, dice and lots that the round drew (game.stet).
-- **A caller bets with the first neighbor along their route who has shells,** and finds nobody only if a wall, a shut gate, the rim or the end of the reach comes first. Partners live within the reach (bets.stet, walls.stet).
-- **The stake is the one that the custom names,** or the smaller of two across a border. Pots and jubilees fall due when they should (customs.stet, bets.stet).
-- **Nobody stakes more than the poorer partner owns.** The winner gains just what the loser pays, and nobody else's shells change. Someone who's broke gets nothing by betting (purses.stet, bets.stet, game.stet).
-- **A toss favors neither side, wherever they live.** A round's possible draws come in pairs. From the same fortunes, whoever wins a bet under one draw of a pair loses the same stake to the same partner under the other (bets.stet).
-- **A pot is shared evenly.** Each member pays their dues and gets the pot's even share, or one shell more. Nobody outside the district gains or loses by it. The lot for the odd shells favors no member: each wins one in the same number of its outcomes (purses.stet).
-- **Every account balances,** and begins empty. 100, plus shells won, less shells lost, plus shares, less dues, plus gifts received, less gifts given, is what that person has. The figures that the engine hands over for a card are that person's own, all from one round, and balance too (purses.stet, site/src/engine.stet).
-- **Every toss is recorded once as a win and once as a loss,** with its stake, for the two who really bet. Everyone's dues are recorded as they fell due. Changing the land changes no account or tally (game.stet, site/src/engine.stet).
-- **A gift reaches its receiver in full, from the rest of their district.** No other person gains, and the givers' parts are equal to within a shell, except that someone who gives all they have may pay less. It's refused just when the givers have too little between them, and then nothing changes (gifts.stet, purses.stet, game.stet).
-- **A gift's odd shells fall by the same fair lot as a pot's,** among the givers who can pay one. Only the splitting of a gift by a given lot is proved (gifts.stet). That each gift in play is split by a fresh, random lot is neither proved nor tested.
-- **A gift changes nothing else.** Nobody outside the district has their shells, account or best fortune changed. It plays no round, and changes no count of tosses and no later coin. It's entered in the right people's accounts as a gift, and no bet, due or share ever is (game.stet). Later bets can still carry its shells over a border.
-- **A best fortune** begins as 100 at round 0, and changes just when its owner has more than that at the end of a round, or on receiving a gift (game.stet).
-- **A district's tally of tosses is exact.** It counts each toss that one of its people called, if the partners were unequal just before it, and whether the poorer one won (game.stet).
-- **At most six people are followed, and none twice.** Only a seventh is refused. Everyone keeps their letter until they're dropped, and "Follow anyone" never picks someone who's already followed (site/src/party.stet).
-- **Thinning a chart never makes up a point.** A line of the fortune chart or of "Whole game" has at most 512 points, and each is the last figure that it was given for that round. "Whole game" runs from round 0 to the latest count, and never joins two points across a count that found the district empty (site/src/trail.stet, site/src/history.stet, site/src/timeline.stet). That the charts are given the right figures, which points they keep, and drawing them are only tested.
-- **The engine hands back a count for each jubilee's own round, and for the round before it,** if anyone lives in its district (site/src/engine.stet). That the counts are right, and reach the chart, is only tested.
-- **Betting never carries a shell into or out of a place that's closed in** by walls and shut gates (game.stet). A pot or a gift can.
-- **A wall from one corner to another has no gaps,** and building it opens no way through, though it walls up any gate on its line. Making a gate or erasing never changes open ground (walls.stet).
-- **Dragging a tool changes only what it's for.** Once a drag has begun, only Paint changes who lives in which district, only Wall, Gate and Erase change the walls, and none changes a custom or the reach (site/src/tools.stet).
-- **A land that's packed for saving unpacks just as it was** (sketch.stet). Writing it to the browser and reading it back are only tested.
-- **A round can't crash** by an overflow or a bad index, short of 2^56 rounds or tosses. That doesn't cover counting the districts or showing the game. A card would fail once a total passed 2^63, which takes more than a century at 10,000,000 shells a round.
-
-The proofs stop in three places.
-
-- **At chance.** They take the coins, dice and lots as given, and say nothing of how likely each is. A toss is proved fair from given fortunes, but in play the earlier coins have made those fortunes, so it also rests on the coins' being independent. A lot is a 32-bit number's remainder, so one outcome can be likelier than another by up to 1 part in 42,000. The proofs also share with the code the functions that give each cell its coin, its dice and its route.
-- **At the engine.** It's proved to play as many rounds as it's asked for, on the land that it was last given, to make the gift that it's given, and to hand back the game's own shells (site/src/engine.stet). Beyond it, the page's claims are only about the tools, who's followed and the charts' histories, and not about how the page calls them.
-- **At the pointer.** Which cells and corners a stroke touches is worked out in floats, and isn't proved.
+- Everyone starts with 100 shells. There are always 10,000,000, and nobody has fewer than none.
+- A round is its bets and then its pots, and nothing else moves a shell in it.
+- Everyone has one turn, row by row. Whoever has shells walks off in a random direction, and bets with the first neighbor who isn't broke. They give up only at a wall, a shut gate or the rim, or after as many doors as the *reach*.
+- The district's custom sets the stake. A stake in percent is of the poorer partner's shells, rounded up, a fixed stake is cut to what they have, and "All in" is all of it. With a pot or a jubilee the stake is 20%. Across a border, the smaller stake is used.
+- Nobody stakes more than the poorer partner owns, so only a pot, a jubilee or a gift brings back someone who's broke. The winner gains just what the loser pays.
+- A toss favors neither side, wherever they live. A round's possible draws come in pairs, and from the same fortunes, whoever wins a bet under one draw of a pair loses that bet under the other.
+- Betting never carries a shell into or out of a place that's closed in by walls and shut gates.
+- A round can't crash by an overflow or a bad index, short of 2^56 rounds or tosses.
 
 These are only tested.
 
-- That the two draws of a pair come up equally often, and so do the routes and a lot's outcomes. That a toss is independent of other tosses and of the choice of partner, that rounds and games differ from one another, and that in play no wealth, place or district wins more than half of its bets. Those tests are statistical.
-- That each start draws a new seed and keeps the land, and that the customs, the reach, the gates, the tools, Undo and Redo reach the game. That a land outlasts a reload, another lesson and another tab, that the keyboard draws as the mouse does, and that the page works once its server has gone.
-- That a pinch or a canceled touch leaves one seed's game just as it would have been, with every tool, and that a finger's tap or stroke draws what the mouse's does. Touch is only emulated, and a pen is untried.
-- That a second click on any button, or a second tap on the land with Follow, does nothing that wasn't aimed at, and that quick presses on a button that stays the same each count.
-- That the land fits a touch screen of 88 sizes with room to swipe, and that on three sideways phones swipes reach everything. That a swipe from any of the toolbar's controls changes nothing.
-- That the brush paints what it covers, which is compared with a plain formula. That a fill stops where it should, that gates are made and walls erased under the pointer, that a wall keeps close to its line and stands nowhere else, even if the pointer leaves the land, and that the lessons make the land that they should.
-- That the stakes which fly in the close-up are the bets that were made.
-- The census, whose counts, Lorenz curve and Gini index are compared with slow, plain versions, and the words, figures and charts on the page.
-- That thinning keeps a line's two ends, and a high and a low within a 64th of the chart of every count. That "Recent" has the last 480 counts, that mouse, touch and keyboard switch views, and that each start clears both.
-- That following changes nothing: 600 rounds end with the same shells, accounts, bests and tallies with and without it, and one seed's game is compared with what it was before there were accounts.
-- That each way of picking finds the right person, by mouse, touch and keyboard, that the pins are on them, and that Undo, saving and each start treat them as they should. The cards, the fortune chart and the table of tosses are read back from the page, at a laptop's size and a phone's.
-- That a card's buttons give the right gift to the right person, by mouse, touch and keyboard, in the order of the presses and in the district of that moment. That the land, the cards, the figures and both charts then show it, and that Undo, saving and a start treat it as they should.
-- That with no gifts one seed's game is just as it was, and that those with a head start still win half of their tosses.
-- The picture. site/src/stage.tests compares the sea with who's broke, both person by person and district by district. site/src/app.tests looks for the plain, peaks, stars, borders, walls, gates, shells and flying stakes. They use a GPU that's drawn in software, and nobody has timed the page on a real one.
+- Every start is a new game, with a random seed of its own, and keeps the land. A seed and a land always give the same game.
+- The reach starts at 20, except in "Only next door". There it's 1, and fortunes stay small.
 
-Three rules are checked at run time: that a game's counts never go back to an earlier round, that the land has a home for every cell, after Undo has put them back, and that a saved land is well formed. If a saved land isn't, every lesson starts from its own land again.
+### Pots and jubilees
+A district is everyone of one color, even if it's in pieces or has a wall through it. There are six. These are proved.
+
+- A pot is shared after each round's bets. A jubilee is a pot of everything, every 20 rounds times its amount.
+- Dues are rounded down to whole shells, so in a pot of 1% someone with 99 shells pays nothing.
+- Every member gets the pot's even share, whatever walls stand between them, and nobody else gains or loses by it.
+- The odd shells go one each to members who are chosen by lot. Each member is chosen in the same number of the lot's outcomes.
+
+### Gifts
+A card's buttons give that neighbor 100, 1,000 or 10,000 shells. These are proved.
+
+- The givers are everyone else in the receiver's district, whatever walls stand between them. Nobody outside it has their shells, account or best fortune changed.
+- The givers pay equal parts, and the odd shells fall by the same lot as a pot's. Whoever can't afford their part gives all that they have, and the others make up the difference. So the broke give nothing, and a gift can leave a giver broke.
+- A gift is made in full or not at all. It's refused just when the givers have too little between them, or there are none, and then nothing changes.
+- A gift plays no round, and changes no count of tosses and no later coin. It belongs to the end of the last round, and never lowers anyone's best fortune.
+
+These are only tested.
+
+- Each gift has a fresh lot, and comes from the district where its receiver lives when the button is pressed. A refusal gives its reason.
+- A gift shows at once on the land, the cards, the figures and both charts, even in a paused game. Gifts and "Play one round" take effect in the order that they were pressed.
+- Those with a head start still win half of their tosses.
+
+### Accounts and tosses
+Everyone has an account, whether followed or not. These are proved.
+
+- Every account begins empty, and always balances. 100, plus shells won, less shells lost, plus shares, less dues, plus gifts received, less gifts given, is exactly what that person has.
+- Every toss is recorded once as a win and once as a loss, with its stake, for the two who really bet. Dues, shares with their odd shells, and gifts are each recorded as what they are.
+- A best fortune begins as 100 at round 0. It changes just when its owner has more than that at the end of a round, or on receiving a gift, and it keeps the first round at which they had it.
+- "Were the tosses fair?" counts each toss between partners who were unequal just before it, and whether the poorer one won. It goes under the district where the caller, who walked, then lived.
+- Changing the land changes no account or count of tosses.
+- The figures that the engine hands over for a card are that person's own, and are all from one round.
+
+These are only tested.
+
+- A card shows those figures with their round, and names the district where the person lives now.
+- All six districts always have a row in the table of tosses, so the rows add up. A share of no tosses is a dash.
+
+### Following
+Each neighbor who's followed has a lettered pin, a card and a line on the fortune chart. These are proved.
+
+- At most six people are followed, and none twice. Only a seventh is refused, and everyone keeps their letter until they're dropped.
+- "Follow anyone" never picks someone who's already followed.
+
+These are only tested.
+
+- Following changes nothing in the game.
+- The Follow tool picks whoever the readout names as the pointer lifts, or at Enter, so a finger can slide to the right person. "Richest" picks whoever had the figure that it shows, and of several the first, row by row. "Follow anyone" draws among all the rest, broke or not.
+- A newcomer gets the first free letter from A to F, and picking them again shows their card. A seventh's refusal gives its reason.
+
+### Figures and charts
+These are proved.
+
+- A line of the fortune chart, or of the Gini chart's "Whole game", is thinned to at most 512 points, and none is made up. Each is the last figure that the line was given for its round, which may be counted again after a gift or a stroke.
+- "Whole game" runs from round 0 to the latest count, and never joins two points across a count that found the district empty.
+- The engine hands back a count for each jubilee's own round, and for the round before it, if anyone lives in its district.
+
+These are only tested.
+
+- The Lorenz curves and the table's figures agree with slow, plain versions, and the charts draw the right figures.
+- Thinning keeps a line's two ends, and a high and a low within a 64th of the chart of every count.
+- The Gini chart opens on "Whole game". "Recent" shows the last 480 counts, which is two minutes of play, or eight at the slow pace, and less if jubilees or gifts add many. Switching views changes nothing else.
+- A jubilee's two counts reach the chart at any pace, though thinning may drop them from "Whole game". Counting changes nothing in the game.
+- The fortune chart has each person from the round when following began, and shows only fortunes that they had at the end of a round. Each step up is ten times the last, and being broke has a line of its own below 1.
+- A tiny district's figures follow their formulas, and not quite their labels. If one of n people has everything, the Gini index is 1 - 1/n, which is 0.92 for 12 people. "Top 1%" counts a part of a person, so there it shows 12%.
+- Where everyone is broke, the index is 0.00, the curve lies along "everyone equal", and "Top 1%" shows 1%. Only "Broke", at 100%, tells this from a district where all are equally well off.
+
+### Drawing, saving and starting again
+These are proved.
+
+- A wall from one corner to another has no gaps. Building it opens no way through, though it walls up any gate on its line. Making a gate or erasing never changes open ground.
+- Once a drag has begun, only Paint changes who lives in which district, only Wall, Gate and Erase change the walls, and no tool changes a custom or the reach.
+- A land that's packed for saving unpacks just as it was.
+
+These are only tested.
+
+- Each tool works on the cells and corners that are under the pointer, and every change to the land reaches the game. A newly chosen custom begins at its usual amount.
+- Undo and Redo cover the last 30 strokes since the lesson was opened.
+- The browser keeps each lesson's land, with its customs, reach and gates, until you reset it. Tabs of one browser share their lands, and a change from another tab clears Undo.
+- Shells, gifts and following aren't saved, and Undo ignores them.
+- Everyone starts equal at each visit, at "Start equal", at a reset, and as soon as a lesson is chosen. That clears the accounts, the counts of tosses, both charts and any gift, even one that has only just been asked for. Short of a new visit, the same people stay followed under the same letters, and the Gini chart keeps its view.
+
+### Mouse, touch and keyboard
+These are only tested. Touch is only emulated, and a pen is untried.
+
+- Zooming, moving the view and scrolling never change the game or the land, and a pinch picks nobody.
+- The mouse draws at once. A finger or a pen draws nothing until it lifts, or has slid more than 24 pixels from where it landed. It never draws if the browser cancels it before that, or if a second finger is anywhere on the page, whether resting there or landing however late. Once a stroke has begun, a canceled touch or a second finger on the land ends it, and it stays.
+- A double click or tap does nothing but what was aimed at. A press within half a second of the last, and within 12 pixels by mouse or 30 by finger, is ignored unless it lands on the same control, with the same name. So two quick presses on a gift give two gifts, but on "Drop C" they drop only C, on Pause they only pause, and with Follow they pick one person. Keys always count.
+- The whole land fits on a phone, even one that's held sideways, and leaves a strip at least 44 pixels across where a swipe scrolls the page.
+- A swipe that begins on a slider only scrolls. A finger sets one by a tap, or by sliding along it.
+- The keyboard can do what the mouse does. Tab to the land, and then the arrows move the pointer, Shift and an arrow drags it, and Enter clicks.
+
+### The picture
+None of this is proved. The tests sample its colors on a GPU that's drawn in software, and don't judge its finer shades.
+
+- The land never looks equal where most people are broke. Someone who's broke is sea, and anyone else is land. An islet can be smaller than its owner's cell, so a district that's 68% broke is nearly 80% water.
+- Only the peak of a fortune of over 1,000 shells can cover the broke. Its volume follows its owner's shells, and it may spread over a wall. Such peaks cover about a fifth of a district where nearly everyone is broke.
+- The land is higher, and the water paler, where there are more shells nearby. Land with few shells nearby is sand.
+- Pointing at anyone shows what they have. From close by, each neighbor is a shell, and the stakes fly from the losers to the winners. The key says to zoom in only until those show plainly.
+- The districts' names are hidden during a stroke, and from the second "Zoom in" on.
+
+## Where the proofs stop
+- **They stop at chance.** They take the coins, dice and lots as given, and share with the code the functions that give each cell its coin, its dice and its route. Only statistical tests say that the outcomes are equally likely, that tosses are independent of one another and of the choice of partner, and that in play no wealth, place or district wins more than half of its bets. A lot is a 32-bit number's remainder, so one outcome can be likelier than another by up to 1 part in 42,000.
+- **They stop at the engine.** It's proved to play the rounds that it's asked for, on the land that it was last given, to make the gift that it's given, and to hand back the game's own shells. How the page calls it, the tools and the charts is only tested. Counting the districts and showing the game aren't proved free of crashes, and a card would fail once a total passed 2^63, which takes over a century.
+- **Three rules are checked only at run time.** A game's counts never go back to an earlier round, the land has a home for every cell after an Undo, and a saved land is well formed. If one isn't well formed, every lesson starts from its own land again.
 
 ## Speed
-"Five customs" keeps the fast pace, at 239 rounds a second, with six people followed. It did the same before there were accounts or gifts, and plays 238 with a jubilee every 20 rounds. With the pace's limit taken off, it plays 85% or more as many rounds as it did before accounts: about 590 a second over the first 2,000, against 635. A gift in the open field shows on its card in about 25 ms, and a run of them takes about 11 ms each. Those were measured on the built page, in Chromium with no GPU.
+"Five customs" keeps the fast pace, at 239 rounds a second, with six people followed and even with a jubilee every 20 rounds. "How large a pot?" plays about 190. A gift in the open field shows on its card in about 16 ms, and a run of them takes about 9 ms each. Those were measured on the built page, in Chromium with no GPU. Nobody has timed it with a real one.
 
 ## The code
-- site/src/rules has the game, with nothing of the page in it. Start with game.stet.
+- site/src/rules has the game and most of the claims, with nothing of the page in it. Start with game.stet.
 - site/src/picture has the shaders. Start with scene.stet.
-- The rest of site/src is the page. world.stet has its state, saves the lands, and plays the rounds as Wasm in a worker. history.stet keeps the counts for the Gini chart, following.stet has who's followed, and presses.stet screens double clicks and taps for the whole page.
+- The rest of site/src is the page. world.stet holds what it shows, shelf.stet saves the lands, and playing.stet runs engine.stet as Wasm in a worker. pointing.stet and steering.stet take the pointers and the keys, and presses.stet filters double presses. The page's other claims are in tools.stet, party.stet, history.stet and timeline.stet.
+- site/src/helpers has the steps that the page's tests share.
 
 The page uses Stet's look, icons, data table, dialog, tabs, toasts, tooltips, shortcuts, gestures, storage, undo and zoom buttons. It leaves out `Zoomable` itself, which enlarges a finished picture and pans at every drag, since here the GPU draws the land afresh at each scale and a drag paints. It leaves out extra/panes, since the report has a natural width and has to go below the land on a phone. Stet has no part for charts, so those are plain SVG.

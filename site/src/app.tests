@@ -2,7 +2,8 @@ import test_tabs { BrowserTab, TestColor, becomes_true, css, open_tab, wait }
 import ./helpers/colors {
   color_of, colors_across, colors_in, draw, is_gold, is_meadow, is_stone, percent_sea,
 }
-import ./helpers/figures { round_shown }
+import ./helpers/controls { follow_richest }
+import ./helpers/figures { Figures, balanced_figures, card, column, figure, round_shown }
 import ./helpers/opening { open_paused, open_world }
 import ./helpers/places { point_of }
 import ./helpers/pointers { drag_through, richest_around, zoom_in_on }
@@ -166,4 +167,32 @@ test "each tool's key picks it up and changes nothing else, whichever field has 
       expect tab.value("Lesson") == "open_field" and tab.texts(css(".swatches small")) == customs
     }
   }
+}
+
+test "the first lesson in README.md goes as it says" {
+  set_time_limit(6m)
+  tab = open_paused()
+  tab.type("Lesson", "An open field")
+  expect column(tab, "Gini") == ["0.00"] and column(tab, "Richest") == ["100"]
+
+  tab.click("Fast")
+  expect becomes_true(60s, () => round_shown(tab) > 1_000)
+  tab.click("Pause")
+  wait(1s)
+  expect column(tab, "Gini") == [">0.99"] and figure(tab, "Pearl", "Broke") >= "98%"
+  expect tab.texts(css(".tally span"))[1] == "10,000,000 shells"
+
+  follow_richest(tab, "pearl")
+  expect card(tab).home.starts_with("A lives in Pearl")
+  Figures { shells, won, lost, .. } = balanced_figures(tab)
+  expect shells > 10_000 and 45 <= won * 100 / (won + lost) < 60
+  expect figure(tab, "Whole land", "The poorer won") is "49.9%" | "50.0%" | "50.1%"
+
+  for control in ["Districts", "Fill"] { tab.click(control) }
+  drag_through(tab, [(200.0, 125.0)])
+  goal = round_shown(tab) + 200
+  tab.click("Play")
+  expect becomes_true(60s, () => round_shown(tab) > goal)
+  expect column(tab, "District") == ["Jade Pot of 3%"] and column(tab, "Broke") == ["0%"]
+  expect "0.35" <= figure(tab, "Jade", "Gini") <= "0.45"
 }
