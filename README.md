@@ -18,7 +18,7 @@ Every game is different, but these steps give much the same figures each time. A
 3. Press the figure under "Richest". That neighbor has over 10,000 shells, but their card shows that they won only about half of their tosses. The table below it shows that the poorer partner won half of the time.
 4. Press "Districts", pick up Fill, and click on the land. Everyone now lives in Jade, which shares a pot of 3%. Press Play, and the peaks melt. After 200 rounds nobody is broke, and the index is about 0.4.
 
-There are five lessons, and each asks a question. Press ? on the page for its help and its keys.
+There are five lessons, and each asks a question. The header can also play one round, change the pace, or start everyone equal again. Press ? on the page for its help and its keys.
 
 ## The rules
 Each rule is listed as proved or as only tested. A proved rule holds for any fortunes, customs, walls and reach. The *engine* is the part that runs the game and hands its figures to the page.
@@ -27,17 +27,17 @@ Each rule is listed as proved or as only tested. A proved rule holds for any for
 These are proved.
 
 - Everyone starts with 100 shells. There are always 10,000,000, and nobody has fewer than none.
-- A round is its bets and then its pots, and nothing else moves a shell in it.
+- A round is its bets and then its pots. Everyone's shells follow exactly from the coins, dice and lots that it drew.
 - Everyone has one turn, row by row. Whoever has shells walks off in a random direction, and bets with the first neighbor who isn't broke. They give up only at a wall, a shut gate or the rim, or after as many doors as the *reach*.
 - The district's custom sets the stake. A stake in percent is of the poorer partner's shells, rounded up, a fixed stake is cut to what they have, and "All in" is all of it. With a pot or a jubilee the stake is 20%. Across a border, the smaller stake is used.
-- Nobody stakes more than the poorer partner owns, so only a pot, a jubilee or a gift brings back someone who's broke. The winner gains just what the loser pays.
+- Nobody stakes more than the poorer partner owns, so only a pot, a jubilee or a gift brings back someone who's broke. The winner gains just what the loser pays, and nobody else's shells change.
 - A toss favors neither side, wherever they live. A round's possible draws come in pairs, and from the same fortunes, whoever wins a bet under one draw of a pair loses that bet under the other.
 - Betting never carries a shell into or out of a place that's closed in by walls and shut gates.
 - A round can't crash by an overflow or a bad index, short of 2^56 rounds or tosses.
 
 These are only tested.
 
-- Every start is a new game, with a random seed of its own, and keeps the land. A seed and a land always give the same game.
+- Every start is a new game, with a random seed of its own, and "Start equal" keeps the land. A seed and a land always give the same game.
 - The reach starts at 20, except in "Only next door". There it's 1, and fortunes stay small.
 
 ### Pots and jubilees
@@ -52,13 +52,13 @@ A district is everyone of one color, even if it's in pieces or has a wall throug
 A card's buttons give that neighbor 100, 1,000 or 10,000 shells. These are proved.
 
 - The givers are everyone else in the receiver's district, whatever walls stand between them. Nobody outside it has their shells, account or best fortune changed.
-- The givers pay equal parts, and the odd shells fall by the same lot as a pot's. Whoever can't afford their part gives all that they have, and the others make up the difference. So the broke give nothing, and a gift can leave a giver broke.
+- The givers pay equal parts, to within a shell. Splitting a gift by a given lot places the odd shells as fairly as a pot's. Whoever can't afford their part gives all that they have, and the others make up the difference. So the broke give nothing, and a gift can leave a giver broke.
 - A gift is made in full or not at all. It's refused just when the givers have too little between them, or there are none, and then nothing changes.
 - A gift plays no round, and changes no count of tosses and no later coin. It belongs to the end of the last round, and never lowers anyone's best fortune.
 
 These are only tested.
 
-- Each gift has a fresh lot, and comes from the district where its receiver lives when the button is pressed. A refusal gives its reason.
+- Each gift in play is split by a fresh lot, which isn't drawn from the game's seed. It comes from the district where its receiver lives when the button is pressed. A refusal gives its reason.
 - A gift shows at once on the land, the cards, the figures and both charts, even in a paused game. Gifts and "Play one round" take effect in the order that they were pressed.
 - Those with a head start still win half of their tosses.
 
@@ -74,7 +74,7 @@ Everyone has an account, whether followed or not. These are proved.
 
 These are only tested.
 
-- A card shows those figures with their round, and names the district where the person lives now.
+- A card shows those figures with their round, has a line of its own for gifts, and names the district where the person lives now.
 - All six districts always have a row in the table of tosses, so the rows add up. A share of no tosses is a dash.
 
 ### Following
@@ -143,7 +143,7 @@ None of this is proved. The tests sample its colors on a GPU that's drawn in sof
 ## Where the proofs stop
 - **They stop at chance.** They take the coins, dice and lots as given, and share with the code the functions that give each cell its coin, its dice and its route. Only statistical tests say that the outcomes are equally likely, that tosses are independent of one another and of the choice of partner, and that in play no wealth, place or district wins more than half of its bets. A lot is a 32-bit number's remainder, so one outcome can be likelier than another by up to 1 part in 42,000.
 - **They stop at the engine.** It's proved to play the rounds that it's asked for, on the land that it was last given, to make the gift that it's given, and to hand back the game's own shells. How the page calls it, the tools and the charts is only tested. Counting the districts and showing the game aren't proved free of crashes, and a card would fail once a total passed 2^63, which takes over a century.
-- **Three rules are checked only at run time.** A game's counts never go back to an earlier round, the land has a home for every cell after an Undo, and a saved land is well formed. If one isn't well formed, every lesson starts from its own land again.
+- **Three rules are checked only at run time.** A game's counts never go back to an earlier round, the land has a home for every cell after an Undo, and a saved land is well formed. If a saved land isn't, every lesson starts from its own land again.
 
 ## Speed
 "Five customs" keeps the fast pace, at 239 rounds a second, with six people followed and even with a jubilee every 20 rounds. "How large a pot?" plays about 190. A gift in the open field shows on its card in about 16 ms, and a run of them takes about 9 ms each. Those were measured on the built page, in Chromium with no GPU. Nobody has timed it with a real one.
