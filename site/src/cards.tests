@@ -1,6 +1,9 @@
 import test_tabs { BrowserTab, becomes_true, css, wait }
 import ./helpers/controls { follow_richest, give, play_rounds, show_card }
-import ./helpers/figures { AccountText, CardText, balanced_figures, card, column, figure, holdings, letters, new_account, number_in, round_shown }
+import ./helpers/figures {
+  AccountText, CardText, balanced_figures, card, column, figure, holdings, letters, new_account,
+  number_in, round_shown,
+}
 import ./helpers/lands { azure_row }
 import ./helpers/opening { open_land, open_paused, open_touch_screen }
 import ./helpers/places { is_on_screen }
